@@ -1,0 +1,102 @@
+// Sets of warning regions, held as 128-bit masks.
+//
+// Each operation claims what it does in terms of `has`, so that other proofs needn't know about
+// bits.
+import u128 { U128 }
+
+pub const max_regions = 128
+
+// A region is known by its number, which is also its bit in a mask.
+pub type Region = Int where 0 <= it < max_regions
+
+// `Regions {}` is the empty set, and `Regions { mask }` wraps a mask that you already have.
+pub data Regions { mask: U128 = u128.zero }
+
+Regions is Shown {
+  fn text(self) -> Text { "{@list()}" }
+}
+
+pub fn Regions.of(regions: [Region]) -> Regions {
+  claim every region: Region { result.has(region) == regions.has(region) }
+
+  var set = Regions {}
+  for at, added in regions {
+    invariant every region: Region { set.has(region) == regions[..at].has(region) }
+
+    set = set.union(Regions.only(added))
+  }
+
+  set
+}
+
+pub fn Regions.only(region: Region) -> Regions {
+  claim every other: Region { result.has(other) == (other == region) }
+
+  bit = u64(1) << (region % 64)
+  Regions { mask: if region < 64 { U128 { low: bit } } else { U128 { high: bit } } }
+}
+
+pub fn Regions.has(self, region: Region) -> Bool {
+  word = if region < 64 { @mask.low } else { @mask.high }
+  ((word >> (region % 64)) & 1) == 1
+}
+
+// Returns the region with the lowest number, or none if the set is empty.
+pub fn Regions.first(self) -> Region? {
+  claim if result is some(region) { @has(region) } else { @mask == u128.zero }
+
+  Region.of(@mask.trailing_zeros())
+}
+
+pub fn Regions.is_empty(self) -> Bool {
+  claim result == every region: Region { not @has(region) }
+
+  prove if @first() is some(region) { @has(region) }
+  @mask == u128.zero
+}
+
+pub fn Regions.count(self) -> Int { @mask.count_ones() }
+
+pub fn Regions.union(self, other: Regions) -> Regions {
+  claim every region: Region { result.has(region) == (@has(region) or other.has(region)) }
+
+  Regions { mask: @mask.bit_or(other.mask) }
+}
+
+pub fn Regions.intersection(self, other: Regions) -> Regions {
+  claim every region: Region { result.has(region) == (@has(region) and other.has(region)) }
+
+  Regions { mask: @mask.bit_and(other.mask) }
+}
+
+pub fn Regions.difference(self, other: Regions) -> Regions {
+  claim every region: Region {
+    result.has(region) == (@has(region) and not other.has(region))
+  }
+
+  Regions { mask: @mask.bit_and(other.mask.bit_not()) }
+}
+
+pub fn Regions.has_all(self, other: Regions) -> Bool {
+  claim result == every region: Region { @has(region) or not other.has(region) }
+
+  other.difference(self).is_empty()
+}
+
+pub fn Regions.has_any(self, other: Regions) -> Bool {
+  claim result == any region: Region { @has(region) and other.has(region) }
+
+  not @intersection(other).is_empty()
+}
+
+// Returns the regions in rising order.
+pub fn Regions.list(self) -> List<Region> {
+  claim every region: Region { result.has(region) == @has(region) }
+
+  var regions = List<Region>()
+  for region in 0..max_regions {
+    if @has(region) { regions.push(region) }
+  }
+
+  regions
+}

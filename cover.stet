@@ -1,0 +1,153 @@
+// Builds a list of transmitters that reaches every target that can be reached, with none to spare.
+//
+// In each function, `coverage` has the regions that each transmitter reaches.
+import ./regions { Region, Regions }
+
+// A transmitter is known by its number, which counts from 0 in the order that they were added.
+pub type Transmitter = Int
+
+// Returns the transmitters in rising order.
+pub fn build(coverage: [Regions], targets: Regions) -> List<Transmitter> {
+  claim all_exist(coverage, result) and is_rising(result)
+  claim covers(coverage, result, targets)
+  claim every id in result { is_needed(coverage, result, targets, id) }
+
+  without_spares(coverage, in_order(pick_greedily(coverage, targets)), targets)
+}
+
+// Keeps adding the transmitter that reaches the most targets that are still waiting.
+fn pick_greedily(coverage: [Regions], targets: Regions) -> List<Transmitter> {
+  claim all_exist(coverage, result) and covers(coverage, result, targets)
+
+  var picked = List<Transmitter>(), waiting = targets
+  loop {
+    invariant all_exist(coverage, picked)
+    invariant every region: Region {
+      if targets.has(region) { waiting.has(region) or hears(coverage, picked, region) }
+    }
+
+    id = most_useful(coverage, waiting) else return picked
+    picked.push(id)
+    waiting = waiting.difference(coverage[id])
+  }
+}
+
+// A tie goes to the lower number.
+fn most_useful(coverage: [Regions], waiting: Regions) -> Transmitter? {
+  claim if result is some(id) {
+    0 <= id < coverage.size and coverage[id].has_any(waiting)
+  } else {
+    every reached in coverage { not reached.has_any(waiting) }
+  }
+
+  var best: Transmitter? = none, best_gain = 0
+  for id, reached in coverage {
+    if not reached.has_any(waiting) { continue }
+    gain = reached.intersection(waiting).count()
+    if best is none or gain > best_gain { (best, best_gain) = (id, gain) }
+  }
+
+  best
+}
+
+// Later picks can make an earlier one unnecessary. One pass is enough, since dropping a transmitter
+// never makes another one less needed.
+fn without_spares(
+  coverage: [Regions],
+  picked: [Transmitter],
+  targets: Regions,
+) -> List<Transmitter> {
+  require all_exist(coverage, picked)
+  claim all_exist(coverage, result)
+  claim if is_rising(picked) { is_rising(result) }
+  claim every region: Region {
+    if targets.has(region) and hears(coverage, picked, region) { hears(coverage, result, region) }
+  }
+
+  claim every id in result { is_needed(coverage, result, targets, id) }
+
+  var kept = copy picked
+  for at, id in picked {
+    invariant every other in kept { picked.has(other) }
+    invariant if is_rising(picked) { is_rising(kept) }
+    invariant every region: Region {
+      if targets.has(region) and hears(coverage, picked, region) { hears(coverage, kept, region) }
+    }
+
+    invariant every done in picked[..at] {
+      if kept.has(done) { is_needed(coverage, kept, targets, done) }
+    }
+
+    others = kept.filter(other => other != id)
+    if reach(coverage, others).has_all(coverage[id].intersection(targets)) { kept = others }
+  }
+
+  kept
+}
+
+// Returns the regions that hear at least one of the transmitters.
+pub fn reach(coverage: [Regions], ids: [Transmitter]) -> Regions {
+  require all_exist(coverage, ids)
+  claim every region: Region { result.has(region) == hears(coverage, ids, region) }
+
+  var heard = Regions {}
+  for at, id in ids {
+    invariant every region: Region { heard.has(region) == hears(coverage, ids[..at], region) }
+
+    heard = heard.union(coverage[id])
+  }
+
+  heard
+}
+
+// Returns the same transmitters in rising order, with each of them once.
+pub fn in_order(ids: [Transmitter]) -> List<Transmitter> {
+  claim is_rising(result)
+  claim every id: Transmitter { result.has(id) == ids.has(id) }
+
+  var ordered = ids.sorted()
+  ordered.dedup()
+  ordered
+}
+
+pub fn all_exist(coverage: [Regions], ids: [Transmitter]) -> Bool {
+  ids.all(id => 0 <= id < coverage.size)
+}
+
+// The claims are written in terms of these definitions.
+
+pub spec fn is_rising(ids: [Transmitter]) -> Bool {
+  every at in 1..ids.size { ids[at - 1] < ids[at] }
+}
+
+pub spec fn reaches(coverage: [Regions], id: Transmitter, region: Region) -> Bool {
+  0 <= id < coverage.size and coverage[id].has(region)
+}
+
+pub spec fn hears(coverage: [Regions], ids: [Transmitter], region: Region) -> Bool {
+  any id in ids { reaches(coverage, id, region) }
+}
+
+pub spec fn is_reachable(coverage: [Regions], region: Region) -> Bool {
+  any reached in coverage { reached.has(region) }
+}
+
+pub spec fn covers(coverage: [Regions], ids: [Transmitter], targets: Regions) -> Bool {
+  every region: Region {
+    if targets.has(region) and is_reachable(coverage, region) { hears(coverage, ids, region) }
+  }
+}
+
+// Whether some target hears this transmitter, and none of the others.
+pub spec fn is_needed(
+  coverage: [Regions],
+  ids: [Transmitter],
+  targets: Regions,
+  id: Transmitter,
+) -> Bool {
+  any region: Region {
+    targets.has(region)
+      and reaches(coverage, id, region)
+      and every other in ids { other == id or not reaches(coverage, other, region) }
+  }
+}

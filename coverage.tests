@@ -1,0 +1,37 @@
+fn network_of(coverage: [List<Region>]) -> Network {
+  var network = Network.new()
+  for reached in coverage { _ = network.add_transmitter(Regions.of(reached)) }
+  network
+}
+
+test "a plan has the transmitters, the outside regions and the unreachable targets" {
+  plan = network_of([[0, 1, 64], [5], [2, 127]]).choose(Regions.of([0, 1, 2, 3]))
+  expect plan.transmitters == [0, 2]
+  expect plan.outside.list() == [64, 127]
+  expect plan.unreachable.list() == [3]
+}
+
+test "with no targets, nothing is switched on" {
+  plan = network_of([[0], []]).choose(Regions {})
+  expect plan.transmitters.is_empty() and plan.outside.is_empty() and plan.unreachable.is_empty()
+}
+
+test "with no transmitters, every target is unreachable" {
+  plan = Network.new().choose(Regions.of([0, 127]))
+  expect plan.transmitters.is_empty() and plan.unreachable.list() == [0, 127]
+}
+
+test "the widest transmitter is dropped if the others that are needed do its job" {
+  network = network_of([[0, 1, 2, 3], [0, 1, 4], [2, 3, 5]])
+  expect network.choose(Regions.of([0, 1, 2, 3, 4, 5])).transmitters == [1, 2]
+}
+
+test "of two transmitters that are alike, the first is used" {
+  expect network_of([[7, 8], [7, 8]]).choose(Regions.of([7])).transmitters == [0]
+}
+
+test "all 128 regions can be targets, each with its own transmitter" {
+  every_region = List.filled_by(128, region => Region(region))
+  plan = network_of(every_region.map(region => [region])).choose(Regions.of(every_region))
+  expect plan.transmitters.size == 128 and plan.outside.is_empty() and plan.unreachable.is_empty()
+}

@@ -6,17 +6,18 @@ import ./regions { Region, Regions }
 // A transmitter is known by its number, which counts from 0 in the order that they were added.
 pub type Transmitter = Int
 
-// Returns the transmitters in rising order.
-pub fn build(coverage: [Regions], targets: Regions) -> List<Transmitter> {
+// Returns the transmitters in rising order. One that reaches beyond `allowed` is only used for a
+// target that has no other, so the claims hold whatever the search puts in `allowed`.
+pub fn build(coverage: [Regions], targets: Regions, allowed: Regions) -> List<Transmitter> {
   claim all_exist(coverage, result) and is_rising(result)
   claim covers(coverage, result, targets)
   claim every id in result { is_needed(coverage, result, targets, id) }
 
-  without_spares(coverage, in_order(pick_greedily(coverage, targets)), targets)
+  without_spares(coverage, in_order(pick_greedily(coverage, targets, allowed)), targets)
 }
 
 // Keeps adding the transmitter that reaches the most targets that are still waiting.
-fn pick_greedily(coverage: [Regions], targets: Regions) -> List<Transmitter> {
+fn pick_greedily(coverage: [Regions], targets: Regions, allowed: Regions) -> List<Transmitter> {
   claim all_exist(coverage, result) and covers(coverage, result, targets)
 
   var picked = List<Transmitter>(), waiting = targets
@@ -26,25 +27,25 @@ fn pick_greedily(coverage: [Regions], targets: Regions) -> List<Transmitter> {
       if targets.has(region) { waiting.has(region) or hears(coverage, picked, region) }
     }
 
-    id = most_useful(coverage, waiting) else return picked
+    id = most_useful(coverage, waiting, allowed) else return picked
     picked.push(id)
     waiting = waiting.difference(coverage[id])
   }
 }
 
-// A tie goes to the lower number.
-fn most_useful(coverage: [Regions], waiting: Regions) -> Transmitter? {
+// A transmitter that stays within `allowed` beats any that doesn't. A tie goes to the lower number.
+fn most_useful(coverage: [Regions], waiting: Regions, allowed: Regions) -> Transmitter? {
   claim if result is some(id) {
     0 <= id < coverage.size and coverage[id].has_any(waiting)
   } else {
     every reached in coverage { not reached.has_any(waiting) }
   }
 
-  var best: Transmitter? = none, best_gain = 0
+  var best: Transmitter? = none, best_merit = (false, 0)
   for id, reached in coverage {
     if not reached.has_any(waiting) { continue }
-    gain = reached.intersection(waiting).count()
-    if best is none or gain > best_gain { (best, best_gain) = (id, gain) }
+    merit = (allowed.has_all(reached), reached.intersection(waiting).count())
+    if best is none or merit > best_merit { (best, best_merit) = (id, merit) }
   }
 
   best

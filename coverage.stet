@@ -4,7 +4,8 @@
 pub module
 
 import ./cover { hears, is_needed, is_reachable }
-import ./regions
+import ./regions { max_regions }
+import ./search
 
 pub type Region = regions.Region
 pub type Regions = regions.Regions
@@ -36,7 +37,8 @@ pub fn Network.add_transmitter(edit self, reached: Regions) -> Transmitter {
   @coverage.size - 1
 }
 
-// Picks transmitters that reach every target that can be reached.
+// Picks transmitters that reach every target that can be reached, and as few other regions as
+// possible.
 pub fn Network.choose(self, targets: Regions) -> Plan {
   claim cover.all_exist(@coverage, result.transmitters) and cover.is_rising(result.transmitters)
 
@@ -62,7 +64,8 @@ pub fn Network.choose(self, targets: Regions) -> Plan {
       == (hears(@coverage, result.transmitters, region) and not targets.has(region))
   }
 
-  transmitters = cover.build(@coverage, targets)
+  spill = search.lightest_spill(@coverage, targets, [1; max_regions])
+  transmitters = cover.build(@coverage, targets, targets.union(spill))
   heard = cover.reach(@coverage, transmitters)
   Plan { transmitters, outside: heard.difference(targets), unreachable: targets.difference(heard) }
 }

@@ -35,3 +35,14 @@ test "all 128 regions can be targets, each with its own transmitter" {
   plan = network_of(every_region.map(region => [region])).choose(Regions.of(every_region))
   expect plan.transmitters.size == 128 and plan.outside.is_empty() and plan.unreachable.is_empty()
 }
+
+test "two narrow transmitters beat a wide one that spills" {
+  expect network_of([[0, 1, 9], [0], [1]]).choose(Regions.of([0, 1])).transmitters == [1, 2]
+}
+
+test "a region that several transmitters spill into is counted once" {
+  // Each target's own cheapest transmitter wakes one region, which would make three in all.
+  network = network_of([[0, 10], [1, 11], [2, 12], [0, 20, 21], [1, 20, 21], [2, 20, 21]])
+  plan = network.choose(Regions.of([0, 1, 2]))
+  expect plan.transmitters == [3, 4, 5] and plan.outside.list() == [20, 21]
+}

@@ -1,0 +1,91 @@
+// Compares the package with a plain model, which is written from the spec and uses no masks.
+import coverage { Network, Plan, Region, Regions }
+import random
+
+data World { coverage: List<List<Region>>, targets: List<Region> }
+
+fn World.network(self) -> Network {
+  var network = Network.new()
+  for reached in @coverage { _ = network.add_transmitter(Regions.of(reached)) }
+  network
+}
+
+fn World.heard(self, ids: [Int]) -> Set<Region> { Set.of(ids.flat_map(id => @coverage[id])) }
+
+fn World.outside(self, ids: [Int]) -> List<Region> {
+  @heard(ids).keys().filter(region => not @targets.has(region)).sorted()
+}
+
+fn World.unwarned(self, ids: [Int]) -> List<Region> {
+  heard = @heard(ids)
+  Set.of(@targets).keys().filter(target => not heard.has(target)).sorted()
+}
+
+fn World.unreachable(self) -> List<Region> { @unwarned(List.filled_by(@coverage.size, id => id)) }
+
+fn World.cost(self, outside: [Region]) -> Int { outside.size }
+
+// Returns the items whose positions are the bits of `pick`.
+fn subset<T: Plain>(items: [T], pick: Int) -> List<T> {
+  var picked = List<T>()
+  for at, item in items {
+    if ((pick >> at) & 1) == 1 { picked.push(item) }
+  }
+
+  picked
+}
+
+// Tries every list of transmitters.
+fn World.least_cost(self) -> Int {
+  everyone = List.filled_by(@coverage.size, id => id)
+  unreachable = @unreachable()
+  var least = @cost(@outside(everyone))
+  for pick in 0..(1 << everyone.size) {
+    ids = subset(everyone, pick)
+    if @unwarned(ids) == unreachable { least = min(least, @cost(@outside(ids))) }
+  }
+
+  least
+}
+
+fn World.expect_sound(self, plan: Plan) {
+  expect @unwarned(plan.transmitters) == @unreachable()
+  expect plan.unreachable.list() == @unreachable()
+  expect plan.outside.list() == @outside(plan.transmitters)
+  for at in 0..plan.transmitters.size {
+    var fewer = copy plan.transmitters
+    _ = fewer.remove(at)
+    expect @unwarned(fewer) != @unreachable()
+  }
+}
+
+// The regions are drawn from all 128, so that they fall in both halves of a mask.
+fn random_world(seed: u32, targets: Int, others: Int, transmitters: Int) -> World {
+  var rng = random.new(seed)
+  var shuffled = List.filled_by(128, region => Region(region))
+  rng.shuffle(edit shuffled)
+
+  var coverage = List<List<Region>>()
+  for _ in 0..transmitters {
+    var reached = List<Region>()
+    for _ in 0..1 + rng.below(2) { reached.push(shuffled[rng.below(targets)]) }
+    for _ in 0..1 + rng.below(4) { reached.push(shuffled[targets + rng.below(others)]) }
+    coverage.push(reached)
+  }
+
+  World { coverage, targets: copy shuffled[..targets] }
+}
+
+test "no list of transmitters does better, in any world" (drawn: World) {
+  world = World { ..drawn, coverage: copy drawn.coverage.first_items(7) }
+  plan = world.network().choose(Regions.of(world.targets))
+  world.expect_sound(plan)
+  expect world.cost(plan.outside.list()) == world.least_cost()
+}
+
+test "no list of transmitters does better, where they overlap a lot" (seed: u32) {
+  world = random_world(seed, targets: 4, others: 9, transmitters: 8)
+  plan = world.network().choose(Regions.of(world.targets))
+  world.expect_sound(plan)
+  expect world.cost(plan.outside.list()) == world.least_cost()
+}

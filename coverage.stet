@@ -3,6 +3,7 @@
 
 pub module
 
+import arrays
 import ./cover { hears, is_needed, is_reachable }
 import ./regions { max_regions }
 import ./search
@@ -11,34 +12,54 @@ pub type Region = regions.Region
 pub type Regions = regions.Regions
 pub type Transmitter = cover.Transmitter
 
-// The transmitters, and the regions that each of them reaches.
-pub type Network { pub readonly coverage: List<Regions> }
+// The limit, of about 281 trillion, keeps the total weight of 128 regions within an Int.
+pub type Population = Int where 0 <= it < 1 << 48
+
+pub type Network {
+  // The regions that each transmitter reaches.
+  pub readonly coverage: List<Regions>,
+  // The people in each region, which is 0 until it's set.
+  pub readonly populations: [Population; max_regions],
+}
 
 pub data Plan {
   // The transmitters to switch on, in rising order.
   transmitters: List<Transmitter>,
   // The regions that will hear the alert, though they aren't targets.
   outside: Regions,
+  // The people in those regions.
+  outside_people: Int,
   // The targets that no transmitter reaches. They have to be warned some other way.
   unreachable: Regions,
 }
 
 pub fn Network.new() -> Network {
-  claim result.coverage.is_empty()
+  claim result.coverage.is_empty() and every people in result.populations { people == 0 }
 
-  Network { coverage: [] }
+  Network { coverage: [], populations: [0; max_regions] }
 }
 
 // Adds a transmitter that reaches the given regions, and returns its number.
 pub fn Network.add_transmitter(edit self, reached: Regions) -> Transmitter {
   claim result == old @coverage.size and @coverage == old @coverage + [reached]
+  claim @populations == old @populations
 
   @coverage.push(reached)
   @coverage.size - 1
 }
 
-// Picks transmitters that reach every target that can be reached, and as few other regions as
-// possible.
+// Sets how many people an alert wakes in a region when it isn't a target.
+pub fn Network.set_population(edit self, region: Region, people: Population) {
+  claim @coverage == old @coverage
+  claim every other: Region {
+    @populations[other] == if other == region { people } else { (old @populations)[other] }
+  }
+
+  @populations[region] = people
+}
+
+// Picks transmitters that reach every target that can be reached, and wake as few people outside
+// the targets as possible. Among such choices, it's one with the fewest outside regions.
 pub fn Network.choose(self, targets: Regions) -> Plan {
   claim cover.all_exist(@coverage, result.transmitters) and cover.is_rising(result.transmitters)
 
@@ -64,8 +85,21 @@ pub fn Network.choose(self, targets: Regions) -> Plan {
       == (hears(@coverage, result.transmitters, region) and not targets.has(region))
   }
 
-  spill = search.lightest_spill(@coverage, targets, [1; max_regions])
+  spill = search.lightest_spill(@coverage, targets, @weights())
   transmitters = cover.build(@coverage, targets, targets.union(spill))
   heard = cover.reach(@coverage, transmitters)
-  Plan { transmitters, outside: heard.difference(targets), unreachable: targets.difference(heard) }
+  outside = heard.difference(targets)
+  Plan {
+    transmitters,
+    outside,
+    outside_people: @people_in(outside),
+    unreachable: targets.difference(heard),
+  }
+}
+
+fn Network.people_in(self, set: Regions) -> Int { set.list().sum(region => @populations[region]) }
+
+// One person outweighs any number of regions, so the count of regions only breaks ties.
+fn Network.weights(self) -> search.Weights {
+  arrays.map(@populations, people => people * (max_regions + 1) + 1)
 }

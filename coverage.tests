@@ -46,3 +46,38 @@ test "a region that several transmitters spill into is counted once" {
   plan = network.choose(Regions.of([0, 1, 2]))
   expect plan.transmitters == [3, 4, 5] and plan.outside.list() == [20, 21]
 }
+
+test "two villages are woken in place of a city" {
+  var network = network_of([[0, 1], [0, 2, 3]])
+  expect network.choose(Regions.of([0])).transmitters == [0]
+
+  for (region, people) in [(0, 9_000), (1, 500_000), (2, 300), (3, 400)] {
+    network.set_population(region, people)
+  }
+
+  plan = network.choose(Regions.of([0]))
+  expect plan.transmitters == [1] and plan.outside_people == 700
+}
+
+test "of two choices that wake as many people, the one with fewer regions wins" {
+  var network = network_of([[0, 2, 3], [0, 1]])
+  for (region, people) in [(1, 700), (2, 300), (3, 400)] { network.set_population(region, people) }
+  expect network.choose(Regions.of([0])).transmitters == [1]
+}
+
+test "one person outweighs all the other regions, if they're empty" {
+  var network = network_of([[0, 127], List.filled_by(127, region => Region(region))])
+  network.set_population(127, 1)
+  plan = network.choose(Regions.of([0]))
+  expect plan.transmitters == [1] and plan.outside.count() == 126 and plan.outside_people == 0
+}
+
+test "the largest populations don't overflow" {
+  largest = (1 << 48) - 1
+  var network = network_of([List.filled_by(128, region => Region(region))])
+  for region in 0..128 { network.set_population(region, largest) }
+  expect network.choose(Regions.of([0])).outside_people == 127 * largest
+  expect network.choose(Regions {}).outside_people == 0
+}
+
+expect Population.of(-1) is none and Population.of(1 << 48) is none

@@ -1,12 +1,17 @@
 // Compares the package with a plain model, which is written from the spec and uses no masks.
-import coverage { Network, Plan, Region, Regions }
+import coverage { Network, Plan, Population, Region, Regions }
 import random
 
-data World { coverage: List<List<Region>>, targets: List<Region> }
+data World {
+  coverage: List<List<Region>>,
+  targets: List<Region>,
+  populations: Map<Region, Population>,
+}
 
 fn World.network(self) -> Network {
   var network = Network.new()
   for reached in @coverage { _ = network.add_transmitter(Regions.of(reached)) }
+  for region, people in @populations { network.set_population(region, people) }
   network
 }
 
@@ -23,7 +28,12 @@ fn World.unwarned(self, ids: [Int]) -> List<Region> {
 
 fn World.unreachable(self) -> List<Region> { @unwarned(List.filled_by(@coverage.size, id => id)) }
 
-fn World.cost(self, outside: [Region]) -> Int { outside.size }
+// People come first, and regions break a tie.
+type Cost = (Int, Int)
+
+fn World.cost(self, outside: [Region]) -> Cost {
+  (outside.sum(region => @populations.get(region) else 0), outside.size)
+}
 
 // Returns the items whose positions are the bits of `pick`.
 fn subset<T: Plain>(items: [T], pick: Int) -> List<T> {
@@ -36,7 +46,7 @@ fn subset<T: Plain>(items: [T], pick: Int) -> List<T> {
 }
 
 // Tries every list of transmitters.
-fn World.least_cost(self) -> Int {
+fn World.least_cost(self) -> Cost {
   everyone = List.filled_by(@coverage.size, id => id)
   unreachable = @unreachable()
   var least = @cost(@outside(everyone))
@@ -52,6 +62,7 @@ fn World.expect_sound(self, plan: Plan) {
   expect @unwarned(plan.transmitters) == @unreachable()
   expect plan.unreachable.list() == @unreachable()
   expect plan.outside.list() == @outside(plan.transmitters)
+  expect plan.outside_people == @cost(plan.outside.list()).0
   for at in 0..plan.transmitters.size {
     var fewer = copy plan.transmitters
     _ = fewer.remove(at)
@@ -73,7 +84,14 @@ fn random_world(seed: u32, targets: Int, others: Int, transmitters: Int) -> Worl
     coverage.push(reached)
   }
 
-  World { coverage, targets: copy shuffled[..targets] }
+  // Small populations make many ties, and some regions are left without one.
+  most_people = [0, 3, 100, 1_000_000][rng.below(4)]
+  var populations = Map<Region, Population>()
+  for region in shuffled {
+    if rng.below(8) > 0 { populations[region] = rng.below(most_people + 1) }
+  }
+
+  World { coverage, targets: copy shuffled[..targets], populations }
 }
 
 test "no list of transmitters does better, in any world" (drawn: World) {

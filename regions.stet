@@ -100,3 +100,17 @@ pub fn Regions.list(self) -> List<Region> {
 
   regions
 }
+
+// Visits the regions in rising order. Unlike `list`, it doesn't allocate, or look at the others.
+pub inline fn Regions.each(self, visit: fn(Region)) {
+  var low = @mask.low, high = @mask.high
+  while low != 0 {
+    visit(low.trailing_zeros())
+    low &= low - 1
+  }
+
+  while high != 0 {
+    visit(64 + high.trailing_zeros())
+    high &= high - 1
+  }
+}

@@ -27,4 +27,8 @@ test "the operations agree with a Set's" (left: List<Region>, right: List<Region
   expect a.difference(b).list() == plain_a.difference(plain_b).keys().sorted()
   expect a.has_all(b) == plain_a.has_all(plain_b)
   expect a.has_any(b) == plain_a.has_any(plain_b)
+
+  var visited = List<Region>()
+  a.each(region => visited.push(region))
+  expect visited == plain_a.keys().sorted()
 }

@@ -4,7 +4,7 @@
 // takes an outside region, and tries both waking it and sparing it. So the search is at most 128
 // levels deep, however many transmitters there are.
 import u128
-import ./regions { Regions, max_regions }
+import ./regions { Region, Regions, max_regions }
 
 // What it costs to wake each region. Every weight is positive.
 pub type Weights = [Int; max_regions]
@@ -28,25 +28,75 @@ fn needs_of(coverage: [Regions], targets: Regions) -> List<Need> {
   var needs = List<Need>()
   for target in targets.list() {
     ways = coverage.filter(reached => reached.has(target)).map(way => way.difference(targets))
-    if not ways.is_empty() and not ways.any(way => way.is_empty()) { needs.push(Need { ways }) }
+    if not ways.is_empty() and not ways.any(way => way.is_empty()) {
+      needs.push(Need { ways: without_supersets(ways) })
+    }
   }
 
   needs
 }
 
-// Looks for a way to meet the needs that weighs less, along with `woken`, than the best so far.
-fn Search.explore(edit self, needs: [Need], woken: Regions) {
-  spent = weigh(@weights, woken)
-  if spent >= @best_weight { return }
-
-  tightest = needs.min_by(need => need.ways.size) else {
-    (@best, @best_weight) = (woken, spent)
-    return
+// A way that wakes all that another one does is never the better of the two.
+fn without_supersets(take ways: List<Regions>) -> List<Regions> {
+  ways.sort_by_int(way => way.count())
+  var kept = List<Regions>()
+  for way in ways {
+    if not kept.any(smaller => way.has_all(smaller)) { kept.push(way) }
   }
 
-  region = Regions.only(tightest.ways[0].first() else panic("a need that's met was kept"))
-  @explore(after_waking(needs, region), woken.union(region))
-  if after_sparing(needs, region) is some(rest) { @explore(rest, woken) }
+  kept
+}
+
+// Looks for a way to meet the needs that weighs less, along with `woken`, than the best so far.
+fn Search.explore(edit self, take needs: List<Need>, woken: Regions) {
+  // The bound is higher if the needs with the fewest ways pay their tolls first.
+  needs.sort_by(need => need.ways.size)
+  spent = weigh(@weights, woken)
+  bound = lower_bound(needs, @weights, @best_weight - spent) else return
+  @offer(woken.union(bound.paid))
+
+  // A way costs what's unpaid of its regions on top of the tolls. Each need keeps at least the way
+  // that's all paid for.
+  room = @best_weight - spent - bound.tolls
+  if room <= 0 { return }
+  for edit need in needs { need.ways.retain(way => weigh(bound.unpaid, way) < room) }
+
+  forced = unavoidable(needs)
+  next = if forced.is_empty() { Regions.only(most_wanted(needs, @weights)) } else { forced }
+
+  // allow(may-not-terminate): each level takes at least one of the 128 regions out of every way.
+  @explore(after_waking(needs, next), woken.union(next))
+  if forced.is_empty() { @explore(after_sparing(needs, next), woken) }
+}
+
+fn Search.offer(edit self, spill: Regions) {
+  weight = weigh(@weights, spill)
+  if weight < @best_weight { (@best, @best_weight) = (spill, weight) }
+}
+
+// Returns the regions that some need can't be met without.
+fn unavoidable(needs: [Need]) -> Regions {
+  var forced = Regions {}
+  for need in needs {
+    var common = need.ways[0]
+    for way in need.ways { common = common.intersection(way) }
+    forced = forced.union(common)
+  }
+
+  forced
+}
+
+// Picks the region to branch on: a heavy one that many needs lean on. This only affects speed.
+fn most_wanted(needs: [Need], weights: Weights) -> Region {
+  var demand = [0.0; max_regions]
+  for need in needs {
+    for way in need.ways {
+      share = 1.0 / (F64(need.ways.size) * F64(way.count()))
+      way.each(region => { demand[region] += share * F64(weights[region]) })
+    }
+  }
+
+  demand.find_max_by(score => score) else panic("there are always 128 scores")
 }
 
 fn after_waking(needs: [Need], woken: Regions) -> List<Need> {
@@ -59,16 +109,59 @@ fn after_waking(needs: [Need], woken: Regions) -> List<Need> {
   rest
 }
 
-// Returns none if that leaves a target with no way to be reached.
-fn after_sparing(needs: [Need], spared: Regions) -> List<Need>? {
-  var rest = List<Need>()
-  for need in needs {
-    ways = need.ways.filter(way => not way.has_any(spared))
-    if ways.is_empty() { return none }
-    rest.push(Need { ways })
-  }
-
-  rest
+// The region mustn't be unavoidable, so that each need keeps a way.
+fn after_sparing(needs: [Need], spared: Regions) -> List<Need> {
+  needs.map(need => Need { ways: need.ways.filter(way => not way.has_any(spared)) })
 }
 
-fn weigh(weights: Weights, set: Regions) -> Int { set.list().sum(region => weights[region]) }
+// A lower bound, found by dual ascent. Any set of regions that meets the needs weighs at least
+// `tolls` plus what's `unpaid` of its own regions. `paid` has the regions with nothing left unpaid.
+type Bound { tolls: Int, unpaid: Weights, paid: Regions }
+
+// Charges tolls until the paid regions meet every need. Returns none if the tolls reach `limit`.
+fn lower_bound(needs: [Need], weights: Weights, limit: Int) -> Bound? {
+  var bound = Bound { tolls: 0, unpaid: weights, paid: Regions {} }
+  for need in needs {
+    // allow(may-not-terminate): each toll pays off at least one more of the 128 regions.
+    while bound.gates(need) is some(gates) {
+      bound.charge(gates)
+      if bound.tolls >= limit { return none }
+    }
+  }
+
+  bound
+}
+
+// Returns unpaid regions such that each of the need's ways has one, or none if a way is all paid.
+fn Bound.gates(self, need: Need) -> Regions? {
+  var gates = Regions {}
+  for way in need.ways {
+    if way.has_any(gates) { continue }
+
+    // The region with the most left to pay allows the highest toll.
+    open = way.difference(@paid)
+    var gate = try open.first()
+    open.each(region => if @unpaid[region] > @unpaid[gate] { gate = region })
+    gates = gates.union(Regions.only(gate))
+  }
+
+  gates
+}
+
+// Every answer wakes at least one of the gates, so a toll that comes off all their weights can be
+// counted once.
+fn Bound.charge(edit self, gates: Regions) {
+  var toll = Int.max_value()
+  gates.each(gate => { toll = min(toll, @unpaid[gate]) })
+  @tolls += toll
+  gates.each(gate => {
+    @unpaid[gate] -= toll
+    if @unpaid[gate] == 0 { @paid = @paid.union(Regions.only(gate)) }
+  })
+}
+
+fn weigh(weights: Weights, set: Regions) -> Int {
+  var total = 0
+  set.each(region => { total += weights[region] })
+  total
+}

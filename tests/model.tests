@@ -58,6 +58,23 @@ fn World.least_cost(self) -> Cost {
   least
 }
 
+// Tries every set of outside regions, and so can take many more transmitters than `least_cost`.
+fn World.least_cost_by_regions(self) -> Cost {
+  everyone = List.filled_by(@coverage.size, id => id)
+  unreachable = @unreachable()
+  others = @outside(everyone)
+  spills = everyone.map(id => @outside([id]))
+  var least = @cost(others)
+  for pick in 0..(1 << others.size) {
+    allowed = subset(others, pick)
+    if @cost(allowed) >= least { continue }
+    ids = everyone.filter(id => spills[id].all(region => allowed.has(region)))
+    if @unwarned(ids) == unreachable { least = @cost(allowed) }
+  }
+
+  least
+}
+
 fn World.expect_sound(self, plan: Plan) {
   expect @unwarned(plan.transmitters) == @unreachable()
   expect plan.unreachable.list() == @unreachable()
@@ -106,4 +123,12 @@ test "no list of transmitters does better, where they overlap a lot" (seed: u32)
   plan = world.network().choose(Regions.of(world.targets))
   world.expect_sound(plan)
   expect world.cost(plan.outside.list()) == world.least_cost()
+}
+
+// These are large enough that the bound seldom settles them, and the search has to branch.
+test "no set of outside regions does better, with many transmitters" (seed: u32) {
+  world = random_world(seed, targets: 14, others: 11, transmitters: 60)
+  plan = world.network().choose(Regions.of(world.targets))
+  world.expect_sound(plan)
+  expect world.cost(plan.outside.list()) == world.least_cost_by_regions()
 }

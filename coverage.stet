@@ -31,6 +31,8 @@ pub data Plan {
   outside_people: Int,
   // The targets that no transmitter reaches. They have to be warned some other way.
   unreachable: Regions,
+  // Whether the search stopped at `max_steps`, so that another choice might wake fewer people.
+  was_cut_short: Bool,
 }
 
 pub fn Network.new() -> Network {
@@ -60,7 +62,10 @@ pub fn Network.set_population(edit self, region: Region, people: Population) {
 
 // Picks transmitters that reach every target that can be reached, and wake as few people outside
 // the targets as possible. Among such choices, it's one with the fewest outside regions.
-pub fn Network.choose(self, targets: Regions) -> Plan {
+//
+// That can take exponential time, so a caller with a deadline should give `max_steps`. A plan
+// that's cut short may wake more people than it has to, but all the claims below still hold.
+pub fn Network.choose(self, targets: Regions, max_steps: Size? = none) -> Plan {
   claim cover.all_exist(@coverage, result.transmitters) and cover.is_rising(result.transmitters)
 
   // Every target that can be reached hears the alert, and exactly the others are reported.
@@ -85,8 +90,8 @@ pub fn Network.choose(self, targets: Regions) -> Plan {
       == (hears(@coverage, result.transmitters, region) and not targets.has(region))
   }
 
-  spill = search.lightest_spill(@coverage, targets, @weights())
-  transmitters = cover.build(@coverage, targets, targets.union(spill))
+  found = search.lightest_spill(@coverage, targets, @weights(), max_steps)
+  transmitters = cover.build(@coverage, targets, targets.union(found.spill))
   heard = cover.reach(@coverage, transmitters)
   outside = heard.difference(targets)
   Plan {
@@ -94,6 +99,7 @@ pub fn Network.choose(self, targets: Regions) -> Plan {
     outside,
     outside_people: @people_in(outside),
     unreachable: targets.difference(heard),
+    was_cut_short: found.was_cut_short,
   }
 }
 

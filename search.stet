@@ -13,14 +13,28 @@ pub type Weights = [Int; max_regions]
 // less those that are already woken. A need is met as soon as one of its ways is empty.
 type Need { ways: List<Regions> }
 
-type Search { weights: Weights, best: Regions, best_weight: Int }
+type Search {
+  weights: Weights,
+  best: Regions,
+  best_weight: Int,
+  steps_left: Size?,
+  was_cut_short: Bool = false,
+}
 
-// Every target that can be reached has a transmitter that wakes nothing outside the result.
-pub fn lightest_spill(coverage: [Regions], targets: Regions, weights: Weights) -> Regions {
-  everything = Regions { mask: u128.max_value }.difference(targets)
-  var search = Search { weights, best: everything, best_weight: weigh(weights, everything) }
+// Every target that can be reached has a transmitter that wakes no outside region beyond `spill`.
+// No lighter set would do, unless the search was cut short.
+pub data Found { spill: Regions, was_cut_short: Bool }
+
+pub fn lightest_spill(
+  coverage: [Regions],
+  targets: Regions,
+  weights: Weights,
+  max_steps: Size?,
+) -> Found {
+  best = Regions { mask: u128.max_value }.difference(targets)
+  var search = Search { weights, best, best_weight: weigh(weights, best), steps_left: max_steps }
   search.explore(needs_of(coverage, targets), Regions {})
-  search.best
+  Found { spill: search.best, was_cut_short: search.was_cut_short }
 }
 
 // Leaves out the targets that can't be reached, and those that can be reached for nothing.
@@ -49,6 +63,8 @@ fn without_supersets(take ways: List<Regions>) -> List<Regions> {
 
 // Looks for a way to meet the needs that weighs less, along with `woken`, than the best so far.
 fn Search.explore(edit self, take needs: List<Need>, woken: Regions) {
+  if not @take_step() { return }
+
   // The bound is higher if the needs with the fewest ways pay their tolls first.
   needs.sort_by(need => need.ways.size)
   spent = weigh(@weights, woken)
@@ -67,6 +83,13 @@ fn Search.explore(edit self, take needs: List<Need>, woken: Regions) {
   // allow(may-not-terminate): each level takes at least one of the 128 regions out of every way.
   @explore(after_waking(needs, next), woken.union(next))
   if forced.is_empty() { @explore(after_sparing(needs, next), woken) }
+}
+
+// Returns false if the caller's limit has been reached.
+fn Search.take_step(edit self) -> Bool {
+  left = @steps_left else return true
+  if left == 0 { @was_cut_short = true } else { @steps_left = left - 1 }
+  not @was_cut_short
 }
 
 fn Search.offer(edit self, spill: Regions) {

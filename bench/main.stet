@@ -85,10 +85,31 @@ fn time_rounds(shape: Shape, transmitters: Int, has_populations: Bool) {
   _ = Stdout.flush()  // A slow row shouldn't hold back the ones before it.
 }
 
+// A network that's made to be hard. Half of the regions are targets, and each transmitter reaches
+// one of them and up to four random others.
+fn time_limits() {
+  var rng = random.new(0)
+  var network = Network.new()
+  for id in 0..1_000 {
+    spill = List.filled_by(4, _ => Region(64 + rng.below(64)))
+    _ = network.add_transmitter(Regions.of(spill).union(Regions.only(id % 64)))
+  }
+
+  for max_steps in [1, 100, 10_000, 100_000] {
+    start = Clock.monotonic()
+    plan = network.choose(regions_where(region => region < 64), max_steps)
+    time = Clock.monotonic() - start
+    ending = if plan.was_cut_short { "cut short" } else { "finished" }
+    Console.print("{max_steps} steps: {time}, {plan.outside.count()} regions woken, {ending}")
+  }
+}
+
 fn main() {
   for transmitters in [100, 1_000, 10_000] {
     for shape in Shape.all {
       for has_populations in [false, true] { time_rounds(shape, transmitters, has_populations) }
     }
   }
+
+  time_limits()
 }

@@ -115,6 +115,7 @@ test "no list of transmitters does better, in any world" (drawn: World) {
   world = World { ..drawn, coverage: copy drawn.coverage.first_items(7) }
   plan = world.network().choose(Regions.of(world.targets))
   world.expect_sound(plan)
+  expect not plan.was_cut_short
   expect world.cost(plan.outside.list()) == world.least_cost()
 }
 
@@ -122,6 +123,7 @@ test "no list of transmitters does better, where they overlap a lot" (seed: u32)
   world = random_world(seed, targets: 4, others: 9, transmitters: 8)
   plan = world.network().choose(Regions.of(world.targets))
   world.expect_sound(plan)
+  expect not plan.was_cut_short
   expect world.cost(plan.outside.list()) == world.least_cost()
 }
 
@@ -130,5 +132,28 @@ test "no set of outside regions does better, with many transmitters" (seed: u32)
   world = random_world(seed, targets: 14, others: 11, transmitters: 60)
   plan = world.network().choose(Regions.of(world.targets))
   world.expect_sound(plan)
+  expect not plan.was_cut_short
   expect world.cost(plan.outside.list()) == world.least_cost_by_regions()
+}
+
+test "with a limit, a plan is sound, and is the best unless it says otherwise" (seed: u32) {
+  world = random_world(seed, targets: 14, others: 11, transmitters: 60)
+  least = world.least_cost_by_regions()
+  for max_steps in [0, 1, 2, 3, 5, 8, 13, 1 << 12] {
+    plan = world.network().choose(Regions.of(world.targets), max_steps)
+    world.expect_sound(plan)
+    expect plan.was_cut_short or world.cost(plan.outside.list()) == least
+
+    // A whole search of 11 regions has fewer than 2^12 steps.
+    if max_steps == 1 << 12 { expect not plan.was_cut_short }
+  }
+}
+
+test "a limit ends the search of a network that's too tangled to finish" {
+  // Uneven populations would make it easy.
+  drawn = random_world(1, targets: 64, others: 64, transmitters: 1_000)
+  world = World { ..drawn, populations: Map() }
+  plan = world.network().choose(Regions.of(world.targets), max_steps: 100)
+  expect plan.was_cut_short
+  world.expect_sound(plan)
 }

@@ -35,6 +35,29 @@ pub data Plan {
   was_cut_short: Bool,
 }
 
+// How a proposed list does against the plan. People count first, and then regions. A list can only
+// wake fewer if the plan was cut short.
+pub type Verdict = misses_targets | wakes_more | wakes_as_many | wakes_fewer
+
+pub data Comparison {
+  // What `choose` picks. The other fields are about the proposed list.
+  plan: Plan,
+  verdict: Verdict,
+  // The targets that could be reached, but that the list leaves out.
+  missed: Regions,
+  outside: Regions,
+  outside_people: Int,
+  // The changes that turn the list into the plan, each in rising order.
+  to_add: List<Transmitter>,
+  to_drop: List<Transmitter>,
+}
+
+pub data UnknownTransmitter { number: Int }
+
+UnknownTransmitter is Shown {
+  fn text(self) -> Text { "the network has no transmitter {@number}" }
+}
+
 pub fn Network.new() -> Network {
   claim result.coverage.is_empty() and every people in result.populations { people == 0 }
 
@@ -90,6 +113,8 @@ pub fn Network.choose(self, targets: Regions, max_steps: Size? = none) -> Plan {
       == (hears(@coverage, result.transmitters, region) and not targets.has(region))
   }
 
+  claim result.outside_people == @total_population(result.outside)
+
   found = search.lightest_spill(@coverage, targets, @weights(), max_steps)
   transmitters = cover.build(@coverage, targets, targets.union(found.spill))
   heard = cover.reach(@coverage, transmitters)
@@ -103,9 +128,85 @@ pub fn Network.choose(self, targets: Regions, max_steps: Size? = none) -> Plan {
   }
 }
 
-fn Network.people_in(self, set: Regions) -> Int { set.list().sum(region => @populations[region]) }
+// Sets a caller's list beside the plan that `choose` makes. The list's order and repeats don't
+// matter.
+pub fn Network.compare(
+  self,
+  targets: Regions,
+  proposed: [Transmitter],
+  max_steps: Size? = none,
+) -> Comparison fails UnknownTransmitter {
+  claim fails == any id in proposed { id < 0 or id >= @coverage.size }
+
+  // A list that leaves out a target is never passed as merely better or worse.
+  claim if succeeds {
+    (result.verdict is :misses_targets) == not cover.covers(@coverage, proposed, targets)
+  }
+
+  claim if succeeds {
+    every region: Region {
+      result.missed.has(region)
+        == (targets.has(region)
+          and is_reachable(@coverage, region)
+          and not hears(@coverage, proposed, region))
+    }
+  }
+
+  claim if succeeds {
+    every region: Region {
+      result.outside.has(region) == (hears(@coverage, proposed, region) and not targets.has(region))
+    }
+  }
+
+  claim if succeeds { result.outside_people == @total_population(result.outside) }
+
+  if proposed.first_where(id => id < 0 or id >= @coverage.size) is some(number) {
+    fail UnknownTransmitter { number }
+  }
+
+  plan = @choose(targets, max_steps)
+  heard = cover.reach(@coverage, proposed)
+  missed = targets.difference(plan.unreachable).difference(heard)
+  outside = heard.difference(targets)
+  outside_people = @people_in(outside)
+  Comparison {
+    verdict: judge(
+      missed,
+      (outside_people, outside.count()),
+      (plan.outside_people, plan.outside.count()),
+    ),
+    missed,
+    outside,
+    outside_people,
+    to_add: plan.transmitters.filter(id => not proposed.has(id)),
+    to_drop: cover.in_order(proposed).filter(id => not plan.transmitters.has(id)),
+    plan,
+  }
+}
+
+// Each cost is a number of people and a number of regions.
+fn judge(missed: Regions, proposed_cost: (Int, Int), planned_cost: (Int, Int)) -> Verdict {
+  if not missed.is_empty() { return :misses_targets }
+  if proposed_cost == planned_cost { return :wakes_as_many }
+  if proposed_cost > planned_cost { :wakes_more } else { :wakes_fewer }
+}
+
+fn Network.people_in(self, set: Regions) -> Int {
+  claim result == @total_population(set)
+
+  var people = 0
+  for region in 0..max_regions {
+    if set.has(region) { people += @populations[region] }
+  }
+
+  people
+}
 
 // One person outweighs any number of regions, so the count of regions only breaks ties.
 fn Network.weights(self) -> search.Weights {
   arrays.map(@populations, people => people * (max_regions + 1) + 1)
+}
+
+pub spec fn Network.total_population(self, set: Regions) -> Int {
+  range_list(0, max_regions).sum(region => if set.has(region) { @populations[region] } else { 0 })
 }

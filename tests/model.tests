@@ -157,3 +157,28 @@ test "a limit ends the search of a network that's too tangled to finish" {
   expect plan.was_cut_short
   world.expect_sound(plan)
 }
+
+test "a comparison agrees with the model" (seed: u32, pick: u8) {
+  world = random_world(seed, targets: 3, others: 4, transmitters: 8)
+  proposed = subset(List.filled_by(8, id => id), pick)
+  comparison = world.network().compare(Regions.of(world.targets), proposed.reversed() + proposed)
+  expect comparison.plan == world.network().choose(Regions.of(world.targets))
+
+  missed = world.unwarned(proposed).filter(target => not world.unreachable().has(target))
+  cost = world.cost(world.outside(proposed))
+  expect comparison.missed.list() == missed
+  expect comparison.outside.list() == world.outside(proposed)
+  expect comparison.outside_people == cost.0
+
+  if not missed.is_empty() {
+    expect comparison.verdict == :misses_targets
+  } else if cost == world.least_cost() {
+    expect comparison.verdict == :wakes_as_many
+  } else {
+    expect comparison.verdict == :wakes_more
+  }
+
+  chosen = comparison.plan.transmitters
+  expect comparison.to_add == chosen.filter(id => not proposed.has(id))
+  expect comparison.to_drop == proposed.filter(id => not chosen.has(id))
+}

@@ -182,3 +182,22 @@ test "a comparison agrees with the model" (seed: u32, pick: u8) {
   expect comparison.to_add == chosen.filter(id => not proposed.has(id))
   expect comparison.to_drop == proposed.filter(id => not chosen.has(id))
 }
+
+// No model can search 128 regions. But renumbering sends the search down other paths, so a wrong
+// cut would be likely to show up as a different cost.
+test "at full size, the cost doesn't depend on how things are numbered" (seed: u32) {
+  world = random_world(seed, targets: 30, others: 98, transmitters: 90)
+  mirrored = World {
+    coverage: world.coverage.reversed().map(reached => reached.map(mirror)),
+    targets: world.targets.map(mirror),
+    populations: Map.of_pairs(world.populations.map((region, people) => (mirror(region), people))),
+  }
+
+  plan = world.network().choose(Regions.of(world.targets))
+  mirrored_plan = mirrored.network().choose(Regions.of(mirrored.targets))
+  world.expect_sound(plan)
+  mirrored.expect_sound(mirrored_plan)
+  expect world.cost(plan.outside.list()) == mirrored.cost(mirrored_plan.outside.list())
+}
+
+fn mirror(region: Region) -> Region { 127 - region }

@@ -1,0 +1,64 @@
+// Plans a flood warning for seven counties, and checks the operator's usual list against the plan.
+import coverage { Network, Regions, Transmitter }
+
+// A county's position in this table is its region's number.
+table County | people: Int {
+  alder      | 12_000
+  birch      | 8_500
+  cedar      | 31_000
+  dale       | 4_200
+  elm        | 19_000
+  fen        | 2_700
+  gorge      | 600
+  harbor     | 410_000
+  ivy        | 3_100
+  juniper    | 5_400
+}
+
+// They're added to the network in this order, so a mast's position is its transmitter's number.
+type Mast = ridge | city | mill | ferry | quarry
+
+fn counties_reached(mast: Mast) -> List<County> {
+  match mast {
+    :ridge => [:alder, :birch, :ivy]
+    :city => [:cedar, :dale, :elm, :fen, :harbor]
+    :mill => [:cedar, :dale, :ivy]
+    :ferry => [:elm, :fen, :juniper]
+    :quarry => [:birch, :cedar]
+  }
+}
+
+fn regions_of(counties: [County]) -> Regions { Regions.of(counties.map(county => Int(county))) }
+
+fn county_names(set: Regions) -> Text {
+  set.list().map(region => County.all[region].name).join(", ")
+}
+
+fn mast_names(ids: [Transmitter]) -> Text { ids.map(id => Mast.all[id].name).join(", ") }
+
+fn main() {
+  var network = Network.new()
+  for county in County.all { network.set_population(Int(county), county.people) }
+  for mast in Mast.all {
+    _ = network.add_transmitter(regions_of(counties_reached(mast)))
+  }
+
+  flood = regions_of([:alder, :birch, :cedar, :dale, :elm, :fen, :gorge])
+  plan = network.choose(flood, max_steps: 100_000)
+  Console.print("Switch on: {mast_names(plan.transmitters)}")
+  Console.print("Also woken: {county_names(plan.outside)} ({plan.outside_people} people)")
+  Console.print("Warn some other way: {county_names(plan.unreachable)}")
+  if plan.was_cut_short { Console.print("Another choice might wake fewer people.") }
+
+  usual = network.compare(flood, [Int(Mast.ridge), Int(Mast.city)], max_steps: 100_000)
+  Console.print(match usual.verdict {
+    :misses_targets => "The usual list misses {county_names(usual.missed)}."
+    :wakes_more => "The usual list is worse: it wakes {usual.outside_people} people outside."
+    :wakes_as_many => "The usual list is just as good."
+    :wakes_fewer => "The usual list is better."
+  })
+
+  Console.print(
+    "To match the plan, drop {mast_names(usual.to_drop)} and add {mast_names(usual.to_add)}."
+  )
+}

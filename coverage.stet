@@ -3,7 +3,6 @@
 
 pub module
 
-import arrays
 import ./cover { hears, is_needed, is_reachable }
 import ./regions { max_regions }
 import ./search
@@ -204,7 +203,9 @@ fn Network.people_in(self, set: Regions) -> Int {
 
 // One person outweighs any number of regions, so the count of regions only breaks ties.
 fn Network.weights(self) -> search.Weights {
-  arrays.map(@populations, people => people * (max_regions + 1) + 1)
+  var weights = [0; max_regions]
+  for region, people in @populations { weights[region] = people * (max_regions + 1) + 1 }
+  weights
 }
 
 pub spec fn Network.total_population(self, set: Regions) -> Int {

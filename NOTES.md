@@ -11,3 +11,13 @@
 4. The outside regions that I'm told of are exactly those that hear the alert and aren't targets.
 5. No other way to reach those targets wakes fewer people outside, or as many people in fewer regions.
 6. If my own list leaves out a target that could be reached, I'm told so, however few people it wakes.
+
+Rule 5 is waived only for a plan that says it was cut short, which takes a limit from the caller.
+
+## Other rules
+- A plan has no transmitter to spare, but it needn't have the fewest transmitters.
+- The same network, targets and limit always give the same plan. Of two transmitters with the same coverage, the earlier is used.
+- A target's own population counts for nothing, since it's meant to be woken.
+- Any region from 0 to 127 can be a target. One that no transmitter lists is unreachable, and isn't an error.
+- A population is at least 0 and below 2^48, so that totals can't overflow.
+- The order of a proposed list doesn't matter, and nor do repeats. A spare transmitter only counts against it by whom it wakes.

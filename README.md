@@ -1,2 +1,62 @@
 # coverage
-A Stet package that picks the transmitters for a warning: they reach every target region, and wake as few people outside it as possible.
+A Stet package that picks the transmitters for a warning: they reach every target region, and wake as few people outside it as possible. It holds up to 128 regions, numbered 0 to 127, and any number of transmitters.
+
+Add it to your project with `stet add PATH/TO/THIS/FOLDER alerts/coverage`.
+
+```stet
+import alerts/coverage { Network, Regions }
+
+fn main() {
+  var network = Network.new()
+  _ = network.add_transmitter(Regions.of([0, 4]))  // Transmitters are numbered from 0.
+  _ = network.add_transmitter(Regions.of([1, 4]))
+  city = network.add_transmitter(Regions.of([0, 1, 3]))
+  network.set_population(3, 410_000)  // Populations are optional.
+  network.set_population(4, 3_100)
+
+  flood = Regions.of([0, 1, 2])
+  plan = network.choose(flood, max_steps: 100_000)
+  Console.print("switch on {plan.transmitters}")  // [0, 1]
+  Console.print("also woken: {plan.outside}, {plan.outside_people} people")  // [4], 3100
+  Console.print("warn some other way: {plan.unreachable}")  // [2]
+  if plan.was_cut_short { Console.print("another choice might wake fewer people") }
+
+  usual = network.compare(flood, [city], max_steps: 100_000)
+  Console.print("{usual.verdict}: {usual.outside_people} people")  // wakes_more: 410000
+}
+```
+demo/main.stet is a longer example, with named counties and masts.
+
+| Call | What it does |
+|-|-|
+| `add_transmitter(reached)` | Adds a transmitter, and returns its number. |
+| `set_population(region, people)` | Sets a region's population, which is 0 until then. |
+| `choose(targets)` | Returns the plan that wakes the fewest people outside the targets, and among those, the fewest regions. With no populations, that's just the fewest regions. |
+| `compare(targets, proposed)` | Returns the plan, a verdict on your list (`misses_targets`, `wakes_more`, `wakes_as_many` or `wakes_fewer`), the targets that it misses, whom it wakes, and what to add and drop to match the plan. It fails with `UnknownTransmitter` for a number that isn't in the network. |
+
+A `Regions` is a 128-bit mask, in which bit n is region n. Build one with `Regions.of(list)` or `Regions { mask }`. It has `has`, `list`, `count`, `union`, `intersection` and `difference`, among others. A region or a population that's out of range panics, so check numbers from outside with `Region.of(n)` and `Population.of(n)`, which return none.
+
+## Time
+The search is exact, and the problem is NP-hard, so **give `max_steps` if you have a deadline.** A search that reaches it returns the best that it found, with `was_cut_short` set. That plan may wake more people than it has to, but all that's proved below still holds. There's no limit by default.
+
+bench/main.stet times networks of 128 regions. These are the worst of 20 rounds with 1,000 transmitters.
+
+| Targets | With populations | Without |
+|-|-|-|
+| A storm, or a strip of coast | under 1 ms | under 1 ms |
+| A third of the regions, scattered over the map | 30 ms | 4 s (the median is 0.1 s) |
+
+On a network that's made to be hard, 100,000 steps took 0.7 s and didn't finish. A step takes longer with more transmitters, and so does the sorting before the first step, which at worst is quadratic.
+
+## What's proved
+For every network and every set of targets:
+- Every target that some transmitter can reach is covered by a chosen transmitter.
+- The targets that are reported as unreachable are exactly those that no transmitter reaches.
+- No chosen transmitter can be removed without uncovering a target. Each one exists, and is listed once.
+- The reported outside regions are exactly those that the chosen transmitters reach, less the targets, and `outside_people` is their total population.
+- `compare` says `misses_targets` exactly when your list leaves out a target that could be reached. The targets that it says you miss, your outside regions and their population are exact. It fails exactly when a transmitter doesn't exist.
+
+## What's only tested
+- That the plan wakes as few as possible. Small networks are compared with trying every choice. At 128 regions, the test is that renumbering doesn't change the cost.
+- That the search ends without a panic, and that `max_steps` and `was_cut_short` work as described.
+- The other three verdicts, the lists of what to add and drop, and that `compare` returns the same plan as `choose`.

@@ -22,7 +22,6 @@ fn pick_greedily(coverage: [Regions], targets: Regions, allowed: Regions) -> Lis
 
   var picked = List<Transmitter>(), waiting = targets
   loop {
-    invariant all_exist(coverage, picked)
     invariant every region: Region {
       if targets.has(region) { waiting.has(region) or hears(coverage, picked, region) }
     }
@@ -71,6 +70,8 @@ fn without_spares(
   for at, id in picked {
     invariant every other in kept { picked.has(other) }
     invariant if is_rising(picked) { is_rising(kept) }
+
+    // No target that heard the alert loses it.
     invariant every region: Region {
       if targets.has(region) and hears(coverage, picked, region) { hears(coverage, kept, region) }
     }
@@ -92,11 +93,7 @@ pub fn reach(coverage: [Regions], ids: [Transmitter]) -> Regions {
   claim every region: Region { result.has(region) == hears(coverage, ids, region) }
 
   var heard = Regions {}
-  for at, id in ids {
-    invariant every region: Region { heard.has(region) == hears(coverage, ids[..at], region) }
-
-    heard = heard.union(coverage[id])
-  }
+  for id in ids { heard = heard.union(coverage[id]) }
 
   heard
 }

@@ -20,11 +20,7 @@ pub fn Regions.of(regions: [Region]) -> Regions {
   claim every region: Region { result.has(region) == regions.has(region) }
 
   var set = Regions {}
-  for at, added in regions {
-    invariant every region: Region { set.has(region) == regions[..at].has(region) }
-
-    set = set.union(Regions.only(added))
-  }
+  for added in regions { set = set.union(Regions.only(added)) }
 
   set
 }

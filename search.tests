@@ -1,0 +1,88 @@
+// Tests the limit on steps, by setting `choose` and `compare` beside a search that's run by hand.
+import random
+import ./coverage { Network }
+
+// Each ring has three targets, and each of those can be reached by waking either of two of the
+// ring's three outside regions. The bound is 1 for each ring and the answer is 2, so one step can't
+// settle it. Transmitter 0 reaches everything, and is the one to pick if nothing else is known.
+fn rings(count: Int) -> (Network, Regions) {
+  var network = Network.new(), targets = Regions {}
+  _ = network.add_transmitter(Regions { mask: u128.max_value })
+  for target in 0..3 * count {
+    targets = targets.union(Regions.only(target))
+    neighbor = target - target % 3 + (target + 1) % 3
+    _ = network.add_transmitter(Regions.of([target, 64 + target]))
+    _ = network.add_transmitter(Regions.of([target, 64 + neighbor]))
+  }
+
+  (network, targets)
+}
+
+// Searches a network that has no populations.
+fn search_by_hand(network: Network, targets: Regions, max_steps: Size) -> Search {
+  best = Regions { mask: u128.max_value }.difference(targets)
+  var search = Search {
+    weights: [1; max_regions],
+    best,
+    best_weight: best.count(),
+    steps_left: max_steps,
+  }
+
+  search.explore(needs_of(network.coverage, targets), Regions {})
+  search
+}
+
+fn steps_to_finish(network: Network, targets: Regions) -> Size {
+  plenty = 1_000_000
+  plenty - (search_by_hand(network, targets, plenty).steps_left else panic("it has a limit"))
+}
+
+// The first step finds an answer of two regions, and rules out the third. That makes both of them
+// unavoidable, and the second step sees that there's nothing lighter.
+test "one ring takes two steps" {
+  (network, targets) = rings(1)
+  max_steps = each(0..6)
+  expect network.choose(targets, max_steps).was_cut_short == (max_steps < 2)
+  expect network.compare(targets, [0], max_steps).plan.was_cut_short == (max_steps < 2)
+}
+
+test "a search is cut short if it needs just one step more than the limit" {
+  (network, targets) = rings(each(1..=10))
+  needed = steps_to_finish(network, targets)
+  for max_steps in [1, needed / 2, needed - 1, needed, needed + 1] {
+    plan = network.choose(targets, max_steps)
+    expect plan.was_cut_short == (max_steps < needed)
+    expect network.compare(targets, [0], max_steps).plan == plan
+    if max_steps >= needed { expect plan == network.choose(targets) }
+  }
+}
+
+test "the largest of those searches takes over a thousand steps" {
+  (network, targets) = rings(10)
+  expect steps_to_finish(network, targets) > 1_000
+}
+
+test "a plan that's cut short keeps what its first step found" {
+  (network, targets) = rings(5)
+  expect network.choose(targets, max_steps: 0).outside.count() == 128 - 15
+
+  plan = network.choose(targets, max_steps: each(1, 2, 10))
+  expect plan.was_cut_short and plan.outside.count() == 10
+}
+
+test "a plan that's cut short stays within the best that any of its steps found" (seed: u32) {
+  var rng = random.new(seed), network = Network.new()
+  for id in 0..60 {
+    reached = Regions.of([id % 15, 58 + rng.below(14), 58 + rng.below(14)])
+    _ = network.add_transmitter(reached)
+  }
+
+  targets = Regions.of(List.filled_by(15, region => Region(region)))
+  var fewest = max_regions
+  for max_steps in 0..=steps_to_finish(network, targets) {
+    best = search_by_hand(network, targets, max_steps).best
+    expect best.count() <= fewest
+    fewest = best.count()
+    expect best.has_all(network.choose(targets, max_steps).outside)
+  }
+}

@@ -118,6 +118,14 @@ pub spec fn is_rising(ids: [Transmitter]) -> Bool {
   every at in 1..ids.size { ids[at - 1] < ids[at] }
 }
 
+// This form of the order survives a `filter`.
+pub proof fn rises_throughout(ids: [Transmitter]) {
+  require is_rising(ids)
+  claim every later in 0..ids.size {
+    every at in 0..later { ids[at] < ids[later] }
+  }
+}
+
 pub spec fn reaches(coverage: [Regions], id: Transmitter, region: Region) -> Bool {
   0 <= id < coverage.size and coverage[id].has(region)
 }

@@ -136,6 +136,9 @@ pub fn Network.compare(
   max_steps: Size? = none,
 ) -> Comparison fails UnknownTransmitter {
   claim fails == any id in proposed { id < 0 or id >= @coverage.size }
+  claim if fails unknown {
+    proposed.has(unknown.number) and not (0 <= unknown.number < @coverage.size)
+  }
 
   // A list that leaves out a target is never passed as merely better or worse.
   claim if succeeds {
@@ -158,6 +161,26 @@ pub fn Network.compare(
   }
 
   claim if succeeds { result.outside_people == @total_population(result.outside) }
+  claim if succeeds { result.plan == @choose(targets, max_steps) }
+
+  // A list that reaches the targets is judged by whom it really wakes.
+  claim if succeeds and cover.covers(@coverage, proposed, targets) {
+    (result.verdict is :wakes_more) == @wakes_fewer(targets, result.plan.transmitters, proposed)
+      and (result.verdict is :wakes_fewer)
+        == @wakes_fewer(targets, proposed, result.plan.transmitters)
+  }
+
+  // The changes turn the list into the plan, and none of them is needless.
+  claim if succeeds {
+    cover.is_rising(result.to_add) and cover.is_rising(result.to_drop)
+  }
+
+  claim if succeeds {
+    every id: Transmitter {
+      result.to_add.has(id) == (result.plan.transmitters.has(id) and not proposed.has(id))
+        and result.to_drop.has(id) == (proposed.has(id) and not result.plan.transmitters.has(id))
+    }
+  }
 
   if proposed.first_where(id => id < 0 or id >= @coverage.size) is some(number) {
     fail UnknownTransmitter { number }
@@ -168,6 +191,10 @@ pub fn Network.compare(
   missed = targets.difference(plan.unreachable).difference(heard)
   outside = heard.difference(targets)
   outside_people = @people_in(outside)
+  proof cover.rises_throughout(plan.transmitters)
+  proof cover.rises_throughout(cover.in_order(proposed))
+  proof @counts_the_woken(targets, proposed, outside)
+  proof @counts_the_woken(targets, plan.transmitters, plan.outside)
   Comparison {
     verdict: judge(
       missed,
@@ -210,4 +237,37 @@ fn Network.weights(self) -> search.Weights {
 
 pub spec fn Network.total_population(self, set: Regions) -> Int {
   range_list(0, max_regions).sum(region => if set.has(region) { @populations[region] } else { 0 })
+}
+
+// Whether one list wakes fewer people outside the targets than another, or as many in fewer
+// regions.
+pub spec fn Network.wakes_fewer(
+  self,
+  targets: Regions,
+  ids: [Transmitter],
+  others: [Transmitter],
+) -> Bool {
+  people = @people_woken(targets, ids)
+  other_people = @people_woken(targets, others)
+  people < other_people
+    or (people == other_people and @regions_woken(targets, ids) < @regions_woken(targets, others))
+}
+
+pub spec fn Network.people_woken(self, targets: Regions, ids: [Transmitter]) -> Int {
+  range_list(0, max_regions)
+    .sum(region => if @wakes(targets, ids, region) { @populations[region] } else { 0 })
+}
+
+pub spec fn Network.regions_woken(self, targets: Regions, ids: [Transmitter]) -> Int {
+  range_list(0, max_regions).count(region => @wakes(targets, ids, region))
+}
+
+pub spec fn Network.wakes(self, targets: Regions, ids: [Transmitter], region: Region) -> Bool {
+  hears(@coverage, ids, region) and not targets.has(region)
+}
+
+proof fn Network.counts_the_woken(self, targets: Regions, ids: [Transmitter], outside: Regions) {
+  require every region: Region { outside.has(region) == @wakes(targets, ids, region) }
+  claim @people_woken(targets, ids) == @total_population(outside)
+  claim @regions_woken(targets, ids) == outside.count()
 }

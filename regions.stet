@@ -51,7 +51,23 @@ pub fn Regions.is_empty(self) -> Bool {
   @mask == u128.zero
 }
 
-pub fn Regions.count(self) -> Int { @mask.count_ones() }
+pub fn Regions.count(self) -> Int {
+  claim result == range_list(0, max_regions).count(region => @has(region))
+
+  proof counts_bits(@mask.low)
+  proof counts_bits(@mask.high)
+  prove every end in 0..=max_regions {
+    range_list(0, end).count(region => @has(region))
+      == range_list(0, min(end, 64)).count(bit => has_bit(@mask.low, bit))
+        + range_list(0, max(end - 64, 0)).count(bit => has_bit(@mask.high, bit))
+  }
+
+  @mask.count_ones()
+}
+
+proof fn counts_bits(word: u64) {
+  claim word.count_ones() == range_list(0, 64).count(bit => has_bit(word, bit))
+}
 
 pub fn Regions.union(self, other: Regions) -> Regions {
   claim every region: Region { result.has(region) == (@has(region) or other.has(region)) }

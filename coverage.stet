@@ -6,6 +6,7 @@ pub module
 import ./cover { hears, is_needed, is_reachable }
 import ./regions { max_regions }
 import ./search
+import ./weights { Weights }
 
 pub type Region = regions.Region
 pub type Regions = regions.Regions
@@ -229,8 +230,8 @@ fn Network.people_in(self, set: Regions) -> Int {
 }
 
 // One person outweighs any number of regions, so the count of regions only breaks ties.
-fn Network.weights(self) -> search.Weights {
-  var weights = [0; max_regions]
+fn Network.weights(self) -> Weights {
+  var weights: Weights = [0; max_regions]
   for region, people in @populations { weights[region] = people * (max_regions + 1) + 1 }
   weights
 }

@@ -115,14 +115,30 @@ pub fn Regions.list(self) -> List<Region> {
 
 // Visits the regions in rising order. Unlike `list`, it doesn't allocate, or look at the others.
 pub inline fn Regions.each(self, visit: fn(Region)) {
-  var low = @mask.low, high = @mask.high
-  while low != 0 {
-    visit(low.trailing_zeros())
-    low &= low - 1
+  var rest = self
+  while rest.pop_first() is some(region) { visit(region) }
+}
+
+// Removes the region with the lowest number. Unlike `each`, this lets a loop's invariant say which
+// regions are still to come.
+internal inline fn Regions.pop_first(edit self) -> Region? {
+  claim if result is some(first) {
+    (old self).has(first)
+      and @count() == (old self).count() - 1
+      and every region: Region { @has(region) == ((old self).has(region) and region != first) }
+  } else {
+    self == old self and @is_empty()
   }
 
-  while high != 0 {
-    visit(64 + high.trailing_zeros())
-    high &= high - 1
+  if @mask.low != 0 {
+    first = @mask.low.trailing_zeros()
+    @mask.low &= @mask.low - 1
+    first
+  } else if @mask.high != 0 {
+    first = 64 + @mask.high.trailing_zeros()
+    @mask.high &= @mask.high - 1
+    first
+  } else {
+    none
   }
 }

@@ -5,9 +5,7 @@
 // levels deep, however many transmitters there are.
 import u128
 import ./regions { Region, Regions, max_regions }
-
-// What it costs to wake each region. Every weight is positive.
-pub type Weights = [Int; max_regions]
+import ./weights { TotalWeight, Weights, weigh, weight_of }
 
 // The ways to reach one target. Each is the set of outside regions that a transmitter would wake,
 // less those that are already woken. A need is met as soon as one of its ways is empty.
@@ -16,7 +14,7 @@ type Need { ways: List<Regions> }
 type Search {
   weights: Weights,
   best: Regions,
-  best_weight: Int,
+  best_weight: TotalWeight,
   steps_left: Size?,
   was_cut_short: Bool = false,
 }
@@ -181,10 +179,4 @@ fn Bound.charge(edit self, gates: Regions) {
     @unpaid[gate] -= toll
     if @unpaid[gate] == 0 { @paid = @paid.union(Regions.only(gate)) }
   })
-}
-
-fn weigh(weights: Weights, set: Regions) -> Int {
-  var total = 0
-  set.each(region => { total += weights[region] })
-  total
 }

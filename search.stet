@@ -5,7 +5,9 @@
 // levels deep, however many transmitters there are.
 import u128
 import ./regions { Region, Regions, max_regions }
-import ./weights { TotalWeight, Weights, weigh, weight_of }
+import ./weights {
+  TotalWeight, Weights, least_weight, more_weighs_more, pays_toll, weigh, weight_of,
+}
 
 // The ways to reach one target. Each is the set of outside regions that a transmitter would wake,
 // less those that are already woken. A need is met as soon as one of its ways is empty.
@@ -139,12 +141,46 @@ fn after_sparing(needs: [Need], spared: Regions) -> List<Need> {
 // `tolls` plus what's `unpaid` of its own regions. `paid` has the regions with nothing left unpaid.
 type Bound { tolls: Int, unpaid: Weights, paid: Regions }
 
+spec fn Bound.holds(self, needs: [Need], weights: Weights) -> Bool {
+  every spill: Regions {
+    if meets_all(spill, needs) {
+      @tolls + weight_of(@unpaid, spill) <= weight_of(weights, spill)
+    }
+  }
+}
+
+spec fn Bound.is_paid_off(self) -> Bool {
+  every region: Region {
+    if @paid.has(region) { @unpaid[region] == 0 }
+  }
+}
+
 // Charges tolls until the paid regions meet every need. Returns none if the tolls reach `limit`.
 fn lower_bound(needs: [Need], weights: Weights, limit: Int) -> Bound? {
+  claim if result is some(bound) {
+    bound.holds(needs, weights) and bound.is_paid_off() and meets_all(bound.paid, needs)
+  } else {
+    every spill: Regions {
+      if meets_all(spill, needs) { limit <= weight_of(weights, spill) }
+    }
+  }
+
   var bound = Bound { tolls: 0, unpaid: weights, paid: Regions {} }
-  for need in needs {
+  for at, need in needs {
+    invariant bound.holds(needs, weights)
+      and bound.is_paid_off()
+      and meets_all(bound.paid, needs[..at])
+
     // allow(may-not-terminate): each toll pays off at least one more of the 128 regions.
     while bound.gates(need) is some(gates) {
+      invariant bound.holds(needs, weights)
+        and bound.is_paid_off()
+        and meets_all(bound.paid, needs[..at])
+
+      prove every spill: Regions {
+        if meets_all(spill, needs) { spill.has_any(gates) }
+      }
+
       bound.charge(gates)
       if bound.tolls >= limit { return none }
     }
@@ -155,14 +191,27 @@ fn lower_bound(needs: [Need], weights: Weights, limit: Int) -> Bound? {
 
 // Returns unpaid regions such that each of the need's ways has one, or none if a way is all paid.
 fn Bound.gates(self, need: Need) -> Regions? {
+  claim if result is some(gates) {
+    not @paid.has_any(gates) and every way in need.ways { way.has_any(gates) }
+  } else {
+    meets(@paid, need)
+  }
+
   var gates = Regions {}
-  for way in need.ways {
+  for at, way in need.ways {
+    invariant not @paid.has_any(gates) and every done in need.ways[..at] { done.has_any(gates) }
+
     if way.has_any(gates) { continue }
 
     // The region with the most left to pay allows the highest toll.
-    open = way.difference(@paid)
-    var gate = try open.first()
-    open.each(region => if @unpaid[region] > @unpaid[gate] { gate = region })
+    var open = way.difference(@paid)
+    var gate = try open.pop_first()
+    while open.pop_first() is some(region) {
+      invariant way.has(gate) and not @paid.has(gate) and way.difference(@paid).has_all(open)
+
+      if @unpaid[region] > @unpaid[gate] { gate = region }
+    }
+
     gates = gates.union(Regions.only(gate))
   }
 
@@ -172,11 +221,49 @@ fn Bound.gates(self, need: Need) -> Regions? {
 // Every answer wakes at least one of the gates, so a toll that comes off all their weights can be
 // counted once.
 fn Bound.charge(edit self, gates: Regions) {
-  var toll = Int.max_value()
-  gates.each(gate => { toll = min(toll, @unpaid[gate]) })
+  proved require @is_paid_off()
+  claim @is_paid_off() and @paid.has_all(old @paid)
+  claim if not gates.is_empty() { @paid.has_any(gates) }
+  claim every spill: Regions {
+    if spill.has_any(gates) {
+      @tolls + weight_of(@unpaid, spill) <= old @tolls + weight_of(old @unpaid, spill)
+    }
+  }
+
+  toll = least_weight(@unpaid, gates)
   @tolls += toll
-  gates.each(gate => {
+  var rest = gates
+  while rest.pop_first() is some(gate) {
+    invariant gates.has_all(rest)
+    invariant every region: Region {
+      if gates.has(region) and not rest.has(region) {
+        @unpaid[region] == (old @unpaid)[region] - toll
+          and @paid.has(region) == ((old @paid).has(region) or @unpaid[region] == 0)
+      } else {
+        @unpaid[region] == (old @unpaid)[region] and @paid.has(region) == (old @paid).has(region)
+      }
+    }
+
     @unpaid[gate] -= toll
     if @unpaid[gate] == 0 { @paid = @paid.union(Regions.only(gate)) }
-  })
+  }
+
+  prove every spill: Regions {
+    if spill.has_any(gates) {
+      weight_of(@unpaid, spill) + toll <= weight_of(old @unpaid, spill)
+    }
+  } by {
+    if spill.intersection(gates).first() is some(gate) {
+      pays_toll(old @unpaid, @unpaid, gate, toll, spill)
+    }
+  }
+}
+
+// Whether waking these regions is enough for the need.
+spec fn meets(spill: Regions, need: Need) -> Bool {
+  any way in need.ways { spill.has_all(way) }
+}
+
+spec fn meets_all(spill: Regions, needs: [Need]) -> Bool {
+  every need in needs { meets(spill, need) }
 }

@@ -21,6 +21,30 @@ pub fn weigh(weights: Weights, set: Regions) -> TotalWeight {
   total
 }
 
+// Returns the weight of the set's lightest region.
+pub fn least_weight(weights: Weights, set: Regions) -> Weight {
+  claim every region: Region {
+    if set.has(region) { result <= weights[region] }
+  }
+
+  claim set.is_empty() or any region: Region { set.has(region) and result == weights[region] }
+
+  var least = max_weight, rest = set
+  while rest.pop_first() is some(region) {
+    invariant set.has_all(rest)
+    invariant every done: Region {
+      if set.has(done) and not rest.has(done) { least <= weights[done] }
+    }
+
+    invariant (least == max_weight and rest == set)
+      or any done: Region { set.has(done) and least == weights[done] }
+
+    least = min(least, weights[region])
+  }
+
+  least
+}
+
 pub spec fn weight_of(weights: Weights, set: Regions) -> Int {
   claim 0 <= result <= max_regions * max_weight
 
@@ -32,4 +56,35 @@ pub spec fn weight_of(weights: Weights, set: Regions) -> Int {
   )
 
   range_list(0, max_regions).sum(region => if set.has(region) { weights[region] } else { 0 })
+}
+
+pub proof fn more_weighs_more(weights: Weights, set: Regions, part: Regions) {
+  require set.has_all(part)
+  claim weight_of(weights, part) <= weight_of(weights, set)
+}
+
+// A toll that comes off every gate's weight comes off any set that has a gate.
+pub proof fn pays_toll(before: Weights, after: Weights, gate: Region, toll: Int, set: Regions) {
+  require every region: Region { after[region] <= before[region] }
+  require set.has(gate) and after[gate] == before[gate] - toll
+  claim weight_of(after, set) + toll <= weight_of(before, set)
+
+  rest = set.difference(Regions.only(gate))
+  takes_out(before, set, gate)
+  takes_out(after, set, gate)
+  prove weight_of(after, rest) <= weight_of(before, rest)
+}
+
+proof fn takes_out(weights: Weights, set: Regions, region: Region) {
+  require set.has(region)
+
+  spec rest = set.difference(Regions.only(region))
+  claim weight_of(weights, set) == weight_of(weights, rest) + weights[region]
+
+  sum_differs_at(
+    range_list(0, max_regions),
+    region,
+    each => if set.has(each) { weights[each] } else { 0 },
+    each => if rest.has(each) { weights[each] } else { 0 },
+  )
 }

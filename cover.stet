@@ -157,3 +157,16 @@ pub spec fn is_needed(
       and every other in ids { other == id or not reaches(coverage, other, region) }
   }
 }
+
+// Whether the region can be reached without waking any beyond `allowed`.
+pub spec fn is_reachable_within(coverage: [Regions], allowed: Regions, region: Region) -> Bool {
+  any reached in coverage { reached.has(region) and allowed.has_all(reached) }
+}
+
+pub spec fn is_enough(coverage: [Regions], targets: Regions, allowed: Regions) -> Bool {
+  every region: Region {
+    if targets.has(region) and is_reachable(coverage, region) {
+      is_reachable_within(coverage, allowed, region)
+    }
+  }
+}

@@ -4,9 +4,10 @@
 // takes an outside region, and tries both waking it and sparing it. So the search is at most 128
 // levels deep, however many transmitters there are.
 import u128
+import ./cover { is_enough, is_reachable, is_reachable_within }
 import ./regions { Region, Regions, max_regions }
 import ./weights {
-  TotalWeight, Weights, least_weight, more_weighs_more, pays_toll, weigh, weight_of,
+  TotalWeight, Weights, joins, least_weight, more_weighs_more, pays_toll, splits, weigh, weight_of,
 }
 
 // The ways to reach one target. Each is the set of outside regions that a transmitter would wake,
@@ -20,6 +21,7 @@ type Search {
   steps_left: Size?,
   was_cut_short: Bool = false,
 }
+  claim @best_weight == weight_of(@weights, @best)
 
 // Every target that can be reached has a transmitter that wakes no outside region beyond `spill`.
 // No lighter set would do, unless the search was cut short.
@@ -31,6 +33,17 @@ pub fn lightest_spill(
   weights: Weights,
   max_steps: Size?,
 ) -> Found {
+  claim is_enough(coverage, targets, targets.union(result.spill))
+  claim if not result.was_cut_short {
+    every rival: Regions {
+      if is_enough(coverage, targets, targets.union(rival)) {
+        weight_of(weights, result.spill) <= weight_of(weights, rival)
+      }
+    }
+  }
+
+  claim if max_steps is none { not result.was_cut_short }
+
   best = Regions { mask: u128.max_value }.difference(targets)
   var search = Search { weights, best, best_weight: weigh(weights, best), steps_left: max_steps }
   search.explore(needs_of(coverage, targets), Regions {})
@@ -39,9 +52,22 @@ pub fn lightest_spill(
 
 // Leaves out the targets that can't be reached, and those that can be reached for nothing.
 fn needs_of(coverage: [Regions], targets: Regions) -> List<Need> {
+  claim every spill: Regions {
+    meets_all(spill, result) == is_enough(coverage, targets, targets.union(spill))
+  }
+
   var needs = List<Need>()
-  for target in targets.list() {
-    ways = coverage.filter(reached => reached.has(target)).map(way => way.difference(targets))
+  listed = targets.list()
+  for at, target in listed {
+    invariant every spill: Regions {
+      meets_all(spill, needs) == every done in listed[..at] {
+        if is_reachable(coverage, done) {
+          is_reachable_within(coverage, targets.union(spill), done)
+        }
+      }
+    }
+
+    ways = ways_to(coverage, targets, target)
     if not ways.is_empty() and not ways.any(way => way.is_empty()) {
       needs.push(Need { ways: without_supersets(ways) })
     }
@@ -50,11 +76,24 @@ fn needs_of(coverage: [Regions], targets: Regions) -> List<Need> {
   needs
 }
 
+fn ways_to(coverage: [Regions], targets: Regions, target: Region) -> List<Regions> {
+  claim result.is_empty() == not is_reachable(coverage, target)
+  claim every spill: Regions {
+    has_way(spill, result) == is_reachable_within(coverage, targets.union(spill), target)
+  }
+
+  coverage.filter(reached => reached.has(target)).map(way => way.difference(targets))
+}
+
 // A way that wakes all that another one does is never the better of the two.
 fn without_supersets(take ways: List<Regions>) -> List<Regions> {
+  claim every spill: Regions { has_way(spill, result) == has_way(spill, old ways) }
+
   ways.sort_by_int(way => way.count())
   var kept = List<Regions>()
-  for way in ways {
+  for at, way in ways {
+    invariant every spill: Regions { has_way(spill, kept) == has_way(spill, ways[..at]) }
+
     if not kept.any(smaller => way.has_all(smaller)) { kept.push(way) }
   }
 
@@ -63,25 +102,69 @@ fn without_supersets(take ways: List<Regions>) -> List<Regions> {
 
 // Looks for a way to meet the needs that weighs less, along with `woken`, than the best so far.
 fn Search.explore(edit self, take needs: List<Need>, woken: Regions) {
+  claim @weights == old @weights and @best_weight <= old @best_weight
+  claim if old @was_cut_short { @was_cut_short }
+  claim if old @steps_left is none { @steps_left is none and @was_cut_short == old @was_cut_short }
+
+  // A new best is a real answer.
+  claim @best == old @best or (@best.has_all(woken) and meets_all(@best, old needs))
+
+  // Nothing lighter was passed over.
+  claim if not @was_cut_short {
+    every spill: Regions {
+      if meets_all(spill, old needs) {
+        @best_weight <= weight_of(@weights, woken) + weight_of(@weights, spill)
+      }
+    }
+  }
+
   if not @take_step() { return }
 
   // The bound is higher if the needs with the fewest ways pay their tolls first.
   needs.sort_by(need => need.ways.size)
+  prove every spill: Regions { meets_all(spill, needs) == meets_all(spill, old needs) }
   spent = weigh(@weights, woken)
   bound = lower_bound(needs, @weights, @best_weight - spent) else return
   @offer(woken.union(bound.paid))
+  prove meets_all(woken.union(bound.paid), needs)
 
   // A way costs what's unpaid of its regions on top of the tolls. Each need keeps at least the way
   // that's all paid for.
   room = @best_weight - spent - bound.tolls
   if room <= 0 { return }
-  for edit need in needs { need.ways.retain(way => weigh(bound.unpaid, way) < room) }
+  keep_ways_under(edit needs, bound.unpaid, room)
+  prove every spill: Regions {
+    if meets_all(spill, needs) { meets_all(spill, old needs) }
+  }
+
+  prove every spill: Regions {
+    if meets_all(spill, old needs) and spent + weight_of(@weights, spill) < @best_weight {
+      meets_all(spill, needs)
+    }
+  }
 
   forced = unavoidable(needs)
   next = if forced.is_empty() { Regions.only(most_wanted(needs, @weights)) } else { forced }
+  prove every spill: Regions {
+    if meets_all(spill, needs) {
+      spill.has_all(next) or (forced.is_empty() and not spill.has_any(next))
+    }
+  }
+
+  rest = after_waking(needs, next)
 
   // allow(may-not-terminate): each level takes at least one of the 128 regions out of every way.
-  @explore(after_waking(needs, next), woken.union(next))
+  @explore(rest, woken.union(next))
+  proof joins(@weights, woken, next)
+  prove every spill: Regions {
+    if not @was_cut_short and meets_all(spill, needs) and spill.has_all(next) {
+      @best_weight <= spent + weight_of(@weights, spill)
+    }
+  } by {
+    splits(@weights, spill, next)
+  }
+
+  prove @best == old @best or (@best.has_all(woken) and meets_all(@best, old needs))
   if forced.is_empty() { @explore(after_sparing(needs, next), woken) }
 }
 
@@ -97,12 +180,34 @@ fn Search.offer(edit self, spill: Regions) {
   if weight < @best_weight { (@best, @best_weight) = (spill, weight) }
 }
 
+// Drops the ways that weigh `room` or more.
+fn keep_ways_under(edit needs: List<Need>, weights: Weights, room: Int) {
+  claim every spill: Regions {
+    if meets_all(spill, needs) { meets_all(spill, old needs) }
+  }
+
+  claim every spill: Regions {
+    if meets_all(spill, old needs) and weight_of(weights, spill) < room { meets_all(spill, needs) }
+  }
+
+  for edit need in needs { need.ways.retain(way => weigh(weights, way) < room) }
+}
+
 // Returns the regions that some need can't be met without.
 fn unavoidable(needs: [Need]) -> Regions {
+  claim every region: Region {
+    result.has(region) == any need in needs { depends_on(need, region) }
+  }
+
   var forced = Regions {}
-  for need in needs {
+  for at, need in needs {
+    invariant every region: Region {
+      forced.has(region) == any done in needs[..at] { depends_on(done, region) }
+    }
+
     var common = need.ways[0]
     for way in need.ways { common = common.intersection(way) }
+    prove every region: Region { common.has(region) == depends_on(need, region) }
     forced = forced.union(common)
   }
 
@@ -123,8 +228,24 @@ fn most_wanted(needs: [Need], weights: Weights) -> Region {
 }
 
 fn after_waking(needs: [Need], woken: Regions) -> List<Need> {
+  claim every spill: Regions {
+    if meets_all(spill, needs) { meets_all(spill.difference(woken), result) }
+  }
+
+  claim every spill: Regions {
+    if spill.has_all(woken) and meets_all(spill, result) { meets_all(spill, needs) }
+  }
+
   var rest = List<Need>()
-  for need in needs {
+  for at, need in needs {
+    invariant every spill: Regions {
+      if meets_all(spill, needs) { meets_all(spill.difference(woken), rest) }
+    }
+
+    invariant every spill: Regions {
+      if spill.has_all(woken) and meets_all(spill, rest) { meets_all(spill, needs[..at]) }
+    }
+
     if need.ways.any(way => woken.has_all(way)) { continue }
     rest.push(Need { ways: need.ways.map(way => way.difference(woken)) })
   }
@@ -134,6 +255,14 @@ fn after_waking(needs: [Need], woken: Regions) -> List<Need> {
 
 // The region mustn't be unavoidable, so that each need keeps a way.
 fn after_sparing(needs: [Need], spared: Regions) -> List<Need> {
+  claim every spill: Regions {
+    if meets_all(spill, result) { meets_all(spill, needs) }
+  }
+
+  claim every spill: Regions {
+    if meets_all(spill, needs) and not spill.has_any(spared) { meets_all(spill, result) }
+  }
+
   needs.map(need => Need { ways: need.ways.filter(way => not way.has_any(spared)) })
 }
 
@@ -194,7 +323,7 @@ fn Bound.gates(self, need: Need) -> Regions? {
   claim if result is some(gates) {
     not @paid.has_any(gates) and every way in need.ways { way.has_any(gates) }
   } else {
-    meets(@paid, need)
+    has_way(@paid, need.ways)
   }
 
   var gates = Regions {}
@@ -259,11 +388,15 @@ fn Bound.charge(edit self, gates: Regions) {
   }
 }
 
-// Whether waking these regions is enough for the need.
-spec fn meets(spill: Regions, need: Need) -> Bool {
-  any way in need.ways { spill.has_all(way) }
+// Whether waking these regions opens one of the ways.
+spec fn has_way(spill: Regions, ways: [Regions]) -> Bool {
+  any way in ways { spill.has_all(way) }
 }
 
 spec fn meets_all(spill: Regions, needs: [Need]) -> Bool {
-  every need in needs { meets(spill, need) }
+  every need in needs { has_way(spill, need.ways) }
+}
+
+spec fn depends_on(need: Need, region: Region) -> Bool {
+  every way in need.ways { way.has(region) }
 }

@@ -88,3 +88,13 @@ proof fn takes_out(weights: Weights, set: Regions, region: Region) {
     each => if rest.has(each) { weights[each] } else { 0 },
   )
 }
+
+pub proof fn splits(weights: Weights, set: Regions, part: Regions) {
+  require set.has_all(part)
+  claim weight_of(weights, set)
+    == weight_of(weights, part) + weight_of(weights, set.difference(part))
+}
+
+pub proof fn joins(weights: Weights, set: Regions, other: Regions) {
+  claim weight_of(weights, set.union(other)) <= weight_of(weights, set) + weight_of(weights, other)
+}

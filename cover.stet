@@ -7,11 +7,13 @@ import ./regions { Region, Regions }
 pub type Transmitter = Int
 
 // Returns the transmitters in rising order. One that reaches beyond `allowed` is only used for a
-// target that has no other, so the claims hold whatever the search puts in `allowed`.
+// target that has no other, so the targets are covered whatever the search puts in `allowed`.
 pub fn build(coverage: [Regions], targets: Regions, allowed: Regions) -> List<Transmitter> {
   claim all_exist(coverage, result) and is_rising(result)
   claim covers(coverage, result, targets)
   claim every id in result { is_needed(coverage, result, targets, id) }
+  claim if is_enough(coverage, targets, allowed) { stay_within(coverage, result, allowed) }
+  claim every id in result { is_first_of_its_kind(coverage, id) }
 
   without_spares(coverage, in_order(pick_greedily(coverage, targets, allowed)), targets)
 }
@@ -19,9 +21,14 @@ pub fn build(coverage: [Regions], targets: Regions, allowed: Regions) -> List<Tr
 // Keeps adding the transmitter that reaches the most targets that are still waiting.
 fn pick_greedily(coverage: [Regions], targets: Regions, allowed: Regions) -> List<Transmitter> {
   claim all_exist(coverage, result) and covers(coverage, result, targets)
+  claim if is_enough(coverage, targets, allowed) { stay_within(coverage, result, allowed) }
+  claim every id in result { is_first_of_its_kind(coverage, id) }
 
   var picked = List<Transmitter>(), waiting = targets
   loop {
+    invariant targets.has_all(waiting)
+    invariant if is_enough(coverage, targets, allowed) { stay_within(coverage, picked, allowed) }
+    invariant every id in picked { is_first_of_its_kind(coverage, id) }
     invariant every region: Region {
       if targets.has(region) { waiting.has(region) or hears(coverage, picked, region) }
     }
@@ -40,8 +47,30 @@ fn most_useful(coverage: [Regions], waiting: Regions, allowed: Regions) -> Trans
     every reached in coverage { not reached.has_any(waiting) }
   }
 
+  claim if result is some(id) {
+    is_first_of_its_kind(coverage, id)
+      and (allowed.has_all(coverage[id]) or every reached in coverage {
+        not (reached.has_any(waiting) and allowed.has_all(reached))
+      })
+  }
+
   var best: Transmitter? = none, best_merit = (false, 0)
   for id, reached in coverage {
+    invariant if best is some(leader) {
+      0 <= leader < id
+        and coverage[leader].has_any(waiting)
+        and is_first_of_its_kind(coverage, leader)
+        and best_merit
+          == (allowed.has_all(coverage[leader]), coverage[leader].intersection(waiting).count())
+    }
+
+    invariant every done in coverage[..id] {
+      if done.has_any(waiting) {
+        best is not none
+          and (allowed.has_all(done), done.intersection(waiting).count()) <= best_merit
+      }
+    }
+
     if not reached.has_any(waiting) { continue }
     merit = (allowed.has_all(reached), reached.intersection(waiting).count())
     if best is none or merit > best_merit { (best, best_merit) = (id, merit) }
@@ -58,7 +87,7 @@ fn without_spares(
   targets: Regions,
 ) -> List<Transmitter> {
   require all_exist(coverage, picked)
-  claim all_exist(coverage, result)
+  claim all_exist(coverage, result) and every id in result { picked.has(id) }
   claim if is_rising(picked) { is_rising(result) }
   claim every region: Region {
     if targets.has(region) and hears(coverage, picked, region) { hears(coverage, result, region) }
@@ -169,4 +198,13 @@ pub spec fn is_enough(coverage: [Regions], targets: Regions, allowed: Regions) -
       is_reachable_within(coverage, allowed, region)
     }
   }
+}
+
+pub spec fn stay_within(coverage: [Regions], ids: [Transmitter], allowed: Regions) -> Bool {
+  every id in ids { 0 <= id < coverage.size and allowed.has_all(coverage[id]) }
+}
+
+// Whether no earlier transmitter has the same coverage.
+pub spec fn is_first_of_its_kind(coverage: [Regions], id: Transmitter) -> Bool {
+  0 <= id < coverage.size and every earlier in 0..id { coverage[earlier] != coverage[id] }
 }

@@ -6,7 +6,7 @@ pub module
 import ./cover { hears, is_needed, is_reachable }
 import ./regions { max_regions }
 import ./search
-import ./weights { Weights }
+import ./weights { Weights, more_weighs_more, weight_of }
 
 pub type Region = regions.Region
 pub type Regions = regions.Regions
@@ -87,7 +87,7 @@ pub fn Network.set_population(edit self, region: Region, people: Population) {
 // the targets as possible. Among such choices, it's one with the fewest outside regions.
 //
 // That can take exponential time, so a caller with a deadline should give `max_steps`. A plan
-// that's cut short may wake more people than it has to, but all the claims below still hold.
+// that's cut short may wake more people than it has to, but the other claims below still hold.
 pub fn Network.choose(self, targets: Regions, max_steps: Size? = none) -> Plan {
   claim cover.all_exist(@coverage, result.transmitters) and cover.is_rising(result.transmitters)
 
@@ -115,10 +115,39 @@ pub fn Network.choose(self, targets: Regions, max_steps: Size? = none) -> Plan {
 
   claim result.outside_people == @total_population(result.outside)
 
-  found = search.lightest_spill(@coverage, targets, @weights(), max_steps)
+  // No other list that reaches those targets wakes fewer people, or as many in fewer regions.
+  claim if not result.was_cut_short {
+    every rival: List<Transmitter> {
+      if cover.all_exist(@coverage, rival) and cover.covers(@coverage, rival, targets) {
+        not @wakes_fewer(targets, rival, result.transmitters)
+      }
+    }
+  }
+
+  claim if max_steps is none { not result.was_cut_short }
+
+  // Of two transmitters with the same coverage, the earlier is used.
+  claim every id in result.transmitters { cover.is_first_of_its_kind(@coverage, id) }
+
+  weights = @weights()
+  found = search.lightest_spill(@coverage, targets, weights, max_steps)
   transmitters = cover.build(@coverage, targets, targets.union(found.spill))
   heard = cover.reach(@coverage, transmitters)
   outside = heard.difference(targets)
+  proof more_weighs_more(weights, found.spill, outside)
+  prove every rival: List<Transmitter> {
+    if not found.was_cut_short
+        and cover.all_exist(@coverage, rival)
+        and cover.covers(@coverage, rival, targets) {
+      not @wakes_fewer(targets, rival, transmitters)
+    }
+  } by {
+    spill = cover.reach(@coverage, rival).difference(targets)
+    prove cover.is_enough(@coverage, targets, targets.union(spill))
+    @counts_the_woken(targets, rival, spill)
+    @counts_the_woken(targets, transmitters, outside)
+  }
+
   Plan {
     transmitters,
     outside,
@@ -170,6 +199,9 @@ pub fn Network.compare(
       and (result.verdict is :wakes_fewer)
         == @wakes_fewer(targets, proposed, result.plan.transmitters)
   }
+
+  // A list only beats a plan that was cut short.
+  claim if succeeds and result.verdict is :wakes_fewer { result.plan.was_cut_short }
 
   // The changes turn the list into the plan, and none of them is needless.
   claim if succeeds {
@@ -231,6 +263,10 @@ fn Network.people_in(self, set: Regions) -> Int {
 
 // One person outweighs any number of regions, so the count of regions only breaks ties.
 fn Network.weights(self) -> Weights {
+  claim every set: Regions {
+    weight_of(result, set) == @total_population(set) * (max_regions + 1) + set.count()
+  }
+
   var weights: Weights = [0; max_regions]
   for region, people in @populations { weights[region] = people * (max_regions + 1) + 1 }
   weights

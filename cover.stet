@@ -1,7 +1,7 @@
 // Builds a list of transmitters that reaches every target that can be reached, with none to spare.
 //
 // In each function, `coverage` has the regions that each transmitter reaches.
-import ./regions { Region, Regions }
+import ./regions { Region, Regions, has_fewer }
 
 // A transmitter is known by its number, which counts from 0 in the order that they were added.
 pub type Transmitter = Int
@@ -29,12 +29,14 @@ fn pick_greedily(coverage: [Regions], targets: Regions, allowed: Regions) -> Lis
     invariant targets.has_all(waiting)
     invariant if is_enough(coverage, targets, allowed) { stay_within(coverage, picked, allowed) }
     invariant every id in picked { is_first_of_its_kind(coverage, id) }
+    decreases waiting.count()
     invariant every region: Region {
       if targets.has(region) { waiting.has(region) or hears(coverage, picked, region) }
     }
 
     id = most_useful(coverage, waiting, allowed) else return picked
     picked.push(id)
+    proof has_fewer(waiting.difference(coverage[id]), waiting)
     waiting = waiting.difference(coverage[id])
   }
 }

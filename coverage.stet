@@ -89,6 +89,7 @@ pub fn Network.set_population(edit self, region: Region, people: Population) {
 // That can take exponential time, so a caller with a deadline should give `max_steps`. A plan
 // that's cut short may wake more people than it has to, but the other claims below still hold.
 pub fn Network.choose(self, targets: Regions, max_steps: Size? = none) -> Plan {
+  claim terminates
   claim cover.all_exist(@coverage, result.transmitters) and cover.is_rising(result.transmitters)
 
   // Every target that can be reached hears the alert, and exactly the others are reported.
@@ -165,6 +166,7 @@ pub fn Network.compare(
   proposed: [Transmitter],
   max_steps: Size? = none,
 ) -> Comparison fails UnknownTransmitter {
+  claim terminates
   claim fails == any id in proposed { id < 0 or id >= @coverage.size }
   claim if fails unknown {
     proposed.has(unknown.number) and not (0 <= unknown.number < @coverage.size)

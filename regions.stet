@@ -65,6 +65,11 @@ pub fn Regions.count(self) -> Int {
   @mask.count_ones()
 }
 
+internal proof fn has_fewer(part: Regions, set: Regions) {
+  require set.has_all(part) and not part.has_all(set)
+  claim part.count() < set.count()
+}
+
 proof fn counts_bits(word: u64) {
   claim word.count_ones() == range_list(0, 64).count(bit => has_bit(word, bit))
 }
@@ -116,7 +121,11 @@ pub fn Regions.list(self) -> List<Region> {
 // Visits the regions in rising order. Unlike `list`, it doesn't allocate, or look at the others.
 pub inline fn Regions.each(self, visit: fn(Region)) {
   var rest = self
-  while rest.pop_first() is some(region) { visit(region) }
+  while rest.pop_first() is some(region) {
+    decreases rest.count()
+
+    visit(region)
+  }
 }
 
 // Removes the region with the lowest number. Unlike `each`, this lets a loop's invariant say which

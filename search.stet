@@ -5,7 +5,7 @@
 // levels deep, however many transmitters there are.
 import u128
 import ./cover { is_enough, is_reachable, is_reachable_within }
-import ./regions { Region, Regions, max_regions }
+import ./regions { Region, Regions, has_fewer, max_regions }
 import ./weights {
   TotalWeight, Weights, joins, least_weight, more_weighs_more, pays_toll, splits, weigh, weight_of,
 }
@@ -47,11 +47,15 @@ pub fn lightest_spill(
   best = Regions { mask: u128.max_value }.difference(targets)
   var search = Search { weights, best, best_weight: weigh(weights, best), steps_left: max_steps }
   search.explore(needs_of(coverage, targets), Regions {})
+
+  // The search starts with nothing woken, which weighs nothing.
+  prove weight_of(weights, Regions {}) == 0
   Found { spill: search.best, was_cut_short: search.was_cut_short }
 }
 
 // Leaves out the targets that can't be reached, and those that can be reached for nothing.
 fn needs_of(coverage: [Regions], targets: Regions) -> List<Need> {
+  claim are_open(result)
   claim every spill: Regions {
     meets_all(spill, result) == is_enough(coverage, targets, targets.union(spill))
   }
@@ -59,6 +63,7 @@ fn needs_of(coverage: [Regions], targets: Regions) -> List<Need> {
   var needs = List<Need>()
   listed = targets.list()
   for at, target in listed {
+    invariant are_open(needs)
     invariant every spill: Regions {
       meets_all(spill, needs) == every done in listed[..at] {
         if is_reachable(coverage, done) {
@@ -87,6 +92,7 @@ fn ways_to(coverage: [Regions], targets: Regions, target: Region) -> List<Region
 
 // A way that wakes all that another one does is never the better of the two.
 fn without_supersets(take ways: List<Regions>) -> List<Regions> {
+  claim result.is_empty() == (old ways).is_empty() and every way in result { (old ways).has(way) }
   claim every spill: Regions { has_way(spill, result) == has_way(spill, old ways) }
 
   ways.sort_by_int(way => way.count())
@@ -102,6 +108,10 @@ fn without_supersets(take ways: List<Regions>) -> List<Regions> {
 
 // Looks for a way to meet the needs that weighs less, along with `woken`, than the best so far.
 fn Search.explore(edit self, take needs: List<Need>, woken: Regions) {
+  proved require are_open(needs)
+  decreases undecided_count(needs)
+  claim terminates
+
   claim @weights == old @weights and @best_weight <= old @best_weight
   claim if old @was_cut_short { @was_cut_short }
   claim if old @steps_left is none { @steps_left is none and @was_cut_short == old @was_cut_short }
@@ -112,36 +122,13 @@ fn Search.explore(edit self, take needs: List<Need>, woken: Regions) {
   // Nothing lighter was passed over.
   claim if not @was_cut_short {
     every spill: Regions {
-      if meets_all(spill, old needs) {
-        @best_weight <= weight_of(@weights, woken) + weight_of(@weights, spill)
-      }
+      if meets_all(spill, old needs) { @is_no_heavier(woken, spill) }
     }
   }
 
   if not @take_step() { return }
 
-  // The bound is higher if the needs with the fewest ways pay their tolls first.
-  needs.sort_by(need => need.ways.size)
-  prove every spill: Regions { meets_all(spill, needs) == meets_all(spill, old needs) }
-  spent = weigh(@weights, woken)
-  bound = lower_bound(needs, @weights, @best_weight - spent) else return
-  @offer(woken.union(bound.paid))
-  prove meets_all(woken.union(bound.paid), needs)
-
-  // A way costs what's unpaid of its regions on top of the tolls. Each need keeps at least the way
-  // that's all paid for.
-  room = @best_weight - spent - bound.tolls
-  if room <= 0 { return }
-  keep_ways_under(edit needs, bound.unpaid, room)
-  prove every spill: Regions {
-    if meets_all(spill, needs) { meets_all(spill, old needs) }
-  }
-
-  prove every spill: Regions {
-    if meets_all(spill, old needs) and spent + weight_of(@weights, spill) < @best_weight {
-      meets_all(spill, needs)
-    }
-  }
+  if not @prune(edit needs, woken) { return }
 
   forced = unavoidable(needs)
   next = if forced.is_empty() { Regions.only(most_wanted(needs, @weights)) } else { forced }
@@ -151,21 +138,81 @@ fn Search.explore(edit self, take needs: List<Need>, woken: Regions) {
     }
   }
 
-  rest = after_waking(needs, next)
+  prove if forced.is_empty() { can_spare(needs, next) } by {
+    if next.first() is some(region) {
+      prove not forced.has(region)
+      prove every need in needs { not depends_on(need, region) }
+    }
+  }
 
-  // allow(may-not-terminate): each level takes at least one of the 128 regions out of every way.
-  @explore(rest, woken.union(next))
+  if_woken = after_waking(needs, next)
+  proof narrows(needs, if_woken, next)
+
+  // allow(deep-input): each level decides at least one of the 128 regions.
+  @explore(if_woken, woken.union(next))
   proof joins(@weights, woken, next)
   prove every spill: Regions {
     if not @was_cut_short and meets_all(spill, needs) and spill.has_all(next) {
-      @best_weight <= spent + weight_of(@weights, spill)
+      @is_no_heavier(woken, spill)
     }
   } by {
     splits(@weights, spill, next)
   }
 
   prove @best == old @best or (@best.has_all(woken) and meets_all(@best, old needs))
-  if forced.is_empty() { @explore(after_sparing(needs, next), woken) }
+  if not forced.is_empty() { return }
+
+  if_spared = after_sparing(needs, next)
+  proof narrows(needs, if_spared, next)
+  @explore(if_spared, woken)
+}
+
+// Offers the answer that comes with the lower bound, and drops the ways that can't beat the best so
+// far. Returns false if nothing can.
+fn Search.prune(edit self, edit needs: List<Need>, woken: Regions) -> Bool {
+  proved require are_open(needs)
+  claim @weights == old @weights and @best_weight <= old @best_weight
+  claim @steps_left == old @steps_left and @was_cut_short == old @was_cut_short
+  claim @best == old @best or (@best.has_all(woken) and meets_all(@best, old needs))
+  claim if result {
+    are_open(needs)
+      and not needs.is_empty()
+      and undecided_count(needs) <= undecided_count(old needs)
+  }
+
+  claim every spill: Regions {
+    if meets_all(spill, needs) { meets_all(spill, old needs) }
+  }
+
+  claim every spill: Regions {
+    if meets_all(spill, old needs) {
+      @is_no_heavier(woken, spill) or (result and meets_all(spill, needs))
+    }
+  }
+
+  // The bound is higher if the needs with the fewest ways pay their tolls first.
+  needs.sort_by(need => need.ways.size)
+  prove every spill: Regions { meets_all(spill, needs) == meets_all(spill, old needs) }
+  prove are_open(needs) and is_within(needs, old needs)
+  spent = weigh(@weights, woken)
+  bound = lower_bound(needs, @weights, @best_weight - spent) else return false
+  @offer(woken.union(bound.paid))
+  prove meets_all(woken.union(bound.paid), needs)
+
+  // A way costs what's unpaid of its regions on top of the tolls. Each need keeps at least the way
+  // that's all paid for.
+  room = @best_weight - spent - bound.tolls
+  if room <= 0 { return false }
+  keep_ways_under(edit needs, bound.unpaid, room)
+  prove weight_of(bound.unpaid, bound.paid) == 0
+  prove meets_all(bound.paid, needs)
+  prove are_open(needs) and is_within(needs, old needs) and not needs.is_empty()
+  true
+}
+
+// Whether the best so far is at least as good as waking `spill` on top of `woken`.
+spec fn Search.is_no_heavier(self, woken: Regions, spill: Regions) -> Bool {
+  @best_weight <= weight_of(@weights, woken) + weight_of(@weights, spill)
 }
 
 // Returns false if the caller's limit has been reached.
@@ -182,6 +229,10 @@ fn Search.offer(edit self, spill: Regions) {
 
 // Drops the ways that weigh `room` or more.
 fn keep_ways_under(edit needs: List<Need>, weights: Weights, room: Int) {
+  claim needs.size == old needs.size and every at, need in needs {
+    every way in need.ways { (old needs)[at].ways.has(way) }
+  }
+
   claim every spill: Regions {
     if meets_all(spill, needs) { meets_all(spill, old needs) }
   }
@@ -195,6 +246,7 @@ fn keep_ways_under(edit needs: List<Need>, weights: Weights, room: Int) {
 
 // Returns the regions that some need can't be met without.
 fn unavoidable(needs: [Need]) -> Regions {
+  proved require are_open(needs)
   claim every region: Region {
     result.has(region) == any need in needs { depends_on(need, region) }
   }
@@ -214,20 +266,40 @@ fn unavoidable(needs: [Need]) -> Regions {
   forced
 }
 
-// Picks the region to branch on: a heavy one that many needs lean on. This only affects speed.
+// Picks the region to branch on: a heavy one that many needs lean on. Which one it picks
+// only affects speed.
 fn most_wanted(needs: [Need], weights: Weights) -> Region {
-  var demand = [0.0; max_regions]
-  for need in needs {
+  proved require are_open(needs) and not needs.is_empty()
+  claim is_undecided(needs, result)
+
+  var demand = [0.0; max_regions], wanted = Regions {}
+  for at, need in needs {
+    invariant every region: Region { wanted.has(region) == is_undecided(needs[..at], region) }
+
     for way in need.ways {
       share = 1.0 / (F64(need.ways.size) * F64(way.count()))
       way.each(region => { demand[region] += share * F64(weights[region]) })
+      wanted = wanted.union(way)
     }
   }
 
-  demand.find_max_by(score => score) else panic("there are always 128 scores")
+  var most = wanted.pop_first() else panic("every need has a way that wakes some region")
+  while wanted.pop_first() is some(region) {
+    decreases wanted.count()
+    invariant is_undecided(needs, most)
+    invariant every other: Region {
+      if wanted.has(other) { is_undecided(needs, other) }
+    }
+
+    if demand[region] > demand[most] { most = region }
+  }
+
+  most
 }
 
 fn after_waking(needs: [Need], woken: Regions) -> List<Need> {
+  proved require are_open(needs)
+  claim are_open(result) and is_within(result, needs) and is_decided(result, woken)
   claim every spill: Regions {
     if meets_all(spill, needs) { meets_all(spill.difference(woken), result) }
   }
@@ -238,6 +310,7 @@ fn after_waking(needs: [Need], woken: Regions) -> List<Need> {
 
   var rest = List<Need>()
   for at, need in needs {
+    invariant are_open(rest) and is_within(rest, needs) and is_decided(rest, woken)
     invariant every spill: Regions {
       if meets_all(spill, needs) { meets_all(spill.difference(woken), rest) }
     }
@@ -253,8 +326,10 @@ fn after_waking(needs: [Need], woken: Regions) -> List<Need> {
   rest
 }
 
-// The region mustn't be unavoidable, so that each need keeps a way.
 fn after_sparing(needs: [Need], spared: Regions) -> List<Need> {
+  proved require are_open(needs) and can_spare(needs, spared)
+
+  claim are_open(result) and is_within(result, needs) and is_decided(result, spared)
   claim every spill: Regions {
     if meets_all(spill, result) { meets_all(spill, needs) }
   }
@@ -286,6 +361,11 @@ spec fn Bound.is_paid_off(self) -> Bool {
 
 // Charges tolls until the paid regions meet every need. Returns none if the tolls reach `limit`.
 fn lower_bound(needs: [Need], weights: Weights, limit: Int) -> Bound? {
+  proved require are_open(needs)
+  claim if needs.is_empty() {
+    result is some(bound) and bound.tolls == 0 and bound.paid.is_empty()
+  }
+
   claim if result is some(bound) {
     bound.holds(needs, weights) and bound.is_paid_off() and meets_all(bound.paid, needs)
   } else {
@@ -300,8 +380,8 @@ fn lower_bound(needs: [Need], weights: Weights, limit: Int) -> Bound? {
       and bound.is_paid_off()
       and meets_all(bound.paid, needs[..at])
 
-    // allow(may-not-terminate): each toll pays off at least one more of the 128 regions.
     while bound.gates(need) is some(gates) {
+      decreases max_regions - bound.paid.count()
       invariant bound.holds(needs, weights)
         and bound.is_paid_off()
         and meets_all(bound.paid, needs[..at])
@@ -310,7 +390,9 @@ fn lower_bound(needs: [Need], weights: Weights, limit: Int) -> Bound? {
         if meets_all(spill, needs) { spill.has_any(gates) }
       }
 
+      spec paid_before = bound.paid
       bound.charge(gates)
+      proof has_fewer(paid_before, bound.paid)
       if bound.tolls >= limit { return none }
     }
   }
@@ -336,6 +418,7 @@ fn Bound.gates(self, need: Need) -> Regions? {
     var open = way.difference(@paid)
     var gate = try open.pop_first()
     while open.pop_first() is some(region) {
+      decreases open.count()
       invariant way.has(gate) and not @paid.has(gate) and way.difference(@paid).has_all(open)
 
       if @unpaid[region] > @unpaid[gate] { gate = region }
@@ -363,6 +446,7 @@ fn Bound.charge(edit self, gates: Regions) {
   @tolls += toll
   var rest = gates
   while rest.pop_first() is some(gate) {
+    decreases rest.count()
     invariant gates.has_all(rest)
     invariant every region: Region {
       if gates.has(region) and not rest.has(region) {
@@ -399,4 +483,49 @@ spec fn meets_all(spill: Regions, needs: [Need]) -> Bool {
 
 spec fn depends_on(need: Need, region: Region) -> Bool {
   every way in need.ways { way.has(region) }
+}
+
+// Whether each need has a way, and has to wake something to use it.
+spec fn are_open(needs: [Need]) -> Bool {
+  every need in needs {
+    not need.ways.is_empty() and every way in need.ways { not way.is_empty() }
+  }
+}
+
+// Whether each need has a way that wakes none of these regions.
+spec fn can_spare(needs: [Need], spared: Regions) -> Bool {
+  every need in needs {
+    any way in need.ways { not way.has_any(spared) }
+  }
+}
+
+// A region is undecided while some way would wake it. Each level of the search decides at least
+// one.
+spec fn is_undecided(needs: [Need], region: Region) -> Bool {
+  any need in needs {
+    any way in need.ways { way.has(region) }
+  }
+}
+
+spec fn undecided_count(needs: [Need]) -> Int {
+  claim 0 <= result <= max_regions
+
+  range_list(0, max_regions).count(region => is_undecided(needs, region))
+}
+
+spec fn is_decided(needs: [Need], set: Regions) -> Bool {
+  every region: Region { not (set.has(region) and is_undecided(needs, region)) }
+}
+
+spec fn is_within(later: [Need], earlier: [Need]) -> Bool {
+  every region: Region {
+    if is_undecided(later, region) { is_undecided(earlier, region) }
+  }
+}
+
+proof fn narrows(earlier: [Need], later: [Need], decided: Regions) {
+  require is_within(later, earlier)
+    and is_decided(later, decided)
+    and not is_decided(earlier, decided)
+  claim undecided_count(later) < undecided_count(earlier)
 }

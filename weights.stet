@@ -13,6 +13,7 @@ pub fn weigh(weights: Weights, set: Regions) -> TotalWeight {
 
   var total = 0, rest = set
   while rest.pop_first() is some(region) {
+    decreases rest.count()
     invariant total + weight_of(weights, rest) == weight_of(weights, set)
 
     total += weights[region]
@@ -31,6 +32,7 @@ pub fn least_weight(weights: Weights, set: Regions) -> Weight {
 
   var least = max_weight, rest = set
   while rest.pop_first() is some(region) {
+    decreases rest.count()
     invariant set.has_all(rest)
     invariant every done: Region {
       if set.has(done) and not rest.has(done) { least <= weights[done] }

@@ -88,7 +88,7 @@ fn without_spares(
   picked: [Transmitter],
   targets: Regions,
 ) -> List<Transmitter> {
-  require all_exist(coverage, picked)
+  proved require all_exist(coverage, picked)
   claim all_exist(coverage, result) and every id in result { picked.has(id) }
   claim if is_rising(picked) { is_rising(result) }
   claim every region: Region {
@@ -120,7 +120,7 @@ fn without_spares(
 
 // Returns the regions that hear at least one of the transmitters.
 pub fn reach(coverage: [Regions], ids: [Transmitter]) -> Regions {
-  require all_exist(coverage, ids)
+  proved require all_exist(coverage, ids)
   claim every region: Region { result.has(region) == hears(coverage, ids, region) }
 
   var heard = Regions {}

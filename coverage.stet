@@ -3,6 +3,9 @@
 
 pub module
 
+// This covers the other modules too.
+must not panic
+
 import ./cover { hears, is_needed, is_reachable }
 import ./regions { max_regions }
 import ./search

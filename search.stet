@@ -7,12 +7,16 @@ import u128
 import ./cover { is_enough, is_reachable, is_reachable_within }
 import ./regions { Region, Regions, has_fewer, max_regions }
 import ./weights {
-  TotalWeight, Weights, joins, least_weight, more_weighs_more, pays_toll, splits, weigh, weight_of,
+  TotalWeight, Weights, joins, least_weight, max_total_weight, more_weighs_more, pays_toll, splits,
+  weigh, weight_of,
 }
 
 // The ways to reach one target. Each is the set of outside regions that a transmitter would wake,
 // less those that are already woken. A need is met as soon as one of its ways is empty.
 type Need { ways: List<Regions> }
+
+// Counting the levels down shows the compiler that the recursion fits on the stack.
+type Levels = Int where 0 <= it <= max_regions
 
 type Search {
   weights: Weights,
@@ -46,7 +50,7 @@ pub fn lightest_spill(
 
   best = Regions { mask: u128.max_value }.difference(targets)
   var search = Search { weights, best, best_weight: weigh(weights, best), steps_left: max_steps }
-  search.explore(needs_of(coverage, targets), Regions {})
+  search.explore(needs_of(coverage, targets), Regions {}, levels_left: max_regions)
 
   // The search starts with nothing woken, which weighs nothing.
   prove weight_of(weights, Regions {}) == 0
@@ -107,10 +111,9 @@ fn without_supersets(take ways: List<Regions>) -> List<Regions> {
 }
 
 // Looks for a way to meet the needs that weighs less, along with `woken`, than the best so far.
-fn Search.explore(edit self, take needs: List<Need>, woken: Regions) {
-  proved require are_open(needs)
-  decreases undecided_count(needs)
-  claim terminates
+fn Search.explore(edit self, take needs: List<Need>, woken: Regions, levels_left: Levels) {
+  proved require are_open(needs) and undecided_count(needs) <= levels_left
+  decreases levels_left
 
   claim @weights == old @weights and @best_weight <= old @best_weight
   claim if old @was_cut_short { @was_cut_short }
@@ -145,11 +148,15 @@ fn Search.explore(edit self, take needs: List<Need>, woken: Regions) {
     }
   }
 
+  // Either way, at least one region is decided.
+  prove not is_decided(needs, next) by {
+    if next.first() is some(region) { prove is_undecided(needs, region) }
+  }
+
   if_woken = after_waking(needs, next)
   proof narrows(needs, if_woken, next)
 
-  // allow(deep-input): each level decides at least one of the 128 regions.
-  @explore(if_woken, woken.union(next))
+  @explore(if_woken, woken.union(next), levels_left - 1)
   proof joins(@weights, woken, next)
   prove every spill: Regions {
     if not @was_cut_short and meets_all(spill, needs) and spill.has_all(next) {
@@ -164,7 +171,7 @@ fn Search.explore(edit self, take needs: List<Need>, woken: Regions) {
 
   if_spared = after_sparing(needs, next)
   proof narrows(needs, if_spared, next)
-  @explore(if_spared, woken)
+  @explore(if_spared, woken, levels_left - 1)
 }
 
 // Offers the answer that comes with the lower bound, and drops the ways that can't beat the best so
@@ -247,6 +254,10 @@ fn keep_ways_under(edit needs: List<Need>, weights: Weights, room: Int) {
 // Returns the regions that some need can't be met without.
 fn unavoidable(needs: [Need]) -> Regions {
   proved require are_open(needs)
+  claim every region: Region {
+    if result.has(region) { is_undecided(needs, region) }
+  }
+
   claim every region: Region {
     result.has(region) == any need in needs { depends_on(need, region) }
   }
@@ -361,13 +372,16 @@ spec fn Bound.is_paid_off(self) -> Bool {
 
 // Charges tolls until the paid regions meet every need. Returns none if the tolls reach `limit`.
 fn lower_bound(needs: [Need], weights: Weights, limit: Int) -> Bound? {
-  proved require are_open(needs)
+  proved require are_open(needs) and limit <= max_total_weight
   claim if needs.is_empty() {
     result is some(bound) and bound.tolls == 0 and bound.paid.is_empty()
   }
 
   claim if result is some(bound) {
-    bound.holds(needs, weights) and bound.is_paid_off() and meets_all(bound.paid, needs)
+    0 <= bound.tolls <= max(limit, 0)
+      and bound.holds(needs, weights)
+      and bound.is_paid_off()
+      and meets_all(bound.paid, needs)
   } else {
     every spill: Regions {
       if meets_all(spill, needs) { limit <= weight_of(weights, spill) }
@@ -376,13 +390,15 @@ fn lower_bound(needs: [Need], weights: Weights, limit: Int) -> Bound? {
 
   var bound = Bound { tolls: 0, unpaid: weights, paid: Regions {} }
   for at, need in needs {
-    invariant bound.holds(needs, weights)
+    invariant 0 <= bound.tolls <= max(limit, 0)
+      and bound.holds(needs, weights)
       and bound.is_paid_off()
       and meets_all(bound.paid, needs[..at])
 
     while bound.gates(need) is some(gates) {
       decreases max_regions - bound.paid.count()
-      invariant bound.holds(needs, weights)
+      invariant 0 <= bound.tolls <= max(limit, 0)
+        and bound.holds(needs, weights)
         and bound.is_paid_off()
         and meets_all(bound.paid, needs[..at])
 
@@ -433,7 +449,8 @@ fn Bound.gates(self, need: Need) -> Regions? {
 // Every answer wakes at least one of the gates, so a toll that comes off all their weights can be
 // counted once.
 fn Bound.charge(edit self, gates: Regions) {
-  proved require @is_paid_off()
+  proved require @is_paid_off() and @tolls <= max_total_weight
+  claim @tolls >= old @tolls
   claim @is_paid_off() and @paid.has_all(old @paid)
   claim if not gates.is_empty() { @paid.has_any(gates) }
   claim every spill: Regions {

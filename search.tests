@@ -28,7 +28,7 @@ fn search_by_hand(network: Network, targets: Regions, max_steps: Size) -> Search
     steps_left: max_steps,
   }
 
-  search.explore(needs_of(network.coverage, targets), Regions {})
+  search.explore(needs_of(network.coverage, targets), Regions {}, levels_left: max_regions)
   search
 }
 

@@ -3,10 +3,11 @@ import ./regions { Region, Regions, max_regions }
 
 // This is enough for the largest population, and keeps the total of 128 regions within an Int.
 const max_weight = (max_regions + 1) << 48
+pub const max_total_weight = max_regions * max_weight
 
 pub type Weight = Int where 0 <= it <= max_weight
 pub type Weights = [Weight; max_regions]
-pub type TotalWeight = Int where 0 <= it <= max_regions * max_weight
+pub type TotalWeight = Int where 0 <= it <= max_total_weight
 
 pub fn weigh(weights: Weights, set: Regions) -> TotalWeight {
   claim result == weight_of(weights, set)
@@ -48,7 +49,7 @@ pub fn least_weight(weights: Weights, set: Regions) -> Weight {
 }
 
 pub spec fn weight_of(weights: Weights, set: Regions) -> Int {
-  claim 0 <= result <= max_regions * max_weight
+  claim 0 <= result <= max_total_weight
 
   proof sum_bounds(
     range_list(0, max_regions),

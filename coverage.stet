@@ -130,6 +130,19 @@ pub fn Network.choose(self, targets: Regions, max_steps: Size? = none) -> Plan {
 
   claim if max_steps is none { not result.was_cut_short }
 
+  // A step is one call of `prune`. The search keeps to the limit, and is only cut short there.
+  claim if max_steps is some(limit) { search.Search.prune.calls.size <= limit }
+  claim if result.was_cut_short {
+    max_steps is some(limit) and search.Search.prune.calls.size == limit
+  }
+
+  // Even then, the plan is as good as any answer that the search came across.
+  claim every search.Search.offer(spill: offered) returned _ {
+    @total_population(offered) > result.outside_people
+      or (@total_population(offered) == result.outside_people
+        and offered.count() >= result.outside.count())
+  }
+
   // Of two transmitters with the same coverage, the earlier is used.
   claim every id in result.transmitters { cover.is_first_of_its_kind(@coverage, id) }
 
@@ -197,6 +210,7 @@ pub fn Network.compare(
 
   claim if succeeds { result.outside_people == @total_population(result.outside) }
   claim if succeeds { result.plan == @choose(targets, max_steps) }
+  claim if max_steps is some(limit) { search.Search.prune.calls.size <= limit }
 
   // A list that reaches the targets is judged by whom it really wakes.
   claim if succeeds and cover.covers(@coverage, proposed, targets) {

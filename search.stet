@@ -26,6 +26,7 @@ type Search {
   was_cut_short: Bool = false,
 }
   claim @best_weight == weight_of(@weights, @best)
+  claim if @was_cut_short { @steps_left == 0 }
 
 // Every target that can be reached has a transmitter that wakes no outside region beyond `spill`.
 // No lighter set would do, unless the search was cut short.
@@ -46,7 +47,14 @@ pub fn lightest_spill(
     }
   }
 
-  claim if max_steps is none { not result.was_cut_short }
+  claim if max_steps is some(limit) { Search.prune.calls.size <= limit }
+  claim if result.was_cut_short {
+    max_steps is some(limit) and Search.prune.calls.size == limit
+  }
+
+  claim every Search.offer(spill: offered) returned _ {
+    weight_of(weights, result.spill) <= weight_of(weights, offered)
+  }
 
   best = Regions { mask: u128.max_value }.difference(targets)
   var search = Search { weights, best, best_weight: weigh(weights, best), steps_left: max_steps }
@@ -117,7 +125,15 @@ fn Search.explore(edit self, take needs: List<Need>, woken: Regions, levels_left
 
   claim @weights == old @weights and @best_weight <= old @best_weight
   claim if old @was_cut_short { @was_cut_short }
-  claim if old @steps_left is none { @steps_left is none and @was_cut_short == old @was_cut_short }
+  claim (@steps_left is none) == (old @steps_left is none)
+  claim if old @steps_left is some(before) { Search.prune.calls.size <= before }
+  claim if old @steps_left is some(before) {
+    @steps_left is some(left) and Search.prune.calls.size == before - left
+  }
+
+  claim every Search.offer(spill: offered) returned _ {
+    @best_weight <= weight_of(@weights, offered)
+  }
 
   // A new best is a real answer.
   claim @best == old @best or (@best.has_all(woken) and meets_all(@best, old needs))
@@ -180,6 +196,10 @@ fn Search.prune(edit self, edit needs: List<Need>, woken: Regions) -> Bool {
   proved require are_open(needs)
   claim @weights == old @weights and @best_weight <= old @best_weight
   claim @steps_left == old @steps_left and @was_cut_short == old @was_cut_short
+  claim every Search.offer(spill: offered) returned _ {
+    @best_weight <= weight_of(@weights, offered)
+  }
+
   claim @best == old @best or (@best.has_all(woken) and meets_all(@best, old needs))
   claim if result {
     are_open(needs)

@@ -201,3 +201,13 @@ test "at full size, the cost doesn't depend on how things are numbered" (seed: u
 }
 
 fn mirror(region: Region) -> Region { 127 - region }
+
+test "a target's own population doesn't change the plan" (seed: u32, people: Population) {
+  world = random_world(seed, targets: 14, others: 11, transmitters: 60)
+  targets = Regions.of(world.targets)
+  var crowded = world.network()
+  for target in world.targets { crowded.set_population(target, people) }
+  for max_steps in [0, 1, 1 << 12] {
+    expect crowded.choose(targets, max_steps) == world.network().choose(targets, max_steps)
+  }
+}

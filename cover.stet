@@ -28,7 +28,6 @@ fn pick_greedily(coverage: [Regions], targets: Regions, allowed: Regions) -> Lis
   loop {
     invariant targets.has_all(waiting)
     invariant if is_enough(coverage, targets, allowed) { stay_within(coverage, picked, allowed) }
-    invariant every id in picked { is_first_of_its_kind(coverage, id) }
     decreases waiting.count()
     invariant every region: Region {
       if targets.has(region) { waiting.has(region) or hears(coverage, picked, region) }
@@ -99,7 +98,6 @@ fn without_spares(
 
   var kept = copy picked
   for at, id in picked {
-    invariant every other in kept { picked.has(other) }
     invariant if is_rising(picked) { is_rising(kept) }
 
     // No target that heard the alert loses it.

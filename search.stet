@@ -57,6 +57,11 @@ pub fn lightest_spill(
   }
 
   best = Regions { mask: u128.max_value }.difference(targets)
+
+  // Waking every region is always enough.
+  prove every region: Region { targets.union(best).has(region) }
+  prove is_enough(coverage, targets, targets.union(best))
+
   var search = Search { weights, best, best_weight: weigh(weights, best), steps_left: max_steps }
   search.explore(needs_of(coverage, targets), Regions {}, levels_left: max_regions)
 
@@ -75,7 +80,6 @@ fn needs_of(coverage: [Regions], targets: Regions) -> List<Need> {
   var needs = List<Need>()
   listed = targets.list()
   for at, target in listed {
-    invariant are_open(needs)
     invariant every spill: Regions {
       meets_all(spill, needs) == every done in listed[..at] {
         if is_reachable(coverage, done) {
@@ -220,7 +224,6 @@ fn Search.prune(edit self, edit needs: List<Need>, woken: Regions) -> Bool {
   // The bound is higher if the needs with the fewest ways pay their tolls first.
   needs.sort_by(need => need.ways.size)
   prove every spill: Regions { meets_all(spill, needs) == meets_all(spill, old needs) }
-  prove are_open(needs) and is_within(needs, old needs)
   spent = weigh(@weights, woken)
   bound = lower_bound(needs, @weights, @best_weight - spent) else return false
   @offer(woken.union(bound.paid))
@@ -231,7 +234,6 @@ fn Search.prune(edit self, edit needs: List<Need>, woken: Regions) -> Bool {
   room = @best_weight - spent - bound.tolls
   if room <= 0 { return false }
   keep_ways_under(edit needs, bound.unpaid, room)
-  prove weight_of(bound.unpaid, bound.paid) == 0
   prove meets_all(bound.paid, needs)
   prove are_open(needs) and is_within(needs, old needs) and not needs.is_empty()
   true
@@ -283,11 +285,7 @@ fn unavoidable(needs: [Need]) -> Regions {
   }
 
   var forced = Regions {}
-  for at, need in needs {
-    invariant every region: Region {
-      forced.has(region) == any done in needs[..at] { depends_on(done, region) }
-    }
-
+  for need in needs {
     var common = need.ways[0]
     for way in need.ways { common = common.intersection(way) }
     prove every region: Region { common.has(region) == depends_on(need, region) }
@@ -341,6 +339,7 @@ fn after_waking(needs: [Need], woken: Regions) -> List<Need> {
 
   var rest = List<Need>()
   for at, need in needs {
+    // The woken regions are gone from every way, and no way is left empty.
     invariant are_open(rest) and is_within(rest, needs) and is_decided(rest, woken)
     invariant every spill: Regions {
       if meets_all(spill, needs) { meets_all(spill.difference(woken), rest) }
@@ -410,11 +409,6 @@ fn lower_bound(needs: [Need], weights: Weights, limit: Int) -> Bound? {
 
   var bound = Bound { tolls: 0, unpaid: weights, paid: Regions {} }
   for at, need in needs {
-    invariant 0 <= bound.tolls <= max(limit, 0)
-      and bound.holds(needs, weights)
-      and bound.is_paid_off()
-      and meets_all(bound.paid, needs[..at])
-
     while bound.gates(need) is some(gates) {
       decreases max_regions - bound.paid.count()
       invariant 0 <= bound.tolls <= max(limit, 0)

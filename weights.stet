@@ -39,9 +39,6 @@ pub fn least_weight(weights: Weights, set: Regions) -> Weight {
       if set.has(done) and not rest.has(done) { least <= weights[done] }
     }
 
-    invariant (least == max_weight and rest == set)
-      or any done: Region { set.has(done) and least == weights[done] }
-
     least = min(least, weights[region])
   }
 
@@ -72,10 +69,8 @@ pub proof fn pays_toll(before: Weights, after: Weights, gate: Region, toll: Int,
   require set.has(gate) and after[gate] == before[gate] - toll
   claim weight_of(after, set) + toll <= weight_of(before, set)
 
-  rest = set.difference(Regions.only(gate))
   takes_out(before, set, gate)
   takes_out(after, set, gate)
-  prove weight_of(after, rest) <= weight_of(before, rest)
 }
 
 proof fn takes_out(weights: Weights, set: Regions, region: Region) {

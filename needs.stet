@@ -1,0 +1,233 @@
+// What the targets still need, and how that changes as the search wakes and spares regions.
+part of search
+
+// The ways to reach one target. Each is the set of outside regions that a transmitter would wake,
+// less those that are already woken. A need is met as soon as one of its ways is empty.
+type Need { ways: List<Regions> }
+
+// Leaves out the targets that can't be reached, and those that can be reached for nothing.
+fn needs_of(coverage: [Regions], targets: Regions) -> List<Need> {
+  claim are_open(result)
+  claim every spill: Regions {
+    meets_all(spill, result) == is_enough(coverage, targets, targets.union(spill))
+  }
+
+  var needs = List<Need>()
+  listed = targets.list()
+  for at, target in listed {
+    invariant every spill: Regions {
+      meets_all(spill, needs) == every done in listed[..at] {
+        if is_reachable(coverage, done) {
+          is_reachable_within(coverage, targets.union(spill), done)
+        }
+      }
+    }
+
+    ways = ways_to(coverage, targets, target)
+    if not ways.is_empty() and not ways.any(way => way.is_empty()) {
+      needs.push(Need { ways: without_supersets(ways) })
+    }
+  }
+
+  needs
+}
+
+fn ways_to(coverage: [Regions], targets: Regions, target: Region) -> List<Regions> {
+  claim result.is_empty() == not is_reachable(coverage, target)
+  claim every spill: Regions {
+    has_way(spill, result) == is_reachable_within(coverage, targets.union(spill), target)
+  }
+
+  coverage.filter(reached => reached.has(target)).map(way => way.difference(targets))
+}
+
+// A way that wakes all that another one does is never the better of the two.
+fn without_supersets(take ways: List<Regions>) -> List<Regions> {
+  claim result.is_empty() == (old ways).is_empty() and every way in result { (old ways).has(way) }
+  claim every spill: Regions { has_way(spill, result) == has_way(spill, old ways) }
+
+  ways.sort_by_int(way => way.count())
+  var kept = List<Regions>()
+  for at, way in ways {
+    invariant every spill: Regions { has_way(spill, kept) == has_way(spill, ways[..at]) }
+
+    if not kept.any(smaller => way.has_all(smaller)) { kept.push(way) }
+  }
+
+  kept
+}
+
+// Drops the ways that weigh `room` or more.
+fn keep_ways_under(edit needs: List<Need>, weights: Weights, room: Int) {
+  claim needs.size == old needs.size and every at, need in needs {
+    every way in need.ways { (old needs)[at].ways.has(way) }
+  }
+
+  claim every spill: Regions {
+    if meets_all(spill, needs) { meets_all(spill, old needs) }
+  }
+
+  claim every spill: Regions {
+    if meets_all(spill, old needs) and weight_of(weights, spill) < room { meets_all(spill, needs) }
+  }
+
+  for edit need in needs { need.ways.retain(way => weigh(weights, way) < room) }
+}
+
+// Returns the regions that some need can't be met without.
+fn unavoidable(needs: [Need]) -> Regions {
+  proved require are_open(needs)
+  claim every region: Region {
+    if result.has(region) { is_undecided(needs, region) }
+  }
+
+  claim every region: Region {
+    result.has(region) == any need in needs { depends_on(need, region) }
+  }
+
+  var forced = Regions {}
+  for need in needs {
+    var common = need.ways[0]
+    for way in need.ways { common = common.intersection(way) }
+    prove every region: Region { common.has(region) == depends_on(need, region) }
+    forced = forced.union(common)
+  }
+
+  forced
+}
+
+// Picks the region to branch on: a heavy one that many needs lean on. The choice only affects
+// speed.
+fn most_wanted(needs: [Need], weights: Weights) -> Region {
+  proved require are_open(needs) and not needs.is_empty()
+  claim is_undecided(needs, result)
+
+  var demand = [0.0; max_regions], wanted = Regions {}
+  for at, need in needs {
+    invariant every region: Region { wanted.has(region) == is_undecided(needs[..at], region) }
+
+    for way in need.ways {
+      share = 1.0 / (F64(need.ways.size) * F64(way.count()))
+      way.each(region => { demand[region] += share * F64(weights[region]) })
+      wanted = wanted.union(way)
+    }
+  }
+
+  var most = wanted.pop_first() else panic("every need has a way that wakes some region")
+  while wanted.pop_first() is some(region) {
+    decreases wanted.count()
+    invariant is_undecided(needs, most)
+    invariant every other: Region {
+      if wanted.has(other) { is_undecided(needs, other) }
+    }
+
+    if demand[region] > demand[most] { most = region }
+  }
+
+  most
+}
+
+fn after_waking(needs: [Need], woken: Regions) -> List<Need> {
+  proved require are_open(needs)
+  claim are_open(result) and is_within(result, needs) and is_decided(result, woken)
+  claim every spill: Regions {
+    if meets_all(spill, needs) { meets_all(spill.difference(woken), result) }
+  }
+
+  claim every spill: Regions {
+    if spill.has_all(woken) and meets_all(spill, result) { meets_all(spill, needs) }
+  }
+
+  var rest = List<Need>()
+  for at, need in needs {
+    // The woken regions are gone from every way, and no way is left empty.
+    invariant are_open(rest) and is_within(rest, needs) and is_decided(rest, woken)
+    invariant every spill: Regions {
+      if meets_all(spill, needs) { meets_all(spill.difference(woken), rest) }
+    }
+
+    invariant every spill: Regions {
+      if spill.has_all(woken) and meets_all(spill, rest) { meets_all(spill, needs[..at]) }
+    }
+
+    if need.ways.any(way => woken.has_all(way)) { continue }
+    rest.push(Need { ways: need.ways.map(way => way.difference(woken)) })
+  }
+
+  rest
+}
+
+fn after_sparing(needs: [Need], spared: Regions) -> List<Need> {
+  proved require are_open(needs) and can_spare(needs, spared)
+
+  claim are_open(result) and is_within(result, needs) and is_decided(result, spared)
+  claim every spill: Regions {
+    if meets_all(spill, result) { meets_all(spill, needs) }
+  }
+
+  claim every spill: Regions {
+    if meets_all(spill, needs) and not spill.has_any(spared) { meets_all(spill, result) }
+  }
+
+  needs.map(need => Need { ways: need.ways.filter(way => not way.has_any(spared)) })
+}
+
+// The claims are written in terms of these definitions.
+
+// Whether waking these regions opens one of the ways.
+spec fn has_way(spill: Regions, ways: [Regions]) -> Bool {
+  any way in ways { spill.has_all(way) }
+}
+
+spec fn meets_all(spill: Regions, needs: [Need]) -> Bool {
+  every need in needs { has_way(spill, need.ways) }
+}
+
+spec fn depends_on(need: Need, region: Region) -> Bool {
+  every way in need.ways { way.has(region) }
+}
+
+// Whether each need has a way, and has to wake something to use it.
+spec fn are_open(needs: [Need]) -> Bool {
+  every need in needs {
+    not need.ways.is_empty() and every way in need.ways { not way.is_empty() }
+  }
+}
+
+// Whether each need has a way that wakes none of these regions.
+spec fn can_spare(needs: [Need], spared: Regions) -> Bool {
+  every need in needs {
+    any way in need.ways { not way.has_any(spared) }
+  }
+}
+
+// A region is undecided while some way would wake it. Each level of the search decides at least
+// one.
+spec fn is_undecided(needs: [Need], region: Region) -> Bool {
+  any need in needs {
+    any way in need.ways { way.has(region) }
+  }
+}
+
+spec fn undecided_count(needs: [Need]) -> Int {
+  claim 0 <= result <= max_regions
+
+  range_list(0, max_regions).count(region => is_undecided(needs, region))
+}
+
+spec fn is_decided(needs: [Need], set: Regions) -> Bool {
+  every region: Region { not (set.has(region) and is_undecided(needs, region)) }
+}
+
+spec fn is_within(later: [Need], earlier: [Need]) -> Bool {
+  every region: Region {
+    if is_undecided(later, region) { is_undecided(earlier, region) }
+  }
+}
+
+proof fn narrows(earlier: [Need], later: [Need], decided: Regions) {
+  require is_within(later, earlier)
+    and is_decided(later, decided)
+    and not is_decided(earlier, decided)
+  claim undecided_count(later) < undecided_count(earlier)
+}

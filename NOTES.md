@@ -17,6 +17,7 @@ Rule 5 is waived only for a plan that says it was cut short, which takes a limit
 ## Other rules
 - A plan has no transmitter to spare, but it needn't have the fewest transmitters.
 - The same network, targets and limit always give the same plan. Of two transmitters with the same coverage, the earlier is used.
+- Of two plans that were both cut short, the one with the higher limit can wake more people. The search keeps its best set of outside regions, and the transmitters that are then picked may not need all of that set.
 - A target's own population counts for nothing, since it's meant to be woken.
 - Any region from 0 to 127 can be a target. One that no transmitter lists is unreachable, and isn't an error.
 - A population is at least 0 and below 2^48, so that totals can't overflow.

@@ -37,7 +37,7 @@ demo/main.stet is a longer example, with named counties and masts.
 A `Regions` is a 128-bit mask, in which bit n is region n. Build one with `Regions.of(list)` or `Regions { mask }`. It has `has`, `list`, `count`, `union`, `intersection` and `difference`, among others. A region or a population that's out of range panics, so check numbers from outside with `Region.of(n)` and `Population.of(n)`, which return none.
 
 ## Time
-The search is exact, and the problem is NP-hard, so **give `max_steps` if you have a deadline.** A search that reaches it returns the best that it found, with `was_cut_short` set. That plan may wake more people than it has to, but all that's proved below still holds. There's no limit by default.
+The search is exact, and the problem is NP-hard, so **give `max_steps` if you have a deadline.** A search that reaches it returns the best that it found, with `was_cut_short` set. That plan may wake more people than it has to, but it keeps every other rule below. There's no limit by default.
 
 bench/main.stet times networks of 128 regions. These are the worst of 20 rounds with 1,000 transmitters.
 
@@ -49,14 +49,33 @@ bench/main.stet times networks of 128 regions. These are the worst of 20 rounds 
 On a network that's made to be hard, 100,000 steps took 0.7 s and didn't finish. A step takes longer with more transmitters, and so does the sorting before the first step, which at worst is quadratic.
 
 ## What's proved
-For every network and every set of targets:
+For every network, every set of targets and every limit, of `choose`:
 - Every target that some transmitter can reach is covered by a chosen transmitter.
 - The targets that are reported as unreachable are exactly those that no transmitter reaches.
-- No chosen transmitter can be removed without uncovering a target. Each one exists, and is listed once.
+- No chosen transmitter can be removed without uncovering a target. Each one exists, is listed once, and is the earliest with its coverage.
 - The reported outside regions are exactly those that the chosen transmitters reach, less the targets, and `outside_people` is their total population.
-- `compare` says `misses_targets` exactly when your list leaves out a target that could be reached. The targets that it says you miss, your outside regions and their population are exact. It fails exactly when a transmitter doesn't exist.
+- Unless the plan was cut short, no other list that reaches those targets wakes fewer people outside, or as many in fewer regions.
+- The search takes at most `max_steps` steps. A plan is only cut short if there was a limit and the search used all of it, and even then it's as good as any set of outside regions that a step proposed.
+
+Of `compare`:
+- It fails exactly when a transmitter on your list doesn't exist, and names such a one.
+- Its plan is the one that `choose` makes, and it keeps to the same limit.
+- It says `misses_targets` exactly when your list leaves out a target that could be reached. Otherwise the verdict is exact, by people and then by regions, and it's only `wakes_fewer` if the plan was cut short.
+- The targets that it says you miss, your outside regions and their population are exact.
+- `to_add` is exactly what the plan has and your list lacks, and `to_drop` is the reverse. Both are in rising order, without repeats.
+
+Both calls always end. Nothing in the package panics, given regions and populations that are in range.
+
+### Where the proofs stop
+- They don't say how long a call takes. A step is one lower bound and the pruning that follows it. `max_steps` doesn't limit the size of a step, or the work before the first and after the last.
+- They don't say how close a plan that was cut short is to the best.
+- They don't cover running out of memory. The search is proved to go at most 128 levels deep, and the caller has to leave it the stack for that.
+- The range of a region or a population that you pass in is checked at run time, unless your own code proves it.
 
 ## What's only tested
-- That the plan wakes as few as possible. Small networks are compared with trying every choice. At 128 regions, the test is that renumbering doesn't change the cost.
-- That the search ends without a panic, and that `max_steps` and `was_cut_short` work as described.
-- The other three verdicts, the lists of what to add and drop, and that `compare` returns the same plan as `choose`.
+- That region n is bit n of a mask, and how sets and failures are printed.
+- That `list` and `each` go in rising order, that `each` visits every region once, and that `first` is the lowest.
+- That a target's own population doesn't change which of two equally good plans you get, or a plan that's cut short.
+- That a few steps already improve on no search, on one made-up network.
+
+The tests also compare small networks with trying every choice, as a check on what the claims mean. Speed is only measured, by bench/main.stet.

@@ -39,6 +39,12 @@ fn lower_bound(needs: [Need], weights: Weights, limit: Int) -> Bound? {
 
   var bound = Bound { tolls: 0, unpaid: weights, paid: Regions {} }
   for at, need in needs {
+    // The prover can find this for itself, but slowly.
+    invariant 0 <= bound.tolls <= max(limit, 0)
+      and bound.holds(needs, weights)
+      and bound.is_paid_off()
+      and meets_all(bound.paid, needs[..at])
+
     while bound.gates(need) is some(gates) {
       decreases max_regions - bound.paid.count()
       invariant 0 <= bound.tolls <= max(limit, 0)
@@ -51,7 +57,10 @@ fn lower_bound(needs: [Need], weights: Weights, limit: Int) -> Bound? {
       }
 
       spec paid_before = bound.paid
+      prove not gates.is_empty() by { prove need.ways[0].has_any(gates) }
       bound.charge(gates)
+      prove bound.holds(needs, weights)
+      prove meets_all(bound.paid, needs[..at])
       proof has_fewer(paid_before, bound.paid)
       if bound.tolls >= limit { return none }
     }

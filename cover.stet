@@ -200,6 +200,20 @@ pub spec fn is_enough(coverage: [Regions], targets: Regions, allowed: Regions) -
   }
 }
 
+pub proof fn reach_is_enough(
+  coverage: [Regions],
+  targets: Regions,
+  ids: [Transmitter],
+  allowed: Regions,
+) {
+  require covers(coverage, ids, targets)
+  require every region: Region {
+    if hears(coverage, ids, region) { allowed.has(region) }
+  }
+
+  claim is_enough(coverage, targets, allowed)
+}
+
 pub spec fn stay_within(coverage: [Regions], ids: [Transmitter], allowed: Regions) -> Bool {
   every id in ids { 0 <= id < coverage.size and allowed.has_all(coverage[id]) }
 }

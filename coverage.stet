@@ -160,9 +160,10 @@ pub fn Network.choose(self, targets: Regions, max_steps: Size? = none) -> Plan {
     }
   } by {
     spill = cover.reach(@coverage, rival).difference(targets)
-    prove cover.is_enough(@coverage, targets, targets.union(spill))
+    cover.reach_is_enough(@coverage, targets, rival, targets.union(spill))
     @counts_the_woken(targets, rival, spill)
     @counts_the_woken(targets, transmitters, outside)
+    prove weight_of(weights, outside) <= weight_of(weights, spill)
   }
 
   Plan {

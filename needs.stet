@@ -104,9 +104,17 @@ fn most_wanted(needs: [Need], weights: Weights) -> Region {
 
   var demand = [0.0; max_regions], wanted = Regions {}
   for at, need in needs {
-    invariant every region: Region { wanted.has(region) == is_undecided(needs[..at], region) }
+    invariant at == 0 or not wanted.is_empty()
+    invariant every region: Region {
+      if wanted.has(region) { is_undecided(needs, region) }
+    }
 
-    for way in need.ways {
+    for done, way in need.ways {
+      invariant done == 0 or not wanted.is_empty()
+      invariant every region: Region {
+        if wanted.has(region) { is_undecided(needs, region) }
+      }
+
       share = 1.0 / (F64(need.ways.size) * F64(way.count()))
       way.each(region => { demand[region] += share * F64(weights[region]) })
       wanted = wanted.union(way)
@@ -151,10 +159,31 @@ fn after_waking(needs: [Need], woken: Regions) -> List<Need> {
     }
 
     if need.ways.any(way => woken.has_all(way)) { continue }
-    rest.push(Need { ways: need.ways.map(way => way.difference(woken)) })
+    rest.push(need.after_waking(woken))
   }
 
   rest
+}
+
+fn Need.after_waking(self, woken: Regions) -> Need {
+  claim result.ways.size == @ways.size
+  claim if not has_way(woken, @ways) {
+    every way in result.ways { not way.is_empty() }
+  }
+
+  claim every way in result.ways {
+    not way.has_any(woken) and any whole in @ways { whole.has_all(way) }
+  }
+
+  claim every spill: Regions {
+    if has_way(spill, @ways) { has_way(spill.difference(woken), result.ways) }
+  }
+
+  claim every spill: Regions {
+    if spill.has_all(woken) and has_way(spill, result.ways) { has_way(spill, @ways) }
+  }
+
+  Need { ways: @ways.map(way => way.difference(woken)) }
 }
 
 fn after_sparing(needs: [Need], spared: Regions) -> List<Need> {
@@ -230,4 +259,16 @@ proof fn narrows(earlier: [Need], later: [Need], decided: Regions) {
     and is_decided(later, decided)
     and not is_decided(earlier, decided)
   claim undecided_count(later) < undecided_count(earlier)
+
+  prove every extra: Region {
+    if decided.has(extra) and is_undecided(earlier, extra) {
+      undecided_count(later) < undecided_count(earlier)
+    }
+  } by {
+    counts_fewer(
+      region => is_undecided(later, region),
+      region => is_undecided(earlier, region),
+      extra,
+    )
+  }
 }

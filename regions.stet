@@ -56,11 +56,17 @@ pub fn Regions.count(self) -> Int {
 
   proof counts_bits(@mask.low)
   proof counts_bits(@mask.high)
-  prove every end in 0..=max_regions {
+  prove every end in 0..=64 {
     range_list(0, end).count(region => @has(region))
-      == range_list(0, min(end, 64)).count(bit => has_bit(@mask.low, bit))
-        + range_list(0, max(end - 64, 0)).count(bit => has_bit(@mask.high, bit))
+      == range_list(0, end).count(bit => has_bit(@mask.low, bit))
   }
+
+  prove every end in 0..=64 {
+    range_list(64, 64 + end).count(region => @has(region))
+      == range_list(0, end).count(bit => has_bit(@mask.high, bit))
+  }
+
+  proof range_list_join(0, 64, max_regions)
 
   @mask.count_ones()
 }
@@ -68,6 +74,34 @@ pub fn Regions.count(self) -> Int {
 internal proof fn has_fewer(part: Regions, set: Regions) {
   require set.has_all(part) and not part.has_all(set)
   claim part.count() < set.count()
+
+  if set.difference(part).first() is some(extra) {
+    counts_fewer(region => part.has(region), region => set.has(region), extra)
+  }
+}
+
+// One test passes for fewer regions than another, if it passes for none besides and leaves one out.
+internal proof fn counts_fewer(
+  narrow: fn(Region) -> Bool,
+  wide: fn(Region) -> Bool,
+  extra: Region,
+) {
+  require every region: Region {
+    if narrow(region) { wide(region) }
+  }
+
+  require wide(extra) and not narrow(extra)
+
+  spec all = range_list(0, max_regions)
+  claim all.count(region => narrow(region)) < all.count(region => wide(region))
+
+  count_differs_at(
+    all,
+    extra,
+    region => narrow(region),
+    region => narrow(region) or region == extra,
+  )
+  prove all.count(region => narrow(region) or region == extra) <= all.count(region => wide(region))
 }
 
 proof fn counts_bits(word: u64) {

@@ -7,7 +7,7 @@ part needs, bound
 
 import u128
 import ./cover { is_enough, is_reachable, is_reachable_within }
-import ./regions { Region, Regions, has_fewer, max_regions }
+import ./regions { Region, Regions, counts_fewer, has_fewer, max_regions }
 import ./weights {
   TotalWeight, Weights, joins, least_weight, max_total_weight, pays_toll, splits, weigh, weight_of,
 }

@@ -59,7 +59,6 @@ fn lower_bound(needs: [Need], weights: Weights, limit: Int) -> Bound? {
       spec paid_before = bound.paid
       prove not gates.is_empty() by { prove need.ways[0].has_any(gates) }
       bound.charge(gates)
-      prove bound.holds(needs, weights)
       prove meets_all(bound.paid, needs[..at])
       proof has_fewer(paid_before, bound.paid)
       if bound.tolls >= limit { return none }

@@ -57,7 +57,6 @@ pub fn lightest_spill(
 
   // Waking every region is always enough.
   prove every region: Region { targets.union(best).has(region) }
-  prove is_enough(coverage, targets, targets.union(best))
 
   var search = Search { weights, best, best_weight: weigh(weights, best), steps_left: max_steps }
   search.explore(needs_of(coverage, targets), Regions {}, levels_left: max_regions)

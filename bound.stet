@@ -59,6 +59,9 @@ fn lower_bound(needs: [Need], weights: Weights, limit: Int) -> Bound? {
       spec paid_before = bound.paid
       prove not gates.is_empty() by { prove need.ways[0].has_any(gates) }
       bound.charge(gates)
+
+      // Every answer has a gate, so it pays the toll.
+      prove bound.holds(needs, weights)
       prove meets_all(bound.paid, needs[..at])
       proof has_fewer(paid_before, bound.paid)
       if bound.tolls >= limit { return none }

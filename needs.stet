@@ -151,6 +151,11 @@ fn after_waking(needs: [Need], woken: Regions) -> List<Need> {
     // The woken regions are gone from every way, and no way is left empty.
     invariant are_open(rest) and is_within(rest, needs) and is_decided(rest, woken)
 
+    // No answer is lost, and none is gained.
+    invariant every spill: Regions {
+      if meets_all(spill, needs) { meets_all(spill.difference(woken), rest) }
+    }
+
     invariant every spill: Regions {
       if spill.has_all(woken) and meets_all(spill, rest) { meets_all(spill, needs[..at]) }
     }

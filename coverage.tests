@@ -80,6 +80,21 @@ test "the largest populations don't overflow" {
   expect network.choose(Regions {}).outside_people == 0
 }
 
+test "even with no steps, a city isn't woken if its transmitter can just be swapped" {
+  var network = network_of([[0, 1], [0]])
+  network.set_population(1, 8_000_000)
+  expect network.choose(Regions.of([0]), max_steps: 0).transmitters == [1]
+}
+
+test "one more step doesn't make the plan worse" {
+  var network = network_of([[0, 3, 7], [1, 5], [2, 5], [0, 4, 6]])
+  for (region, people) in [(3, 7_000), (4, 2_000), (5, 4_000), (6, 7_000), (7, 7_000)] {
+    network.set_population(region, people)
+  }
+
+  expect network.choose(Regions.of([0, 1, 2]), max_steps: each(3, 4)).outside_people == 13_000
+}
+
 expect Population.of(-1) is none and Population.of(1 << 48) is none
 
 // For regions 0, 1 and 2, the plan is transmitter 2, and region 2 is unreachable.

@@ -143,6 +143,14 @@ pub fn Network.choose(self, targets: Regions, max_steps: Size? = none) -> Plan {
         and offered.count() >= result.outside.count())
   }
 
+  // Whatever the limit, no region is woken for nothing. Any list that reaches those targets and
+  // wakes no other regions has to wake all of these.
+  claim every rival: List<Transmitter> {
+    if cover.covers(@coverage, rival, targets) and @wakes_only(targets, rival, result.outside) {
+      every region: Region { @wakes(targets, rival, region) == result.outside.has(region) }
+    }
+  }
+
   // Of two transmitters with the same coverage, the earlier is used.
   claim every id in result.transmitters { cover.is_first_of_its_kind(@coverage, id) }
 
@@ -317,6 +325,10 @@ pub spec fn Network.people_woken(self, targets: Regions, ids: [Transmitter]) -> 
 
 pub spec fn Network.regions_woken(self, targets: Regions, ids: [Transmitter]) -> Int {
   range_list(0, max_regions).count(region => @wakes(targets, ids, region))
+}
+
+pub spec fn Network.wakes_only(self, targets: Regions, ids: [Transmitter], set: Regions) -> Bool {
+  every region: Region { set.has(region) or not @wakes(targets, ids, region) }
 }
 
 pub spec fn Network.wakes(self, targets: Regions, ids: [Transmitter], region: Region) -> Bool {

@@ -85,6 +85,15 @@ fn World.expect_sound(self, plan: Plan) {
     _ = fewer.remove(at)
     expect @unwarned(fewer) != @unreachable()
   }
+
+  // No outside region can be spared without waking another.
+  outside = plan.outside.list()
+  within = List
+    .filled_by(@coverage.size, id => id)
+    .filter(id => @outside([id]).all(region => outside.has(region)))
+  for spared in outside {
+    expect @unwarned(within.filter(id => not @coverage[id].has(spared))) != @unreachable()
+  }
 }
 
 // The regions are drawn from all 128, so that they fall in both halves of a mask.
@@ -147,6 +156,16 @@ test "with a limit, a plan is sound, and is the best unless it says otherwise" (
     // A whole search of 11 regions has fewer than 2^12 steps.
     if max_steps == 1 << 12 { expect not plan.was_cut_short }
   }
+}
+
+test "a higher limit never gives a worse plan" (seed: u32) {
+  world = random_world(seed, targets: 14, others: 20, transmitters: 40)
+  network = world.network()
+  costs = List.filled_by(30, max_steps => {
+    world.cost(network.choose(Regions.of(world.targets), max_steps).outside.list())
+  })
+
+  expect costs.reversed().is_sorted()
 }
 
 test "a limit ends the search of a network that's too tangled to finish" {

@@ -11,13 +11,13 @@
 4. The outside regions that I'm told of are exactly those that hear the alert and aren't targets.
 5. No other way to reach those targets wakes fewer people outside, or as many people in fewer regions.
 6. If my own list leaves out a target that could be reached, I'm told so, however few people it wakes.
+7. No outside region is woken that could be spared without waking another, and a higher limit never gives a worse plan.
 
 Rule 5 is waived only for a plan that says it was cut short, which takes a limit from the caller.
 
 ## Other rules
 - A plan has no transmitter to spare, but it needn't have the fewest transmitters.
 - The same network, targets and limit always give the same plan. Of two transmitters with the same coverage, the earlier is used.
-- Of two plans that were both cut short, the one with the higher limit can wake more people. The search keeps its best set of outside regions, and the transmitters that are then picked may not need all of that set.
 - A target's own population counts for nothing, since it's meant to be woken.
 - Any region from 0 to 127 can be a target. One that no transmitter lists is unreachable, and isn't an error.
 - A population is at least 0 and below 2^48, so that totals can't overflow.

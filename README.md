@@ -37,7 +37,7 @@ demo/main.stet is a longer example, with named counties and masts.
 A `Regions` is a 128-bit mask, in which bit n is region n. Build one with `Regions.of(list)` or `Regions { mask }`. It has `has`, `list`, `count`, `union`, `intersection` and `difference`, among others. A region or a population that's out of range panics, so check numbers from outside with `Region.of(n)` and `Population.of(n)`, which return none.
 
 ## Time
-The search is exact, and the problem is NP-hard, so **give `max_steps` if you have a deadline.** A search that reaches it returns the best that it found, with `was_cut_short` set. That plan may wake more people than it has to, but it keeps every other rule below. There's no limit by default.
+The search is exact, and the problem is NP-hard, so **give `max_steps` if you have a deadline.** A search that reaches it returns the best that it found, with `was_cut_short` set. That plan may wake more people than it has to, but it keeps every other rule below, and a higher limit never makes it worse. There's no limit by default.
 
 bench/main.stet times networks of 128 regions. These are the worst of 20 rounds with 1,000 transmitters.
 
@@ -55,6 +55,7 @@ For every network, every set of targets and every limit, of `choose`:
 - No chosen transmitter can be removed without uncovering a target. Each one exists, is listed once, and is the earliest with its coverage.
 - The reported outside regions are exactly those that the chosen transmitters reach, less the targets, and `outside_people` is their total population.
 - Unless the plan was cut short, no other list that reaches those targets wakes fewer people outside, or as many in fewer regions.
+- Even if it was cut short, no region is woken for nothing: no other list reaches those targets and wakes only some of the plan's outside regions.
 - The search takes at most `max_steps` steps. A plan is only cut short if there was a limit and the search used all of it, and even then it's as good as any set of outside regions that a step proposed.
 
 Of `compare`:
@@ -76,6 +77,7 @@ Both calls always end. Nothing in the package panics, given regions and populati
 - That region n is bit n of a mask, and how sets and failures are printed.
 - That `list` and `each` go in rising order, that `each` visits every region once, and that `first` is the lowest.
 - That a target's own population doesn't change which of two equally good plans you get, or a plan that's cut short.
+- That a higher limit never gives a worse plan.
 - That a few steps already improve on no search, on one made-up network.
 
 The tests also compare small networks with trying every choice, as a check on what the claims mean. Speed is only measured, by bench/main.stet.

@@ -218,6 +218,21 @@ pub spec fn stay_within(coverage: [Regions], ids: [Transmitter], allowed: Region
   every id in ids { 0 <= id < coverage.size and allowed.has_all(coverage[id]) }
 }
 
+pub proof fn wakes_within(
+  coverage: [Regions],
+  ids: [Transmitter],
+  targets: Regions,
+  spill: Regions,
+  outside: Regions,
+) {
+  require stay_within(coverage, ids, targets.union(spill))
+  require every region: Region {
+    outside.has(region) == (hears(coverage, ids, region) and not targets.has(region))
+  }
+
+  claim spill.has_all(outside)
+}
+
 // Whether no earlier transmitter has the same coverage.
 pub spec fn is_first_of_its_kind(coverage: [Regions], id: Transmitter) -> Bool {
   0 <= id < coverage.size and every earlier in 0..id { coverage[earlier] != coverage[id] }

@@ -146,7 +146,9 @@ pub fn Network.choose(self, targets: Regions, max_steps: Size? = none) -> Plan {
   // Whatever the limit, no region is woken for nothing. Any list that reaches those targets and
   // wakes no other regions has to wake all of these.
   claim every rival: List<Transmitter> {
-    if cover.covers(@coverage, rival, targets) and @wakes_only(targets, rival, result.outside) {
+    if cover.all_exist(@coverage, rival)
+        and cover.covers(@coverage, rival, targets)
+        and @wakes_only(targets, rival, result.outside) {
       every region: Region { @wakes(targets, rival, region) == result.outside.has(region) }
     }
   }
@@ -159,6 +161,7 @@ pub fn Network.choose(self, targets: Regions, max_steps: Size? = none) -> Plan {
   transmitters = cover.build(@coverage, targets, targets.union(found.spill))
   heard = cover.reach(@coverage, transmitters)
   outside = heard.difference(targets)
+  proof cover.wakes_within(@coverage, transmitters, targets, found.spill, outside)
   proof more_weighs_more(weights, found.spill, outside)
   prove every rival: List<Transmitter> {
     if not found.was_cut_short
@@ -172,6 +175,19 @@ pub fn Network.choose(self, targets: Regions, max_steps: Size? = none) -> Plan {
     @counts_the_woken(targets, rival, spill)
     @counts_the_woken(targets, transmitters, outside)
     prove weight_of(weights, outside) <= weight_of(weights, spill)
+  }
+
+  prove every rival: List<Transmitter> {
+    if cover.all_exist(@coverage, rival)
+        and cover.covers(@coverage, rival, targets)
+        and @wakes_only(targets, rival, outside) {
+      every region: Region { @wakes(targets, rival, region) == outside.has(region) }
+    }
+  } by {
+    spill = cover.reach(@coverage, rival).difference(targets)
+    cover.reach_is_enough(@coverage, targets, rival, targets.union(spill))
+    prove found.spill.has_all(spill)
+    prove spill.has_all(found.spill)
   }
 
   Plan {

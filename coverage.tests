@@ -128,7 +128,7 @@ test "an extra region counts against a list, even if it has no population" {
 }
 
 test "a list can beat a plan that was cut short" {
-  comparison = network_of([[0, 1, 9], [0], [1]]).compare(Regions.of([0, 1]), [1, 2], max_steps: 0)
+  comparison = network_of([[0, 8, 9], [0, 7]]).compare(Regions.of([0]), [1], max_steps: 0)
   expect comparison.plan.was_cut_short and comparison.verdict == :wakes_fewer
 }
 

@@ -57,6 +57,37 @@ fn without_supersets(take ways: List<Regions>) -> List<Regions> {
   kept
 }
 
+// Spares each region that the needs can do without, starting with the heaviest.
+fn trimmed(spill: Regions, needs: [Need], weights: Weights) -> Regions {
+  proved require meets_all(spill, needs)
+  claim spill.has_all(result) and is_just_enough(result, needs)
+
+  var kept = spill
+  heaviest_first = spill.list().sorted_by(region => -weights[region])
+  for at, region in heaviest_first {
+    invariant spill.has_all(kept) and meets_all(kept, needs)
+    invariant every part: Regions {
+      if kept.has_all(part) and meets_all(part, needs) {
+        every done in heaviest_first[..at] { part.has(done) == kept.has(done) }
+      }
+    }
+
+    fewer = kept.difference(Regions.only(region))
+    if are_met(fewer, needs) { kept = fewer }
+  }
+
+  kept
+}
+
+fn are_met(spill: Regions, needs: [Need]) -> Bool {
+  claim result == meets_all(spill, needs)
+  claim if not result {
+    every part: Regions { not (spill.has_all(part) and meets_all(part, needs)) }
+  }
+
+  needs.all(need => need.ways.any(way => spill.has_all(way)))
+}
+
 // Drops the ways that weigh `room` or more.
 fn keep_ways_under(edit needs: List<Need>, weights: Weights, room: Int) {
   claim needs.size == old needs.size and every at, need in needs {
@@ -212,6 +243,14 @@ spec fn has_way(spill: Regions, ways: [Regions]) -> Bool {
 
 spec fn meets_all(spill: Regions, needs: [Need]) -> Bool {
   every need in needs { has_way(spill, need.ways) }
+}
+
+// Whether the regions meet the needs, and no smaller part of them does.
+spec fn is_just_enough(spill: Regions, needs: [Need]) -> Bool {
+  opaque
+  meets_all(spill, needs) and every part: Regions {
+    if spill.has_all(part) and meets_all(part, needs) { part.has_all(spill) }
+  }
 }
 
 spec fn depends_on(need: Need, region: Region) -> Bool {

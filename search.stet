@@ -9,13 +9,16 @@ import u128
 import ./cover { is_enough, is_reachable, is_reachable_within }
 import ./regions { Region, Regions, counts_fewer, has_fewer, max_regions }
 import ./weights {
-  TotalWeight, Weights, joins, least_weight, max_total_weight, pays_toll, splits, weigh, weight_of,
+  TotalWeight, Weights, joins, least_weight, max_total_weight, more_weighs_more, pays_toll, splits,
+  weigh, weight_of,
 }
 
 // Counting the levels down shows the compiler that the recursion fits on the stack.
 type Levels = Int where 0 <= it <= max_regions
 
 type Search {
+  // What every answer has to meet.
+  goal: List<Need>,
   weights: Weights,
   best: Regions,
   best_weight: TotalWeight,
@@ -23,10 +26,11 @@ type Search {
   was_cut_short: Bool = false,
 }
   claim @best_weight == weight_of(@weights, @best)
+  claim is_just_enough(@best, @goal)
   claim if @was_cut_short { @steps_left == 0 }
 
 // Every target that can be reached has a transmitter that wakes no outside region beyond `spill`.
-// No lighter set would do, unless the search was cut short.
+// No part of it would do, and nor would any lighter set, unless the search was cut short.
 pub data Found { spill: Regions, was_cut_short: Bool }
 
 pub fn lightest_spill(
@@ -36,6 +40,12 @@ pub fn lightest_spill(
   max_steps: Size?,
 ) -> Found {
   claim is_enough(coverage, targets, targets.union(result.spill))
+  claim every part: Regions {
+    if result.spill.has_all(part) and is_enough(coverage, targets, targets.union(part)) {
+      part.has_all(result.spill)
+    }
+  }
+
   claim if not result.was_cut_short {
     every rival: Regions {
       if is_enough(coverage, targets, targets.union(rival)) {
@@ -53,25 +63,31 @@ pub fn lightest_spill(
     weight_of(weights, result.spill) <= weight_of(weights, offered)
   }
 
-  best = Regions { mask: u128.max_value }.difference(targets)
-
-  // Waking every region is always enough.
-  prove every region: Region { targets.union(best).has(region) }
-
-  var search = Search { weights, best, best_weight: weigh(weights, best), steps_left: max_steps }
-  search.explore(needs_of(coverage, targets), Regions {}, levels_left: max_regions)
+  needs = needs_of(coverage, targets)
+  var search = Search.new(needs, weights, max_steps)
+  search.explore(needs, Regions {}, levels_left: max_regions)
 
   // The search starts with nothing woken, which weighs nothing.
   prove weight_of(weights, Regions {}) == 0
   Found { spill: search.best, was_cut_short: search.was_cut_short }
 }
 
+fn Search.new(take goal: List<Need>, weights: Weights, steps_left: Size?) -> Search {
+  proved require are_open(goal)
+  claim result.goal == old goal and result.weights == weights
+  claim result.steps_left == steps_left and not result.was_cut_short
+
+  best = trimmed(Regions { mask: u128.max_value }, goal, weights)
+  Search { goal, weights, best, best_weight: weigh(weights, best), steps_left }
+}
+
 // Looks for a way to meet the needs that weighs less, along with `woken`, than the best so far.
 fn Search.explore(edit self, take needs: List<Need>, woken: Regions, levels_left: Levels) {
   proved require are_open(needs) and undecided_count(needs) <= levels_left
+  proved require leads_to(@goal, needs, woken)
   decreases levels_left
 
-  claim @weights == old @weights and @best_weight <= old @best_weight
+  claim @goal == old @goal and @weights == old @weights and @best_weight <= old @best_weight
   claim if old @was_cut_short { @was_cut_short }
   claim (@steps_left is none) == (old @steps_left is none)
   claim if old @steps_left is some(before) { Search.prune.calls.size <= before }
@@ -83,9 +99,6 @@ fn Search.explore(edit self, take needs: List<Need>, woken: Regions, levels_left
     @best_weight <= weight_of(@weights, offered)
   }
 
-  // A new best is a real answer.
-  claim @best == old @best or (@best.has_all(woken) and meets_all(@best, old needs))
-
   // Nothing lighter was passed over.
   claim if not @was_cut_short {
     every spill: Regions {
@@ -96,6 +109,7 @@ fn Search.explore(edit self, take needs: List<Need>, woken: Regions, levels_left
   if not @take_step() { return }
   if not @prune(edit needs, woken) { return }
 
+  prove leads_to(@goal, needs, woken)
   forced = unavoidable(needs)
   next = if forced.is_empty() { Regions.only(most_wanted(needs, @weights)) } else { forced }
   prove every spill: Regions {
@@ -118,6 +132,7 @@ fn Search.explore(edit self, take needs: List<Need>, woken: Regions, levels_left
 
   if_woken = after_waking(needs, next)
   proof narrows(needs, if_woken, next)
+  prove leads_to(@goal, if_woken, woken.union(next))
   @explore(if_woken, woken.union(next), levels_left - 1)
   proof joins(@weights, woken, next)
   prove every spill: Regions {
@@ -128,25 +143,24 @@ fn Search.explore(edit self, take needs: List<Need>, woken: Regions, levels_left
     splits(@weights, spill, next)
   }
 
-  prove @best == old @best or (@best.has_all(woken) and meets_all(@best, old needs))
   if not forced.is_empty() { return }
 
   if_spared = after_sparing(needs, next)
   proof narrows(needs, if_spared, next)
+  prove leads_to(@goal, if_spared, woken)
   @explore(if_spared, woken, levels_left - 1)
 }
 
 // Offers the answer that comes with the lower bound, and drops the ways that can't beat the best so
 // far. Returns false if nothing can.
 fn Search.prune(edit self, edit needs: List<Need>, woken: Regions) -> Bool {
-  proved require are_open(needs)
-  claim @weights == old @weights and @best_weight <= old @best_weight
+  proved require are_open(needs) and leads_to(@goal, needs, woken)
+  claim @goal == old @goal and @weights == old @weights and @best_weight <= old @best_weight
   claim @steps_left == old @steps_left and @was_cut_short == old @was_cut_short
   claim every Search.offer(spill: offered) returned _ {
     @best_weight <= weight_of(@weights, offered)
   }
 
-  claim @best == old @best or (@best.has_all(woken) and meets_all(@best, old needs))
   claim if result {
     are_open(needs)
       and not needs.is_empty()
@@ -168,8 +182,10 @@ fn Search.prune(edit self, edit needs: List<Need>, woken: Regions) -> Bool {
   prove every spill: Regions { meets_all(spill, needs) == meets_all(spill, old needs) }
   spent = weigh(@weights, woken)
   bound = lower_bound(needs, @weights, @best_weight - spent) else return false
-  @offer(woken.union(bound.paid))
   prove meets_all(woken.union(bound.paid), needs)
+  prove meets_all(woken.union(bound.paid), old needs)
+  prove woken.union(bound.paid).has_all(woken)
+  @offer(woken.union(bound.paid))
 
   // A way costs what's unpaid of its regions on top of the tolls. Each need keeps at least the way
   // that's all paid for.
@@ -179,6 +195,14 @@ fn Search.prune(edit self, edit needs: List<Need>, woken: Regions) -> Bool {
   prove meets_all(bound.paid, needs)
   prove are_open(needs) and is_within(needs, old needs) and not needs.is_empty()
   true
+}
+
+// Whether meeting these needs, on top of waking `woken`, always meets the goal.
+spec fn leads_to(goal: [Need], needs: [Need], woken: Regions) -> Bool {
+  opaque
+  every spill: Regions {
+    if spill.has_all(woken) and meets_all(spill, needs) { meets_all(spill, goal) }
+  }
 }
 
 // Whether the best so far is at least as good as waking `spill` on top of `woken`.
@@ -193,7 +217,13 @@ fn Search.take_step(edit self) -> Bool {
   not @was_cut_short
 }
 
+// Keeps the regions that the goal needs of a better answer, so that the best so far is exactly what
+// a plan would wake if the search stopped here.
 fn Search.offer(edit self, spill: Regions) {
-  weight = weigh(@weights, spill)
-  if weight < @best_weight { (@best, @best_weight) = (spill, weight) }
+  proved require meets_all(spill, @goal)
+
+  if weigh(@weights, spill) >= @best_weight { return }
+  best = trimmed(spill, @goal, @weights)
+  proof more_weighs_more(@weights, spill, best)
+  (@best, @best_weight) = (best, weigh(@weights, best))
 }

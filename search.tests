@@ -4,7 +4,7 @@ import ./coverage { Network }
 
 // Each ring has three targets, and each of those can be reached by waking either of two of the
 // ring's three outside regions. The bound is 1 for each ring and the answer is 2, so one step can't
-// settle it. Transmitter 0 reaches everything, and is the one to pick if nothing else is known.
+// settle it. Transmitter 0 reaches everything, and is never the one to pick.
 fn rings(count: Int) -> (Network, Regions) {
   var network = Network.new(), targets = Regions {}
   _ = network.add_transmitter(Regions { mask: u128.max_value })
@@ -20,15 +20,9 @@ fn rings(count: Int) -> (Network, Regions) {
 
 // Searches a network that has no populations.
 fn search_by_hand(network: Network, targets: Regions, max_steps: Size) -> Search {
-  best = Regions { mask: u128.max_value }.difference(targets)
-  var search = Search {
-    weights: [1; max_regions],
-    best,
-    best_weight: best.count(),
-    steps_left: max_steps,
-  }
-
-  search.explore(needs_of(network.coverage, targets), Regions {}, levels_left: max_regions)
+  needs = needs_of(network.coverage, targets)
+  var search = Search.new(needs, [1; max_regions], max_steps)
+  search.explore(needs, Regions {}, levels_left: max_regions)
   search
 }
 
@@ -63,14 +57,20 @@ test "the largest of those searches takes over a thousand steps" {
 }
 
 test "a plan that's cut short keeps what its first step found" {
-  (network, targets) = rings(5)
-  expect network.choose(targets, max_steps: 0).outside.count() == 128 - 15
+  (ringed, ring_targets) = rings(5)
+
+  // Before any step, this target gets the transmitter that wakes three regions.
+  var network = ringed
+  _ = network.add_transmitter(Regions.of([20, 100]))
+  _ = network.add_transmitter(Regions.of([20, 101, 102, 103]))
+  targets = ring_targets.union(Regions.only(20))
+  expect network.choose(targets, max_steps: 0).outside.count() == 10 + 3
 
   plan = network.choose(targets, max_steps: each(1, 2, 10))
-  expect plan.was_cut_short and plan.outside.count() == 10
+  expect plan.was_cut_short and plan.outside.count() == 10 + 1
 }
 
-test "a plan that's cut short stays within the best that any of its steps found" (seed: u32) {
+test "a plan that's cut short wakes the best set that any of its steps found" (seed: u32) {
   var rng = random.new(seed), network = Network.new()
   for id in 0..60 {
     reached = Regions.of([id % 15, 58 + rng.below(14), 58 + rng.below(14)])
@@ -83,6 +83,6 @@ test "a plan that's cut short stays within the best that any of its steps found"
     best = search_by_hand(network, targets, max_steps).best
     expect best.count() <= fewest
     fewest = best.count()
-    expect best.has_all(network.choose(targets, max_steps).outside)
+    expect network.choose(targets, max_steps).outside == best
   }
 }

@@ -95,6 +95,21 @@ test "one more step doesn't make the plan worse" {
   expect network.choose(Regions.of([0, 1, 2]), max_steps: each(3, 4)).outside_people == 13_000
 }
 
+// Each valley has one target, and three transmitters that each wake two of its three towns.
+test "32 valleys that have nothing to do with each other are planned within the usual limit" {
+  var network = Network.new(), targets = Regions {}
+  for target in 0..128 by 4 {
+    targets = targets.union(Regions.only(target))
+    for town in 1..=3 {
+      network.set_population(target + town, 20_000 + 1_000 * town)
+      _ = network.add_transmitter(Regions.of([target, target + town, target + town % 3 + 1]))
+    }
+  }
+
+  plan = network.choose(targets, max_steps: 100_000)
+  expect not plan.was_cut_short and plan.outside_people == 32 * (21_000 + 22_000)
+}
+
 expect Population.of(-1) is none and Population.of(1 << 48) is none
 
 // For regions 0, 1 and 2, the plan is transmitter 2, and region 2 is unreachable.

@@ -202,6 +202,52 @@ test "a comparison agrees with the model" (seed: u32, pick: u8) {
   expect comparison.to_drop == proposed.filter(id => not chosen.has(id))
 }
 
+// An area is a world of seven regions, of which the first two are targets.
+fn random_area(first: Region, edit rng: random.Rng) -> World {
+  var coverage = List<List<Region>>()
+  for id in 0..6 {
+    var towns = List.filled_by(5, town => Region(first + 2 + town))
+    rng.shuffle(edit towns)
+    coverage.push([Region(first + id % 2), towns[0], towns[1], towns[2]])
+  }
+
+  var populations = Map<Region, Population>()
+  for region in first..first + 7 { populations[region] = 20 + rng.below(20) }
+  World { coverage, targets: [first, first + 1], populations }
+}
+
+// The model can search one area at a time, so this knows the answer for a whole map. If there's a
+// city, then every area has a transmitter that wakes it, and they only come apart once it's
+// decided.
+test "areas that are apart are planned within the usual limit" (seed: u32, has_city: Bool) {
+  city = 127
+  var rng = random.new(seed)
+  var world = World { coverage: [], targets: [], populations: Map() }
+  world.populations[city] = rng.below(800)
+  var sparing_city: Cost = (0, 0), waking_city = world.cost([city])
+  for first in 0..126 by 7 {
+    var area = random_area(first, edit rng)
+    world.coverage.extend(area.coverage)
+    world.targets.extend(area.targets)
+    for region, people in area.populations { world.populations[region] = people }
+    sparing_city = plus(sparing_city, area.least_cost())
+
+    if has_city {
+      world.coverage.push([first, city])
+      area.coverage.push([first])
+    }
+
+    waking_city = plus(waking_city, area.least_cost())
+  }
+
+  plan = world.network().choose(Regions.of(world.targets), max_steps: 100_000)
+  world.expect_sound(plan)
+  expect not plan.was_cut_short
+  expect world.cost(plan.outside.list()) == min(sparing_city, waking_city)
+}
+
+fn plus(cost: Cost, more: Cost) -> Cost { (cost.0 + more.0, cost.1 + more.1) }
+
 // No model can search 128 regions. But renumbering sends the search down other paths, so a wrong
 // cut would be likely to show up as a different cost.
 test "at full size, the cost doesn't depend on how things are numbered" (seed: u32) {

@@ -56,7 +56,7 @@ For every network, every set of targets and every limit, of `choose`:
 - The reported outside regions are exactly those that the chosen transmitters reach, less the targets, and `outside_people` is their total population.
 - Unless the plan was cut short, no other list that reaches those targets wakes fewer people outside, or as many in fewer regions.
 - Even if it was cut short, no region is woken for nothing: no other list reaches those targets and wakes only some of the plan's outside regions.
-- The search takes at most `max_steps` steps. A plan is only cut short if there was a limit and the search used all of it, and even then it's as good as any set of outside regions that a step proposed.
+- The search takes at most `max_steps` steps. A plan is only cut short if there was a limit and the search used all of it, and even then it's as good as any set of outside regions that a step proposed for all the targets.
 
 Of `compare`:
 - It fails exactly when a transmitter on your list doesn't exist, and names such a one.
@@ -78,6 +78,7 @@ Both calls always end. Nothing in the package panics, given regions and populati
 - That `list` and `each` go in rising order, that `each` visits every region once, and that `first` is the lowest.
 - That a target's own population doesn't change which of two equally good plans you get, or a plan that's cut short.
 - That a higher limit never gives a worse plan.
+- That targets which share no outside region don't multiply each other's steps.
 - That a few steps already improve on no search, on one made-up network.
 
 The tests also compare small networks with trying every choice, as a check on what the claims mean. Speed is only measured, by bench/main.stet.

@@ -136,11 +136,13 @@ pub fn Network.choose(self, targets: Regions, max_steps: Size? = none) -> Plan {
     max_steps is some(limit) and search.Search.prune.calls.size == limit
   }
 
-  // Even then, the plan is as good as any answer that the search came across.
-  claim every search.Search.offer(spill: offered) returned _ {
-    @total_population(offered) > result.outside_people
-      or (@total_population(offered) == result.outside_people
-        and offered.count() >= result.outside.count())
+  // Even then, the plan is as good as any answer for all the targets that the search came across.
+  claim every search.Search.offer(searcher, offered) returned _ {
+    if searcher.is_whole {
+      @total_population(offered) > result.outside_people
+        or (@total_population(offered) == result.outside_people
+          and offered.count() >= result.outside.count())
+    }
   }
 
   // Whatever the limit, no region is woken for nothing. Any list that reaches those targets and

@@ -2,15 +2,16 @@
 //
 // This is red-blue set cover, which is NP-hard, and it's solved by branch and bound. Each step
 // takes an outside region, and tries both waking it and sparing it. So the search is at most 128
-// levels deep, however many transmitters there are.
-part needs, bound
+// levels deep, however many transmitters there are. Where the targets fall into groups that share
+// no outside region, each group is searched alone, so that their steps add up and don't multiply.
+part needs, bound, groups
 
 import u128
 import ./cover { is_enough, is_reachable, is_reachable_within }
 import ./regions { Region, Regions, counts_fewer, has_fewer, max_regions }
 import ./weights {
-  TotalWeight, Weights, joins, least_weight, max_total_weight, more_weighs_more, pays_toll, splits,
-  weigh, weight_of,
+  TotalWeight, Weights, divides, joins, least_weight, max_total_weight, more_weighs_more, pays_toll,
+  splits, weigh, weight_of,
 }
 
 // Counting the levels down shows the compiler that the recursion fits on the stack.
@@ -19,6 +20,8 @@ type Levels = Int where 0 <= it <= max_regions
 type Search {
   // What every answer has to meet.
   goal: List<Need>,
+  // Whether that's all of the targets, and not just a group of them. Only claims read this.
+  pub readonly is_whole: Bool,
   weights: Weights,
   best: Regions,
   best_weight: TotalWeight,
@@ -59,12 +62,14 @@ pub fn lightest_spill(
     max_steps is some(limit) and Search.prune.calls.size == limit
   }
 
-  claim every Search.offer(spill: offered) returned _ {
-    weight_of(weights, result.spill) <= weight_of(weights, offered)
+  claim every Search.offer(searcher, offered) returned _ {
+    if searcher.is_whole {
+      weight_of(weights, result.spill) <= weight_of(weights, offered)
+    }
   }
 
   needs = needs_of(coverage, targets)
-  var search = Search.new(needs, weights, max_steps)
+  var search = Search.new(needs, weights, max_steps, is_whole: true)
   search.explore(needs, Regions {}, levels_left: max_regions)
 
   // The search starts with nothing woken, which weighs nothing.
@@ -72,22 +77,37 @@ pub fn lightest_spill(
   Found { spill: search.best, was_cut_short: search.was_cut_short }
 }
 
-fn Search.new(take goal: List<Need>, weights: Weights, steps_left: Size?) -> Search {
+fn Search.new(
+  take goal: List<Need>,
+  weights: Weights,
+  steps_left: Size?,
+  is_whole: Bool,
+) -> Search {
   proved require are_open(goal)
-  claim result.goal == old goal and result.weights == weights
+  claim result.goal == old goal and result.is_whole == is_whole and result.weights == weights
   claim result.steps_left == steps_left and not result.was_cut_short
 
   best = trimmed(Regions { mask: u128.max_value }, goal, weights)
-  Search { goal, weights, best, best_weight: weigh(weights, best), steps_left }
+  Search { goal, is_whole, weights, best, best_weight: weigh(weights, best), steps_left }
 }
 
 // Looks for a way to meet the needs that weighs less, along with `woken`, than the best so far.
-fn Search.explore(edit self, take needs: List<Need>, woken: Regions, levels_left: Levels) {
+//
+// A group's search gives the whole one nothing until it ends. So `may_split` is false after waking
+// a region, which lets a search that's soon cut short get down to a full answer first.
+fn Search.explore(
+  edit self,
+  take needs: List<Need>,
+  woken: Regions,
+  levels_left: Levels,
+  may_split: Bool = false,
+) {
   proved require are_open(needs) and undecided_count(needs) <= levels_left
   proved require leads_to(@goal, needs, woken)
-  decreases levels_left
+  decreases 2 * levels_left
 
-  claim @goal == old @goal and @weights == old @weights and @best_weight <= old @best_weight
+  claim @goal == old @goal and @is_whole == old @is_whole and @weights == old @weights
+  claim @best_weight <= old @best_weight
   claim if old @was_cut_short { @was_cut_short }
   claim (@steps_left is none) == (old @steps_left is none)
   claim if old @steps_left is some(before) { Search.prune.calls.size <= before }
@@ -95,8 +115,8 @@ fn Search.explore(edit self, take needs: List<Need>, woken: Regions, levels_left
     @steps_left is some(left) and Search.prune.calls.size == before - left
   }
 
-  claim every Search.offer(spill: offered) returned _ {
-    @best_weight <= weight_of(@weights, offered)
+  claim every Search.offer(searcher, offered) returned _ {
+    if searcher.is_whole { @is_whole and @best_weight <= weight_of(@weights, offered) }
   }
 
   // Nothing lighter was passed over.
@@ -108,6 +128,23 @@ fn Search.explore(edit self, take needs: List<Need>, woken: Regions, levels_left
 
   if not @take_step() { return }
   if not @prune(edit needs, woken) { return }
+
+  if may_split and split(needs) is some(Split { area, group, rest }) {
+    settled = @settle(group, levels_left - 1)
+    prove leads_to(@goal, rest, woken.union(settled))
+    @explore(rest, woken.union(settled), levels_left - 1, may_split: true)
+    proof joins(@weights, woken, settled)
+    prove every spill: Regions {
+      if not @was_cut_short and meets_all(spill, needs) { @is_no_heavier(woken, spill) }
+    } by {
+      divides(@weights, spill, area)
+      prove meets_all(spill.intersection(area), group)
+      prove weight_of(@weights, settled) <= weight_of(@weights, spill.intersection(area))
+      prove @is_no_heavier(woken.union(settled), spill.difference(area))
+    }
+
+    return
+  }
 
   prove leads_to(@goal, needs, woken)
   forced = unavoidable(needs)
@@ -148,17 +185,50 @@ fn Search.explore(edit self, take needs: List<Need>, woken: Regions, levels_left
   if_spared = after_sparing(needs, next)
   proof narrows(needs, if_spared, next)
   prove leads_to(@goal, if_spared, woken)
-  @explore(if_spared, woken, levels_left - 1)
+  @explore(if_spared, woken, levels_left - 1, may_split: true)
+}
+
+// Returns the lightest regions that meet a group's needs, by a search of its own that uses up this
+// one's steps.
+fn Search.settle(edit self, group: List<Need>, levels_left: Levels) -> Regions {
+  proved require are_open(group) and undecided_count(group) <= levels_left and not @was_cut_short
+  decreases 2 * levels_left + 1
+
+  claim @goal == old @goal and @is_whole == old @is_whole and @weights == old @weights
+  claim @best_weight == old @best_weight
+  claim (@steps_left is none) == (old @steps_left is none)
+  claim if old @steps_left is some(before) { Search.prune.calls.size <= before }
+  claim if old @steps_left is some(before) {
+    @steps_left is some(left) and Search.prune.calls.size == before - left
+  }
+
+  claim if succeeds {
+    every Search.offer(searcher, _) returned _ { not searcher.is_whole }
+  }
+
+  claim meets_all(result, group)
+  claim if not @was_cut_short {
+    every spill: Regions {
+      if meets_all(spill, group) { weight_of(@weights, result) <= weight_of(@weights, spill) }
+    }
+  }
+
+  var search = Search.new(group, @weights, @steps_left, is_whole: false)
+  search.explore(group, Regions {}, levels_left)
+  prove weight_of(@weights, Regions {}) == 0
+  (@steps_left, @was_cut_short) = (search.steps_left, search.was_cut_short)
+  search.best
 }
 
 // Offers the answer that comes with the lower bound, and drops the ways that can't beat the best so
 // far. Returns false if nothing can.
 fn Search.prune(edit self, edit needs: List<Need>, woken: Regions) -> Bool {
   proved require are_open(needs) and leads_to(@goal, needs, woken)
-  claim @goal == old @goal and @weights == old @weights and @best_weight <= old @best_weight
+  claim @goal == old @goal and @is_whole == old @is_whole and @weights == old @weights
+  claim @best_weight <= old @best_weight
   claim @steps_left == old @steps_left and @was_cut_short == old @was_cut_short
-  claim every Search.offer(spill: offered) returned _ {
-    @best_weight <= weight_of(@weights, offered)
+  claim every Search.offer(searcher, offered) returned _ {
+    if searcher.is_whole { @is_whole and @best_weight <= weight_of(@weights, offered) }
   }
 
   claim if result {

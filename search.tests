@@ -18,10 +18,23 @@ fn rings(count: Int) -> (Network, Regions) {
   (network, targets)
 }
 
+// Each target can also be reached by waking a region of each of the next two rings, so the search
+// can't take the rings one at a time.
+fn linked_rings(count: Int) -> (Network, Regions) {
+  (separate, targets) = rings(count)
+  var network = separate
+  for target in targets.list() {
+    next_two = [3, 6].map(ahead => Region(64 + (target + ahead) % (3 * count)))
+    _ = network.add_transmitter(Regions.of(next_two).union(Regions.only(target)))
+  }
+
+  (network, targets)
+}
+
 // Searches a network that has no populations.
 fn search_by_hand(network: Network, targets: Regions, max_steps: Size) -> Search {
   needs = needs_of(network.coverage, targets)
-  var search = Search.new(needs, [1; max_regions], max_steps)
+  var search = Search.new(needs, [1; max_regions], max_steps, is_whole: true)
   search.explore(needs, Regions {}, levels_left: max_regions)
   search
 }
@@ -41,7 +54,8 @@ test "one ring takes two steps" {
 }
 
 test "a search is cut short if it needs just one step more than the limit" {
-  (network, targets) = rings(each(1..=10))
+  count = each(1..=14)
+  (network, targets) = if each(false, true) { linked_rings(count) } else { rings(count) }
   needed = steps_to_finish(network, targets)
   for max_steps in [1, needed / 2, needed - 1, needed, needed + 1] {
     plan = network.choose(targets, max_steps)
@@ -52,7 +66,7 @@ test "a search is cut short if it needs just one step more than the limit" {
 }
 
 test "the largest of those searches takes over a thousand steps" {
-  (network, targets) = rings(10)
+  (network, targets) = linked_rings(14)
   expect steps_to_finish(network, targets) > 1_000
 }
 

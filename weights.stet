@@ -93,6 +93,11 @@ pub proof fn splits(weights: Weights, set: Regions, part: Regions) {
     == weight_of(weights, part) + weight_of(weights, set.difference(part))
 }
 
+pub proof fn divides(weights: Weights, set: Regions, area: Regions) {
+  claim weight_of(weights, set)
+    == weight_of(weights, set.intersection(area)) + weight_of(weights, set.difference(area))
+}
+
 pub proof fn joins(weights: Weights, set: Regions, other: Regions) {
   claim weight_of(weights, set.union(other)) <= weight_of(weights, set) + weight_of(weights, other)
 }

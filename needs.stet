@@ -105,6 +105,27 @@ fn keep_ways_under(edit needs: List<Need>, weights: Weights, room: Int) {
   for edit need in needs { need.ways.retain(way => weigh(weights, way) < room) }
 }
 
+// Returns the regions to decide next, and whether they have to be woken. If not, it's one region
+// that can be either woken or spared.
+fn next_to_decide(needs: [Need], weights: Weights) -> (Regions, Bool) {
+  proved require are_open(needs) and not needs.is_empty()
+  claim not is_decided(needs, result.0)
+  claim result.1 or can_spare(needs, result.0)
+  claim every spill: Regions {
+    if meets_all(spill, needs) {
+      spill.has_all(result.0) or (not result.1 and not spill.has_any(result.0))
+    }
+  }
+
+  forced = unavoidable(needs)
+  if not forced.is_empty() { return (forced, true) }
+
+  region = most_wanted(needs, weights)
+  prove not forced.has(region) and Regions.only(region).has(region)
+  prove every need in needs { not depends_on(need, region) }
+  (Regions.only(region), false)
+}
+
 // Returns the regions that some need can't be met without.
 fn unavoidable(needs: [Need]) -> Regions {
   proved require are_open(needs)

@@ -131,7 +131,7 @@ fn Search.explore(
 
   if may_split and split(needs) is some(Split { area, group, rest }) {
     settled = @settle(group, levels_left - 1)
-    prove leads_to(@goal, rest, woken.union(settled))
+    proof leads_on(@goal, needs, woken, rest, settled)
     @explore(rest, woken.union(settled), levels_left - 1, may_split: true)
     proof joins(@weights, woken, settled)
     prove every spill: Regions {
@@ -146,30 +146,10 @@ fn Search.explore(
     return
   }
 
-  prove leads_to(@goal, needs, woken)
-  forced = unavoidable(needs)
-  next = if forced.is_empty() { Regions.only(most_wanted(needs, @weights)) } else { forced }
-  prove every spill: Regions {
-    if meets_all(spill, needs) {
-      spill.has_all(next) or (forced.is_empty() and not spill.has_any(next))
-    }
-  }
-
-  prove if forced.is_empty() { can_spare(needs, next) } by {
-    if next.first() is some(region) {
-      prove not forced.has(region)
-      prove every need in needs { not depends_on(need, region) }
-    }
-  }
-
-  // Both branches decide at least one region, so the search ends.
-  prove not is_decided(needs, next) by {
-    if next.first() is some(region) { prove is_undecided(needs, region) }
-  }
-
+  (next, is_forced) = next_to_decide(needs, @weights)
   if_woken = after_waking(needs, next)
   proof narrows(needs, if_woken, next)
-  prove leads_to(@goal, if_woken, woken.union(next))
+  proof leads_on(@goal, needs, woken, if_woken, next)
   @explore(if_woken, woken.union(next), levels_left - 1)
   proof joins(@weights, woken, next)
   prove every spill: Regions {
@@ -180,11 +160,11 @@ fn Search.explore(
     splits(@weights, spill, next)
   }
 
-  if not forced.is_empty() { return }
+  if is_forced { return }
 
   if_spared = after_sparing(needs, next)
   proof narrows(needs, if_spared, next)
-  prove leads_to(@goal, if_spared, woken)
+  proof leads_on(@goal, needs, woken, if_spared, Regions {})
   @explore(if_spared, woken, levels_left - 1, may_split: true)
 }
 
@@ -235,10 +215,7 @@ fn Search.prune(edit self, edit needs: List<Need>, woken: Regions) -> Bool {
     are_open(needs)
       and not needs.is_empty()
       and undecided_count(needs) <= undecided_count(old needs)
-  }
-
-  claim every spill: Regions {
-    if meets_all(spill, needs) { meets_all(spill, old needs) }
+      and leads_to(@goal, needs, woken)
   }
 
   claim every spill: Regions {
@@ -264,6 +241,7 @@ fn Search.prune(edit self, edit needs: List<Need>, woken: Regions) -> Bool {
   keep_ways_under(edit needs, bound.unpaid, room)
   prove meets_all(bound.paid, needs)
   prove are_open(needs) and is_within(needs, old needs) and not needs.is_empty()
+  proof leads_on(@goal, old needs, woken, needs, Regions {})
   true
 }
 
@@ -273,6 +251,16 @@ spec fn leads_to(goal: [Need], needs: [Need], woken: Regions) -> Bool {
   every spill: Regions {
     if spill.has_all(woken) and meets_all(spill, needs) { meets_all(spill, goal) }
   }
+}
+
+proof fn leads_on(goal: [Need], needs: [Need], woken: Regions, later: [Need], more: Regions) {
+  require leads_to(goal, needs, woken)
+  require every spill: Regions {
+    if spill.has_all(more) and meets_all(spill, later) { meets_all(spill, needs) }
+  }
+
+  claim leads_to(goal, later, woken.union(more))
+  claim if more.is_empty() { leads_to(goal, later, woken) }
 }
 
 // Whether the best so far is at least as good as waking `spill` on top of `woken`.

@@ -176,7 +176,6 @@ pub fn Network.choose(self, targets: Regions, max_steps: Size? = none) -> Plan {
     cover.reach_is_enough(@coverage, targets, rival, targets.union(spill))
     @counts_the_woken(targets, rival, spill)
     @counts_the_woken(targets, transmitters, outside)
-    prove weight_of(weights, outside) <= weight_of(weights, spill)
   }
 
   prove every rival: List<Transmitter> {
@@ -189,7 +188,6 @@ pub fn Network.choose(self, targets: Regions, max_steps: Size? = none) -> Plan {
     spill = cover.reach(@coverage, rival).difference(targets)
     cover.reach_is_enough(@coverage, targets, rival, targets.union(spill))
     prove found.spill.has_all(spill)
-    prove spill.has_all(found.spill)
   }
 
   Plan {

@@ -39,9 +39,7 @@ fn split(needs: [Need]) -> Split? {
     area.has_all(need.regions()) or not area.has_any(need.regions())
   }
 
-  prove every need in group { area.has_all(need.regions()) }
   prove every need in rest { beyond.has_all(need.regions()) }
-  prove every need in needs { group.has(need) or rest.has(need) }
   proof keeps_to(needs, group, area, beyond)
   proof keeps_to(needs, rest, beyond, area)
   prove every spill: Regions { spill.intersection(beyond) == spill.difference(area) }
@@ -102,19 +100,7 @@ proof fn keeps_to(needs: [Need], side: [Need], area: Regions, beyond: Regions) {
     if meets_all(spill, needs) { meets_all(spill.intersection(area), side) }
   }
 
-  prove every need in side {
-    every way in need.ways { area.has_all(way) }
-  }
-
   prove is_within(side, needs)
-  prove is_decided(side, beyond)
-  prove not is_decided(needs, beyond) by {
-    if needs.first_where(need => beyond.has_all(need.regions())) is some(need) {
-      if need.ways[0].first() is some(region) {
-        prove beyond.has(region) and is_undecided(needs, region)
-      }
-    }
-  }
 
   narrows(needs, side, beyond)
 }

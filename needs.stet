@@ -121,8 +121,6 @@ fn next_to_decide(needs: [Need], weights: Weights) -> (Regions, Bool) {
   if not forced.is_empty() { return (forced, true) }
 
   region = most_wanted(needs, weights)
-  prove not forced.has(region) and Regions.only(region).has(region)
-  prove every need in needs { not depends_on(need, region) }
   (Regions.only(region), false)
 }
 

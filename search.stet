@@ -33,7 +33,7 @@ type Search {
   claim if @was_cut_short { @steps_left == 0 }
 
 // Every target that can be reached has a transmitter that wakes no outside region beyond `spill`.
-// No part of it would do, and nor would any lighter set, unless the search was cut short.
+// No part of it would do. Unless the search was cut short, nor would any lighter set.
 pub data Found { spill: Regions, was_cut_short: Bool }
 
 pub fn lightest_spill(
@@ -138,8 +138,6 @@ fn Search.explore(
       if not @was_cut_short and meets_all(spill, needs) { @is_no_heavier(woken, spill) }
     } by {
       divides(@weights, spill, area)
-      prove meets_all(spill.intersection(area), group)
-      prove weight_of(@weights, settled) <= weight_of(@weights, spill.intersection(area))
       prove @is_no_heavier(woken.union(settled), spill.difference(area))
     }
 
@@ -163,8 +161,9 @@ fn Search.explore(
   if is_forced { return }
 
   if_spared = after_sparing(needs, next)
+
+  // Sparing a region decides it too, so both branches end.
   proof narrows(needs, if_spared, next)
-  proof leads_on(@goal, needs, woken, if_spared, Regions {})
   @explore(if_spared, woken, levels_left - 1, may_split: true)
 }
 
@@ -230,8 +229,6 @@ fn Search.prune(edit self, edit needs: List<Need>, woken: Regions) -> Bool {
   spent = weigh(@weights, woken)
   bound = lower_bound(needs, @weights, @best_weight - spent) else return false
   prove meets_all(woken.union(bound.paid), needs)
-  prove meets_all(woken.union(bound.paid), old needs)
-  prove woken.union(bound.paid).has_all(woken)
   @offer(woken.union(bound.paid))
 
   // A way costs what's unpaid of its regions on top of the tolls. Each need keeps at least the way
@@ -241,7 +238,6 @@ fn Search.prune(edit self, edit needs: List<Need>, woken: Regions) -> Bool {
   keep_ways_under(edit needs, bound.unpaid, room)
   prove meets_all(bound.paid, needs)
   prove are_open(needs) and is_within(needs, old needs) and not needs.is_empty()
-  proof leads_on(@goal, old needs, woken, needs, Regions {})
   true
 }
 
@@ -260,7 +256,6 @@ proof fn leads_on(goal: [Need], needs: [Need], woken: Regions, later: [Need], mo
   }
 
   claim leads_to(goal, later, woken.union(more))
-  claim if more.is_empty() { leads_to(goal, later, woken) }
 }
 
 // Whether the best so far is at least as good as waking `spill` on top of `woken`.

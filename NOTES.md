@@ -2,7 +2,8 @@
 
 ## Open questions
 - **Fewest regions, or fewest people?** SPEC.md asks for both, and they can disagree. People come first here, and the number of regions breaks a tie. With no populations, that's just the fewest regions.
-- **What if only some regions have a population?** One without counts as a region with nobody in it, so the alert goes there before it goes to any region that's known to have people. A caller who doesn't want that has to give an estimate.
+- **What if only some regions have a population?** One without counts as a region with nobody in it, so the alert goes there before it goes to any region that's known to have people. A caller who doesn't want that has to give an estimate. At worst, 126 regions of unknown size are woken to spare one person. The alternative is to refuse such a network, or to assume an average.
+- **Should `max_steps` have a default?** It has none, so a plan is always the best unless the caller says otherwise, but a call on a hard network can run for longer than any warning can wait. With a default, every call would end soon, and some plans would be cut short.
 
 ## Rules that must always hold
 1. Every target that some transmitter can reach hears the alert.

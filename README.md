@@ -30,11 +30,11 @@ demo/main.stet is a longer example, with named counties and masts.
 | Call | What it does |
 |-|-|
 | `add_transmitter(reached)` | Adds a transmitter, and returns its number. |
-| `set_population(region, people)` | Sets a region's population, which is 0 until then. |
+| `set_population(region, people)` | Sets a region's population, which is 0 until then. Give all of them or none, since a region without one is woken before any that has people. |
 | `choose(targets)` | Returns the plan that wakes the fewest people outside the targets, and among those, the fewest regions. With no populations, that's just the fewest regions. |
-| `compare(targets, proposed)` | Returns the plan, a verdict on your list (`misses_targets`, `wakes_more`, `wakes_as_many` or `wakes_fewer`), the targets that it misses, whom it wakes, and what to add and drop to match the plan. It fails with `UnknownTransmitter` for a number that isn't in the network. |
+| `compare(targets, proposed)` | Returns the plan, a verdict on your list (`misses_targets`, `wakes_more`, `wakes_as_many` or `wakes_fewer`), the targets that it misses, whom it wakes, and what to add and drop to match the plan. If the verdict is `wakes_fewer`, keep your own list. It fails with `UnknownTransmitter` for a number that isn't in the network. |
 
-A `Regions` is a 128-bit mask, in which bit n is region n. Build one with `Regions.of(list)` or `Regions { mask }`. It has `has`, `list`, `count`, `union`, `intersection` and `difference`, among others. A region or a population that's out of range panics, so check numbers from outside with `Region.of(n)` and `Population.of(n)`, which return none.
+A `Regions` is a 128-bit mask, in which bit n is region n. Build one with `Regions.of(list)` or `Regions { mask }`. It has `has`, `list`, `count`, `union`, `intersection` and `difference`, among others. A region or a population that's out of range panics, as does a negative `max_steps`. So check numbers from outside with `Region.of(n)`, `Population.of(n)` and `Size.of(n)`, which return none.
 
 ## Time
 The search is exact, and the problem is NP-hard, so **give `max_steps` if you have a deadline.** A search that reaches it returns the best that it found, with `was_cut_short` set. That plan may wake more people than it has to, but it keeps every other rule below, and a higher limit never makes it worse. There's no limit by default.
@@ -44,9 +44,11 @@ bench/main.stet times networks of 128 regions. These are the worst of 20 rounds 
 | Targets | With populations | Without |
 |-|-|-|
 | A storm, or a strip of coast | under 1 ms | under 1 ms |
-| A third of the regions, scattered over the map | 30 ms | 4 s (the median is 0.1 s) |
+| A third of the regions, scattered over the map | 4 ms | 2 s (the median is 0.05 s) |
 
-On a network that's made to be hard, 100,000 steps took 0.7 s and didn't finish. A step takes longer with more transmitters, and so does the sorting before the first step, which at worst is quadratic.
+Targets that share no outside region are searched separately. But a hard network needn't be large: a chain of 24 targets, each sharing outside regions with the next, can take millions of steps.
+
+On a network that's made to be hard, 100,000 steps took 0.4 s and didn't finish. A step takes longer with more transmitters, and so does the sorting before the first step, which at worst is quadratic: it took 0.1 s with 10,000 transmitters, and 6 s with 100,000.
 
 ## What's proved
 For every network, every set of targets and every limit, of `choose`:
@@ -65,13 +67,13 @@ Of `compare`:
 - The targets that it says you miss, your outside regions and their population are exact.
 - `to_add` is exactly what the plan has and your list lacks, and `to_drop` is the reverse. Both are in rising order, without repeats.
 
-Both calls always end. Nothing in the package panics, given regions and populations that are in range.
+Both calls always end. Nothing in the package panics, given regions, populations and a limit that are in range.
 
 ### Where the proofs stop
 - They don't say how long a call takes. A step is one lower bound and the pruning that follows it. `max_steps` doesn't limit the size of a step, or the work before the first and after the last.
 - They don't say how close a plan that was cut short is to the best.
 - They don't cover running out of memory. The search is proved to go at most 128 levels deep, and the caller has to leave it the stack for that.
-- The range of a region or a population that you pass in is checked at run time, unless your own code proves it.
+- The range of a region, a population or a limit that you pass in is checked at run time, unless your own code proves it.
 
 ## What's only tested
 - That region n is bit n of a mask, and how sets and failures are printed.

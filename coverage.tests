@@ -110,6 +110,41 @@ test "32 valleys that have nothing to do with each other are planned within the 
   expect not plan.was_cut_short and plan.outside_people == 32 * (21_000 + 22_000)
 }
 
+// Each target shares an outside region with the next, so the search can't take them one at a time.
+fn chain(length: Int) -> (Network, Regions) {
+  var network = Network.new(), targets = Regions {}
+  for target in 0..length {
+    targets = targets.union(Regions.only(target))
+    first = length + 3 * target
+    for (one, other) in [(0, 1), (1, 2), (0, 2), (2, 3)] {
+      _ = network.add_transmitter(Regions.of([target, first + one, first + other]))
+    }
+  }
+
+  (network, targets)
+}
+
+test "a chain of 20 is cut short, unless the caller asks for no limit" {
+  set_time_limit(120s)
+  (network, targets) = chain(20)
+  expect network.choose(targets).was_cut_short
+
+  best = network.choose(targets, max_steps: none)
+  expect not best.was_cut_short and best.outside.count() == 30
+}
+
+test "a chain of 30 gets a plan, though the caller gave no limit" {
+  set_time_limit(120s)
+  (network, targets) = chain(30)
+  plan = network.choose(targets)
+  expect plan == network.choose(targets, max_steps: 100_000)
+  expect cover.reach(network.coverage, plan.transmitters).has_all(targets)
+  expect plan.unreachable.is_empty() and plan.outside.count() == 45 and plan.was_cut_short
+
+  comparison = network.compare(targets, [0])
+  expect comparison.plan == plan and comparison.verdict == :misses_targets
+}
+
 expect Population.of(-1) is none and Population.of(1 << 48) is none
 
 // For regions 0, 1 and 2, the plan is transmitter 2, and region 2 is unreachable.

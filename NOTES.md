@@ -1,9 +1,7 @@
 # Notes
 
 ## Open questions
-- **Fewest regions, or fewest people?** SPEC.md asks for both, and they can disagree. People come first here, and the number of regions breaks a tie. With no populations, that's just the fewest regions.
 - **What if only some regions have a population?** One without counts as a region with nobody in it, so the alert goes there before it goes to any region that's known to have people. A caller who doesn't want that has to give an estimate. At worst, 126 regions of unknown size are woken to spare one person. The alternative is to refuse such a network, or to assume an average.
-- **Should `max_steps` have a default?** It has none, so a plan is always the best unless the caller says otherwise, but a call on a hard network can run for longer than any warning can wait. With a default, every call would end soon, and some plans would be cut short.
 
 ## Rules that must always hold
 1. Every target that some transmitter can reach hears the alert.
@@ -13,8 +11,10 @@
 5. No other way to reach those targets wakes fewer people outside, or as many people in fewer regions.
 6. If my own list leaves out a target that could be reached, I'm told so, however few people it wakes.
 7. No outside region is woken that could be spared without waking another, and a higher limit never gives a worse plan.
+8. Unless I ask for a higher limit or for none, no call searches for more than 100,000 steps, and a plan that stopped early says so.
+9. Every rule that holds of a plan that's cut short also holds when it's the default limit that cut it short.
 
-Rule 5 is waived only for a plan that says it was cut short, which takes a limit from the caller.
+Rule 5 is waived only for a plan that says it was cut short, which never happens with `max_steps: none`.
 
 ## Other rules
 - A plan has no transmitter to spare, but it needn't have the fewest transmitters.

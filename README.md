@@ -15,13 +15,13 @@ fn main() {
   network.set_population(4, 3_100)
 
   flood = Regions.of([0, 1, 2])
-  plan = network.choose(flood, max_steps: 100_000)
+  plan = network.choose(flood)
   Console.print("switch on {plan.transmitters}")  // [0, 1]
   Console.print("also woken: {plan.outside}, {plan.outside_people} people")  // [4], 3100
   Console.print("warn some other way: {plan.unreachable}")  // [2]
   if plan.was_cut_short { Console.print("another choice might wake fewer people") }
 
-  usual = network.compare(flood, [city], max_steps: 100_000)
+  usual = network.compare(flood, [city])
   Console.print("{usual.verdict}: {usual.outside_people} people")  // wakes_more: 410000
 }
 ```
@@ -37,9 +37,9 @@ demo/main.stet is a longer example, with named counties and masts.
 A `Regions` is a 128-bit mask, in which bit n is region n. Build one with `Regions.of(list)` or `Regions { mask }`. It has `has`, `list`, `count`, `union`, `intersection` and `difference`, among others. A region or a population that's out of range panics, as does a negative `max_steps`. So check numbers from outside with `Region.of(n)`, `Population.of(n)` and `Size.of(n)`, which return none.
 
 ## Time
-The search is exact, and the problem is NP-hard, so **give `max_steps` if you have a deadline.** A search that reaches it returns the best that it found, with `was_cut_short` set. That plan may wake more people than it has to, but it keeps every other rule below, and a higher limit never makes it worse. There's no limit by default.
+The problem is NP-hard, so `choose` and `compare` stop searching after `max_steps`, **which is 100,000 if you leave it out.** A search that reaches its limit returns the best that it found, with `was_cut_short` set. That plan may wake more people than it has to, but it keeps every other rule below, and a higher limit never makes it worse. You can give a lower limit or a higher one. With `max_steps: none` there's no limit, so the plan is always the best, but a hard network can take longer than any warning can wait.
 
-bench/main.stet times networks of 128 regions. These are the worst of 20 rounds with 1,000 transmitters.
+bench/main.stet times networks of 128 regions, with no limit. These are the worst of 20 rounds with 1,000 transmitters.
 
 | Targets | With populations | Without |
 |-|-|-|
@@ -48,7 +48,7 @@ bench/main.stet times networks of 128 regions. These are the worst of 20 rounds 
 
 Targets that share no outside region are searched separately. But a hard network needn't be large: a chain of 24 targets, each sharing outside regions with the next, can take millions of steps.
 
-On a network that's made to be hard, 100,000 steps took 0.4 s and didn't finish. A step takes longer with more transmitters, and so does the sorting before the first step, which at worst is quadratic: it took 0.1 s with 10,000 transmitters, and 6 s with 100,000.
+**The limit counts steps, not seconds.** It doesn't bound how long a step takes, or the work before the first step and after the last. On a network that's made to be hard, 100,000 steps took 0.4 s and didn't finish. A step takes longer with more transmitters, and so does the sorting before the first step, which at worst is quadratic: it took 0.1 s with 10,000 transmitters, and 6 s with 100,000.
 
 ## What's proved
 For every network, every set of targets and every limit, of `choose`:
@@ -66,6 +66,8 @@ Of `compare`:
 - It says `misses_targets` exactly when your list leaves out a target that could be reached. Otherwise the verdict is exact, by people and then by regions, and it's only `wakes_fewer` if the plan was cut short.
 - The targets that it says you miss, your outside regions and their population are exact.
 - `to_add` is exactly what the plan has and your list lacks, and `to_drop` is the reverse. Both are in rising order, without repeats.
+
+With `max_steps` left out, both calls give just what they give with `max_steps: 100_000`, and take at most that many steps. So all of the above holds for the default too.
 
 Both calls always end. Nothing in the package panics, given regions, populations and a limit that are in range.
 

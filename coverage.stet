@@ -18,6 +18,9 @@ pub type Transmitter = cover.Transmitter
 // The limit, of about 281 trillion, keeps the total weight of 128 regions within an Int.
 pub type Population = Int where 0 <= it < 1 << 48
 
+// A warning that never goes out is worse than one that wakes a few people too many.
+const default_max_steps = 100_000
+
 pub type Network {
   // The regions that each transmitter reaches.
   pub readonly coverage: List<Regions>,
@@ -89,9 +92,10 @@ pub fn Network.set_population(edit self, region: Region, people: Population) {
 // Picks transmitters that reach every target that can be reached, and wake as few people outside
 // the targets as possible. Among such choices, it's one with the fewest outside regions.
 //
-// That can take exponential time, so a caller with a deadline should give `max_steps`. A plan
-// that's cut short may wake more people than it has to, but the other claims below still hold.
-pub fn Network.choose(self, targets: Regions, max_steps: Size? = none) -> Plan {
+// That can take exponential time, so the search stops after `max_steps`, which is 100,000 if it's
+// left out. Pass `none` for no limit. A plan that's cut short may wake more people than it has to,
+// but the other claims below still hold.
+pub fn Network.choose(self, targets: Regions, max_steps: Size? = default_max_steps) -> Plan {
   claim terminates
   claim cover.all_exist(@coverage, result.transmitters) and cover.is_rising(result.transmitters)
 
@@ -200,12 +204,12 @@ pub fn Network.choose(self, targets: Regions, max_steps: Size? = none) -> Plan {
 }
 
 // Sets a caller's list beside the plan that `choose` makes. The list's order and repeats don't
-// matter.
+// matter, and `max_steps` is as for `choose`.
 pub fn Network.compare(
   self,
   targets: Regions,
   proposed: [Transmitter],
-  max_steps: Size? = none,
+  max_steps: Size? = default_max_steps,
 ) -> Comparison fails UnknownTransmitter {
   claim terminates
   claim fails == any id in proposed { id < 0 or id >= @coverage.size }

@@ -131,6 +131,10 @@ test "a chain of 20 is cut short, unless the caller asks for no limit" {
 
   best = network.choose(targets, max_steps: none)
   expect not best.was_cut_short and best.outside.count() == 30
+
+  // A higher limit isn't lowered to the default, and `compare` can do without a limit too.
+  expect network.choose(targets, max_steps: 100_000_000) == best
+  expect network.compare(targets, [0], max_steps: none).plan == best
 }
 
 test "a chain of 30 gets a plan, though the caller gave no limit" {

@@ -61,7 +61,7 @@ test "a search is cut short if it needs just one step more than the limit" {
     plan = network.choose(targets, max_steps)
     expect plan.was_cut_short == (max_steps < needed)
     expect network.compare(targets, [0], max_steps).plan == plan
-    if max_steps >= needed { expect plan == network.choose(targets) }
+    if max_steps >= needed { expect plan == network.choose(targets, max_steps: none) }
   }
 }
 

@@ -73,7 +73,7 @@ fn time_rounds(shape: Shape, transmitters: Int, has_populations: Bool) {
     }
 
     start = Clock.monotonic()
-    outside += network.choose(targets).outside.count()
+    outside += network.choose(targets, max_steps: none).outside.count()
     times.push(Clock.monotonic() - start)
   }
 

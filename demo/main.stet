@@ -44,13 +44,13 @@ fn main() {
   }
 
   flood = regions_of([:alder, :birch, :cedar, :dale, :elm, :fen, :gorge])
-  plan = network.choose(flood, max_steps: 100_000)
+  plan = network.choose(flood)
   Console.print("Switch on: {mast_names(plan.transmitters)}")
   Console.print("Also woken: {county_names(plan.outside)} ({plan.outside_people} people)")
   Console.print("Warn some other way: {county_names(plan.unreachable)}")
   if plan.was_cut_short { Console.print("Another choice might wake fewer people.") }
 
-  usual = network.compare(flood, [Int(Mast.ridge), Int(Mast.city)], max_steps: 100_000)
+  usual = network.compare(flood, [Int(Mast.ridge), Int(Mast.city)])
   Console.print(match usual.verdict {
     :misses_targets => "The usual list misses {county_names(usual.missed)}."
     :wakes_more => "The usual list is worse: it wakes {usual.outside_people} people outside."

@@ -122,7 +122,7 @@ fn random_world(seed: u32, targets: Int, others: Int, transmitters: Int) -> Worl
 
 test "no list of transmitters does better, in any world" (drawn: World) {
   world = World { ..drawn, coverage: copy drawn.coverage.first_items(7) }
-  plan = world.network().choose(Regions.of(world.targets))
+  plan = world.network().choose(Regions.of(world.targets), max_steps: none)
   world.expect_sound(plan)
   expect not plan.was_cut_short
   expect world.cost(plan.outside.list()) == world.least_cost()
@@ -130,7 +130,7 @@ test "no list of transmitters does better, in any world" (drawn: World) {
 
 test "no list of transmitters does better, where they overlap a lot" (seed: u32) {
   world = random_world(seed, targets: 4, others: 9, transmitters: 8)
-  plan = world.network().choose(Regions.of(world.targets))
+  plan = world.network().choose(Regions.of(world.targets), max_steps: none)
   world.expect_sound(plan)
   expect not plan.was_cut_short
   expect world.cost(plan.outside.list()) == world.least_cost()
@@ -139,7 +139,7 @@ test "no list of transmitters does better, where they overlap a lot" (seed: u32)
 // These are large enough that the bound seldom settles them, and the search has to branch.
 test "no set of outside regions does better, with many transmitters" (seed: u32) {
   world = random_world(seed, targets: 14, others: 11, transmitters: 60)
-  plan = world.network().choose(Regions.of(world.targets))
+  plan = world.network().choose(Regions.of(world.targets), max_steps: none)
   world.expect_sound(plan)
   expect not plan.was_cut_short
   expect world.cost(plan.outside.list()) == world.least_cost_by_regions()
@@ -258,8 +258,8 @@ test "at full size, the cost doesn't depend on how things are numbered" (seed: u
     populations: Map.of_pairs(world.populations.map((region, people) => (mirror(region), people))),
   }
 
-  plan = world.network().choose(Regions.of(world.targets))
-  mirrored_plan = mirrored.network().choose(Regions.of(mirrored.targets))
+  plan = world.network().choose(Regions.of(world.targets), max_steps: none)
+  mirrored_plan = mirrored.network().choose(Regions.of(mirrored.targets), max_steps: none)
   world.expect_sound(plan)
   mirrored.expect_sound(mirrored_plan)
   expect world.cost(plan.outside.list()) == mirrored.cost(mirrored_plan.outside.list())

@@ -26,15 +26,21 @@ pub type Network {
   pub readonly coverage: List<Regions>,
   // The people in each region, which is 0 until it's set.
   pub readonly populations: [Population; max_regions],
+  // The regions whose population has been set, even if it was to 0.
+  pub readonly counted: Regions,
 }
+  // A missing figure is never guessed.
+  claim every region: Region { @counted.has(region) or @populations[region] == 0 }
 
 pub data Plan {
   // The transmitters to switch on, in rising order.
   transmitters: List<Transmitter>,
   // The regions that will hear the alert, though they aren't targets.
   outside: Regions,
-  // The people in those regions.
+  // The people in those regions. It's only a lower bound unless `uncounted` is empty.
   outside_people: Int,
+  // The outside regions whose population was never set. Each of them counts as nobody.
+  uncounted: Regions,
   // The targets that no transmitter reaches. They have to be warned some other way.
   unreachable: Regions,
   // Whether the search stopped at `max_steps`, so that another choice might wake fewer people.
@@ -53,6 +59,8 @@ pub data Comparison {
   missed: Regions,
   outside: Regions,
   outside_people: Int,
+  // The list's outside regions whose population was never set, whatever the verdict.
+  uncounted: Regions,
   // The changes that turn the list into the plan, each in rising order.
   to_add: List<Transmitter>,
   to_drop: List<Transmitter>,
@@ -66,14 +74,15 @@ UnknownTransmitter is Shown {
 
 pub fn Network.new() -> Network {
   claim result.coverage.is_empty() and every people in result.populations { people == 0 }
+  claim result.counted.is_empty()
 
-  Network { coverage: [], populations: [0; max_regions] }
+  Network { coverage: [], populations: [0; max_regions], counted: Regions {} }
 }
 
 // Adds a transmitter that reaches the given regions, and returns its number.
 pub fn Network.add_transmitter(edit self, reached: Regions) -> Transmitter {
   claim result == old @coverage.size and @coverage == old @coverage + [reached]
-  claim @populations == old @populations
+  claim @populations == old @populations and @counted == old @counted
 
   @coverage.push(reached)
   @coverage.size - 1
@@ -86,7 +95,12 @@ pub fn Network.set_population(edit self, region: Region, people: Population) {
     @populations[other] == if other == region { people } else { (old @populations)[other] }
   }
 
+  claim every other: Region {
+    @counted.has(other) == (other == region or (old @counted).has(other))
+  }
+
   @populations[region] = people
+  @counted = @counted.union(Regions.only(region))
 }
 
 // Picks transmitters that reach every target that can be reached, and wake as few people outside
@@ -122,6 +136,12 @@ pub fn Network.choose(self, targets: Regions, max_steps: Size? = default_max_ste
   }
 
   claim result.outside_people == @total_population(result.outside)
+
+  // Exactly those of them that were never given a population are reported as uncounted.
+  claim every region: Region {
+    result.uncounted.has(region)
+      == (@wakes(targets, result.transmitters, region) and not @counted.has(region))
+  }
 
   // No other list that reaches those targets wakes fewer people, or as many in fewer regions.
   claim if not result.was_cut_short {
@@ -198,6 +218,7 @@ pub fn Network.choose(self, targets: Regions, max_steps: Size? = default_max_ste
     transmitters,
     outside,
     outside_people: @people_in(outside),
+    uncounted: outside.difference(@counted),
     unreachable: targets.difference(heard),
     was_cut_short: found.was_cut_short,
   }
@@ -238,6 +259,13 @@ pub fn Network.compare(
   }
 
   claim if succeeds { result.outside_people == @total_population(result.outside) }
+  claim if succeeds {
+    every region: Region {
+      result.uncounted.has(region)
+        == (@wakes(targets, proposed, region) and not @counted.has(region))
+    }
+  }
+
   claim if succeeds { result.plan == @choose(targets, max_steps) }
   claim if max_steps is some(limit) { search.Search.prune.calls.size <= limit }
 
@@ -285,6 +313,7 @@ pub fn Network.compare(
     missed,
     outside,
     outside_people,
+    uncounted: outside.difference(@counted),
     to_add: plan.transmitters.filter(id => not proposed.has(id)),
     to_drop: cover.in_order(proposed).filter(id => not plan.transmitters.has(id)),
     plan,

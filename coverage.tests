@@ -149,6 +149,33 @@ test "a chain of 30 gets a plan, though the caller gave no limit" {
   expect comparison.plan == plan and comparison.verdict == :misses_targets
 }
 
+test "a region that's woken is uncounted until its population is set, even to 0" {
+  targets = Regions.of([0])
+  var network = network_of([[0, 1], [0, 2]])
+  network.set_population(2, 5)
+  unknown = network.choose(targets)
+  expect unknown.transmitters == [0] and unknown.outside.list() == [1]
+  expect unknown.outside_people == 0 and unknown.uncounted.list() == [1]
+
+  network.set_population(1, 0)
+  expect network.choose(targets) == Plan { ..unknown, uncounted: Regions {} }
+}
+
+test "supplying a missing population can change the plan" {
+  var network = network_of([[0, 1], [0, 2]])
+  network.set_population(2, 5)
+  network.set_population(1, 9_000)
+  plan = network.choose(Regions.of([0]))
+  expect plan.transmitters == [1] and plan.outside.list() == [2]
+  expect plan.outside_people == 5 and plan.uncounted.is_empty()
+}
+
+test "with no populations, every outside region is uncounted, and no other" {
+  plan = network_of([[0, 1, 2], [0, 3]]).choose(Regions.of([0]))
+  expect plan.transmitters == [1] and plan.outside.list() == [3]
+  expect plan.outside_people == 0 and plan.uncounted.list() == [3]
+}
+
 expect Population.of(-1) is none and Population.of(1 << 48) is none
 
 // For regions 0, 1 and 2, the plan is transmitter 2, and region 2 is unreachable.
@@ -181,9 +208,29 @@ test "an extra region counts against a list, even if it has no population" {
   expect compare_with([2, 4]).verdict == :wakes_more
 }
 
+test "a list has its own uncounted regions, whatever the verdict" {
+  targets = Regions.of([0, 9])
+  var network = network_of([[0, 1], [0, 2, 3], [4]])
+  network.set_population(1, 100)
+  network.set_population(2, 500)
+  plan = network.choose(targets)
+  expect plan.transmitters == [0] and plan.outside.list() == [1] and plan.outside_people == 100
+  expect plan.unreachable.list() == [9] and plan.uncounted.is_empty()
+
+  wider = network.compare(targets, [1])
+  expect wider.verdict == :wakes_more and wider.outside.list() == [2, 3]
+  expect wider.outside_people == 500 and wider.uncounted.list() == [3]
+
+  astray = network.compare(targets, [2])
+  expect astray.verdict == :misses_targets and astray.missed.list() == [0]
+  expect astray.outside.list() == [4]
+  expect astray.outside_people == 0 and astray.uncounted.list() == [4]
+}
+
 test "a list can beat a plan that was cut short" {
   comparison = network_of([[0, 8, 9], [0, 7]]).compare(Regions.of([0]), [1], max_steps: 0)
   expect comparison.plan.was_cut_short and comparison.verdict == :wakes_fewer
+  expect comparison.plan.uncounted.list() == [8, 9] and comparison.uncounted.list() == [7]
 }
 
 test "a transmitter that doesn't exist is refused" {

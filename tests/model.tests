@@ -21,6 +21,10 @@ fn World.outside(self, ids: [Int]) -> List<Region> {
   @heard(ids).keys().filter(region => not @targets.has(region)).sorted()
 }
 
+fn World.uncounted(self, ids: [Int]) -> List<Region> {
+  @outside(ids).filter(region => not @populations.has(region))
+}
+
 fn World.unwarned(self, ids: [Int]) -> List<Region> {
   heard = @heard(ids)
   Set.of(@targets).keys().filter(target => not heard.has(target)).sorted()
@@ -80,6 +84,7 @@ fn World.expect_sound(self, plan: Plan) {
   expect plan.unreachable.list() == @unreachable()
   expect plan.outside.list() == @outside(plan.transmitters)
   expect plan.outside_people == @cost(plan.outside.list()).0
+  expect plan.uncounted.list() == @uncounted(plan.transmitters)
   for at in 0..plan.transmitters.size {
     var fewer = copy plan.transmitters
     _ = fewer.remove(at)
@@ -188,6 +193,7 @@ test "a comparison agrees with the model" (seed: u32, pick: u8) {
   expect comparison.missed.list() == missed
   expect comparison.outside.list() == world.outside(proposed)
   expect comparison.outside_people == cost.0
+  expect comparison.uncounted.list() == world.uncounted(proposed)
 
   if not missed.is_empty() {
     expect comparison.verdict == :misses_targets
@@ -274,5 +280,19 @@ test "a target's own population doesn't change the plan" (seed: u32, people: Pop
   for target in world.targets { crowded.set_population(target, people) }
   for max_steps in [0, 1, 1 << 12] {
     expect crowded.choose(targets, max_steps) == world.network().choose(targets, max_steps)
+  }
+}
+
+test "setting the missing populations to 0 changes nothing but what's uncounted" (seed: u32) {
+  world = random_world(seed, targets: 14, others: 11, transmitters: 60)
+  targets = Regions.of(world.targets)
+  var filled = world.network()
+  for region in 0..128 {
+    if not world.populations.has(region) { filled.set_population(region, 0) }
+  }
+
+  for max_steps in [0, 1, 1 << 12] {
+    plan = world.network().choose(targets, max_steps)
+    expect filled.choose(targets, max_steps) == Plan { ..plan, uncounted: Regions {} }
   }
 }

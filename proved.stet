@@ -1,10 +1,9 @@
-// Claims about calls that leave out `max_steps`. They can't go on `choose` or `compare`, which
-// can't tell whether an argument was left out. The package's users can't import this file.
-//
-// The limit is written out here, so that a change to the package's own default breaks these claims.
-import ./coverage { Comparison, Network, Plan, Regions, Transmitter }
+// Claims about the package as a caller uses it. The package's users can't import this file.
+import ./coverage { Comparison, Network, Plan, Region, Regions, Transmitter }
 import ./search
 
+// `choose` can't tell whether `max_steps` was left out, so these two make such a call. The limit is
+// written out here, so that a change to the package's own default breaks their claims.
 pub fn choose_by_default(network: Network, targets: Regions) -> Plan {
   // No network can keep the caller waiting for more steps than this, and no search gives up sooner.
   claim search.Search.prune.calls.size <= 100_000
@@ -27,4 +26,49 @@ pub fn compare_by_default(
   }
 
   network.compare(targets, proposed)
+}
+
+// Whatever the missing figures turn out to be, a count is never too high, and it's only too low if
+// it says that it's incomplete. `census` has the real population of every region.
+pub fn compare_with_census(
+  network: Network,
+  census: Network,
+  targets: Regions,
+  proposed: [Transmitter],
+  max_steps: Size?,
+) -> Comparison {
+  proved require agrees(network, census)
+  claim if succeeds {
+    is_honest(result.outside_people, result.outside, result.uncounted, census)
+  }
+
+  claim if succeeds {
+    is_honest(result.plan.outside_people, result.plan.outside, result.plan.uncounted, census)
+  }
+
+  comparison = network.compare(targets, proposed, max_steps)
+  proof counts_honestly(network, census, comparison.outside, comparison.uncounted)
+  proof counts_honestly(network, census, comparison.plan.outside, comparison.plan.uncounted)
+  comparison
+}
+
+// Whether the census has every figure that the network was given.
+pub spec fn agrees(network: Network, census: Network) -> Bool {
+  every region: Region {
+    if network.counted.has(region) { census.populations[region] == network.populations[region] }
+  }
+}
+
+pub spec fn is_honest(people: Int, outside: Regions, uncounted: Regions, census: Network) -> Bool {
+  real = census.total_population(outside)
+  if uncounted.is_empty() { people == real } else { people <= real }
+}
+
+proof fn counts_honestly(network: Network, census: Network, outside: Regions, uncounted: Regions) {
+  require agrees(network, census)
+  require every region: Region {
+    if outside.has(region) { network.counted.has(region) or uncounted.has(region) }
+  }
+
+  claim is_honest(network.total_population(outside), outside, uncounted, census)
 }

@@ -20,9 +20,11 @@ fn main() {
   Console.print("also woken: {plan.outside}, {plan.outside_people} people")  // [4], 3100
   Console.print("warn some other way: {plan.unreachable}")  // [2]
   if plan.was_cut_short { Console.print("another choice might wake fewer people") }
+  if not plan.uncounted.is_empty() { Console.print("that count leaves out {plan.uncounted}") }
 
   usual = network.compare(flood, [city])
   Console.print("{usual.verdict}: {usual.outside_people} people")  // wakes_more: 410000
+  if not usual.uncounted.is_empty() { Console.print("that count leaves out {usual.uncounted}") }
 }
 ```
 demo/main.stet is a longer example, with named counties and masts.
@@ -30,11 +32,16 @@ demo/main.stet is a longer example, with named counties and masts.
 | Call | What it does |
 |-|-|
 | `add_transmitter(reached)` | Adds a transmitter, and returns its number. |
-| `set_population(region, people)` | Sets a region's population, which is 0 until then. Give all of them or none, since a region without one is woken before any that has people. |
+| `set_population(region, people)` | Sets a region's population. Until then, the region counts as nobody (see Missing populations). |
 | `choose(targets)` | Returns the plan that wakes the fewest people outside the targets, and among those, the fewest regions. With no populations, that's just the fewest regions. |
 | `compare(targets, proposed)` | Returns the plan, a verdict on your list (`misses_targets`, `wakes_more`, `wakes_as_many` or `wakes_fewer`), the targets that it misses, whom it wakes, and what to add and drop to match the plan. If the verdict is `wakes_fewer`, keep your own list. It fails with `UnknownTransmitter` for a number that isn't in the network. |
 
 A `Regions` is a 128-bit mask, in which bit n is region n. Build one with `Regions.of(list)` or `Regions { mask }`. It has `has`, `list`, `count`, `union`, `intersection` and `difference`, among others. A region or a population that's out of range panics, as does a negative `max_steps`. So check numbers from outside with `Region.of(n)`, `Population.of(n)` and `Size.of(n)`, which return none.
+
+## Missing populations
+A plan's `uncounted` has those of its outside regions whose population was never set, and a comparison's has the same for your list, whatever the verdict. **While `uncounted` isn't empty, `outside_people` is only a lower bound.** A population that was set to 0 is known, so that region isn't uncounted. With no populations at all, every outside region is.
+
+The plan and the verdict go by the figures that you gave, so a region without one is woken before any that has people. Supply the missing figures, ask again, and check again, since the new plan may wake other regions that have none.
 
 ## Time
 The problem is NP-hard, so `choose` and `compare` stop searching after `max_steps`, **which is 100,000 if you leave it out.** A search that reaches its limit returns the best that it found, with `was_cut_short` set. That plan may wake more people than it has to, but it keeps every other rule below, and a higher limit never makes it worse. You can give a lower limit or a higher one. With `max_steps: none` there's no limit, so the plan is always the best, but a hard network can take longer than any warning can wait.
@@ -55,7 +62,8 @@ For every network, every set of targets and every limit, of `choose`:
 - Every target that some transmitter can reach is covered by a chosen transmitter.
 - The targets that are reported as unreachable are exactly those that no transmitter reaches.
 - No chosen transmitter can be removed without uncovering a target. Each one exists, is listed once, and is the earliest with its coverage.
-- The reported outside regions are exactly those that the chosen transmitters reach, less the targets, and `outside_people` is their total population.
+- The reported outside regions are exactly those that the chosen transmitters reach, less the targets, and `outside_people` is the total of the populations that were given for them.
+- `uncounted` is exactly those outside regions that were never given a population.
 - Unless the plan was cut short, no other list that reaches those targets wakes fewer people outside, or as many in fewer regions.
 - Even if it was cut short, no region is woken for nothing: no other list reaches those targets and wakes only some of the plan's outside regions.
 - The search takes at most `max_steps` steps. A plan is only cut short if there was a limit and the search used all of it, and even then it's as good as any set of outside regions that a step proposed for all the targets.
@@ -64,10 +72,12 @@ Of `compare`:
 - It fails exactly when a transmitter on your list doesn't exist, and names such a one.
 - Its plan is the one that `choose` makes, and it keeps to the same limit.
 - It says `misses_targets` exactly when your list leaves out a target that could be reached. Otherwise the verdict is exact, by people and then by regions, and it's only `wakes_fewer` if the plan was cut short.
-- The targets that it says you miss, your outside regions and their population are exact.
+- The targets that it says you miss, your outside regions, their given population and which of them are uncounted are exact.
 - `to_add` is exactly what the plan has and your list lacks, and `to_drop` is the reverse. Both are in rising order, without repeats.
 
 With `max_steps` left out, both calls give just what they give with `max_steps: 100_000`, and take at most that many steps. So all of the above holds for the default too.
+
+Whatever the missing populations really are, `outside_people` is never too high, and it's exact if `uncounted` is empty. That goes for a plan and for your list.
 
 Both calls always end. Nothing in the package panics, given regions, populations and a limit that are in range.
 
@@ -81,6 +91,7 @@ Both calls always end. Nothing in the package panics, given regions, populations
 - That region n is bit n of a mask, and how sets and failures are printed.
 - That `list` and `each` go in rising order, that `each` visits every region once, and that `first` is the lowest.
 - That a target's own population doesn't change which of two equally good plans you get, or a plan that's cut short.
+- That setting a missing population to 0 changes nothing in a plan but `uncounted`.
 - That a higher limit never gives a worse plan.
 - That targets which share no outside region don't multiply each other's steps.
 - That a few steps already improve on no search, on one made-up network.

@@ -1,8 +1,8 @@
 // Plans a flood warning for seven counties, and checks the operator's usual list against the plan.
 import coverage { Network, Regions, Transmitter }
 
-// A county's position in this table is its region's number.
-table County | people: Int {
+// A county's position in this table is its region's number. Juniper's population isn't known.
+table County | people: Int? {
   alder      | 12_000
   birch      | 8_500
   cedar      | 31_000
@@ -12,7 +12,7 @@ table County | people: Int {
   gorge      | 600
   harbor     | 410_000
   ivy        | 3_100
-  juniper    | 5_400
+  juniper    | none
 }
 
 // They're added to the network in this order, so a mast's position is its transmitter's number.
@@ -36,9 +36,18 @@ fn county_names(set: Regions) -> Text {
 
 fn mast_names(ids: [Transmitter]) -> Text { ids.map(id => Mast.all[id].name).join(", ") }
 
+// An uncounted county counts as nobody, so the number alone could be far too low.
+fn head_count(people: Int, uncounted: Regions) -> Text {
+  if uncounted.is_empty() { return "{people} people" }
+  "at least {people} people, with no figure for {county_names(uncounted)}"
+}
+
 fn main() {
   var network = Network.new()
-  for county in County.all { network.set_population(Int(county), county.people) }
+  for county in County.all {
+    if county.people is some(people) { network.set_population(Int(county), people) }
+  }
+
   for mast in Mast.all {
     _ = network.add_transmitter(regions_of(counties_reached(mast)))
   }
@@ -46,14 +55,16 @@ fn main() {
   flood = regions_of([:alder, :birch, :cedar, :dale, :elm, :fen, :gorge])
   plan = network.choose(flood)
   Console.print("Switch on: {mast_names(plan.transmitters)}")
-  Console.print("Also woken: {county_names(plan.outside)} ({plan.outside_people} people)")
+  woken = head_count(plan.outside_people, plan.uncounted)
+  Console.print("Also woken: {county_names(plan.outside)} ({woken})")
   Console.print("Warn some other way: {county_names(plan.unreachable)}")
   if plan.was_cut_short { Console.print("Another choice might wake fewer people.") }
 
   usual = network.compare(flood, [Int(Mast.ridge), Int(Mast.city)])
+  usually_woken = head_count(usual.outside_people, usual.uncounted)
   Console.print(match usual.verdict {
     :misses_targets => "The usual list misses {county_names(usual.missed)}."
-    :wakes_more => "The usual list is worse: it wakes {usual.outside_people} people outside."
+    :wakes_more => "The usual list is worse: it wakes {usually_woken} outside."
     :wakes_as_many => "The usual list is just as good."
     :wakes_fewer => "The usual list is better."
   })

@@ -55,7 +55,7 @@ pub fn Regions.count(self) -> Int {
   claim result == range_list(0, max_regions).count(region => @has(region))
 
   proof counts_bits(@mask.low)
-  proof counts_bits(@mask.high)
+  proof counts_bits(@mask.high)  // The high word is counted just as the low one is.
   prove every end in 0..=64 {
     range_list(0, end).count(region => @has(region))
       == range_list(0, end).count(bit => has_bit(@mask.low, bit))
@@ -66,6 +66,7 @@ pub fn Regions.count(self) -> Int {
       == range_list(0, end).count(bit => has_bit(@mask.high, bit))
   }
 
+  // The two words' counts add up to the whole mask's.
   proof range_list_join(0, 64, max_regions)
 
   @mask.count_ones()
@@ -101,6 +102,8 @@ internal proof fn counts_fewer(
     region => narrow(region),
     region => narrow(region) or region == extra,
   )
+
+  // Even with the extra region, the narrow test passes for no more than the wide one.
   prove all.count(region => narrow(region) or region == extra) <= all.count(region => wide(region))
 }
 

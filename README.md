@@ -33,7 +33,7 @@ demo/main.stet is a longer example, with named counties and masts.
 |-|-|
 | `add_transmitter(reached)` | Adds a transmitter, and returns its number. |
 | `set_population(region, people)` | Sets a region's population. Until then, the region counts as nobody (see Missing populations). |
-| `choose(targets)` | Returns the plan that wakes the fewest people outside the targets, and among those, the fewest regions. With no populations, that's just the fewest regions. |
+| `choose(targets)` | Returns the plan that wakes the fewest people outside the targets, and among those, the fewest regions. With no populations, that's just the fewest regions. On a hard network, it returns the best that it found, and sets `was_cut_short` (see Time). |
 | `compare(targets, proposed)` | Returns the plan, a verdict on your list (`misses_targets`, `wakes_more`, `wakes_as_many` or `wakes_fewer`), the targets that it misses, whom it wakes, and what to add and drop to match the plan. If the verdict is `wakes_fewer`, keep your own list. It fails with `UnknownTransmitter` for a number that isn't in the network. |
 
 A `Regions` is a 128-bit mask, in which bit n is region n. Build one with `Regions.of(list)` or `Regions { mask }`. It has `has`, `list`, `count`, `union`, `intersection` and `difference`, among others. A region or a population that's out of range panics, as does a negative `max_steps`. So check numbers from outside with `Region.of(n)`, `Population.of(n)` and `Size.of(n)`, which return none.

@@ -22,8 +22,11 @@ pub type Population = Int where 0 <= it < 1 << 48
 const default_max_steps = 100_000
 
 pub type Network {
-  // The regions that each transmitter reaches.
+  // The regions that each transmitter reaches, which is none while it's out of service.
   pub readonly coverage: List<Regions>,
+  // The regions that each transmitter reaches when it works.
+  pub readonly full_coverage: List<Regions>,
+  pub readonly out_of_service: Set<Transmitter>,
   // The people in each region, which is 0 until it's set.
   pub readonly populations: [Population; max_regions],
   // The regions whose population has been set, even if it was to 0.
@@ -31,6 +34,11 @@ pub type Network {
 }
   // A missing figure is never guessed.
   claim every region: Region { @counted.has(region) or @populations[region] == 0 }
+  // A transmitter reaches nobody while it's out of service, and otherwise all that it was given.
+  claim @full_coverage.size == @coverage.size and every id, reached in @coverage {
+    reached == if @out_of_service.has(id) { Regions {} } else { @full_coverage[id] }
+  }
+  claim every id in @out_of_service { 0 <= id < @coverage.size }
 
 pub data Plan {
   // The transmitters to switch on, in rising order.
@@ -41,7 +49,7 @@ pub data Plan {
   outside_people: Int,
   // The outside regions whose population was never set. Each of them counts as nobody.
   uncounted: Regions,
-  // The targets that no transmitter reaches. They have to be warned some other way.
+  // The targets that no working transmitter reaches. They have to be warned some other way.
   unreachable: Regions,
   // Whether the search stopped at `max_steps`, so that another choice might wake fewer people.
   was_cut_short: Bool,
@@ -74,23 +82,56 @@ UnknownTransmitter is Shown {
 
 pub fn Network.new() -> Network {
   claim result.coverage.is_empty() and every people in result.populations { people == 0 }
-  claim result.counted.is_empty()
+  claim result.counted.is_empty() and result.out_of_service.is_empty()
 
-  Network { coverage: [], populations: [0; max_regions], counted: Regions {} }
+  Network {
+    coverage: [],
+    full_coverage: [],
+    out_of_service: Set(),
+    populations: [0; max_regions],
+    counted: Regions {},
+  }
 }
 
 // Adds a transmitter that reaches the given regions, and returns its number.
 pub fn Network.add_transmitter(edit self, reached: Regions) -> Transmitter {
   claim result == old @coverage.size and @coverage == old @coverage + [reached]
+  claim @full_coverage == old @full_coverage + [reached] and @out_of_service == old @out_of_service
   claim @populations == old @populations and @counted == old @counted
 
   @coverage.push(reached)
+  @full_coverage.push(reached)
   @coverage.size - 1
+}
+
+// Marks a transmitter out of service, or back in. It keeps its number.
+pub fn Network.set_in_service(edit self, id: Transmitter, is_working: Bool)
+    fails UnknownTransmitter {
+  claim fails == (id < 0 or id >= @coverage.size)
+  claim if fails unknown { unknown.number == id and identical(self, old self) }
+  claim @full_coverage == old @full_coverage
+  claim @populations == old @populations and @counted == old @counted
+  claim if succeeds {
+    every other: Transmitter {
+      @out_of_service.has(other)
+        == if other == id { not is_working } else { (old @out_of_service).has(other) }
+    }
+  }
+
+  @check_known([id])
+  if is_working {
+    _ = @out_of_service.swap_remove(id)
+    @coverage[id] = @full_coverage[id]
+  } else {
+    @out_of_service.add(id)
+    @coverage[id] = Regions {}
+  }
 }
 
 // Sets how many people an alert wakes in a region when it isn't a target.
 pub fn Network.set_population(edit self, region: Region, people: Population) {
   claim @coverage == old @coverage
+  claim @full_coverage == old @full_coverage and @out_of_service == old @out_of_service
   claim every other: Region {
     @populations[other] == if other == region { people } else { (old @populations)[other] }
   }
@@ -125,6 +166,9 @@ pub fn Network.choose(self, targets: Regions, max_steps: Size? = default_max_ste
       hears(@coverage, result.transmitters, region) or result.unreachable.has(region)
     }
   }
+
+  // No transmitter that's out of service is relied on.
+  claim every id in result.transmitters { not @out_of_service.has(id) }
 
   // No transmitter can be removed without uncovering a target.
   claim every id in result.transmitters { is_needed(@coverage, result.transmitters, targets, id) }
@@ -179,7 +223,7 @@ pub fn Network.choose(self, targets: Regions, max_steps: Size? = default_max_ste
     }
   }
 
-  // Of two transmitters with the same coverage, the earlier is used.
+  // Of two working transmitters with the same coverage, the earlier is used.
   claim every id in result.transmitters { cover.is_first_of_its_kind(@coverage, id) }
 
   weights = @weights()
@@ -291,10 +335,7 @@ pub fn Network.compare(
     }
   }
 
-  if proposed.first_where(id => id < 0 or id >= @coverage.size) is some(number) {
-    fail UnknownTransmitter { number }
-  }
-
+  @check_known(proposed)
   plan = @choose(targets, max_steps)
   heard = cover.reach(@coverage, proposed)
   missed = targets.difference(plan.unreachable).difference(heard)
@@ -317,6 +358,14 @@ pub fn Network.compare(
     to_add: plan.transmitters.filter(id => not proposed.has(id)),
     to_drop: cover.in_order(proposed).filter(id => not plan.transmitters.has(id)),
     plan,
+  }
+}
+
+fn Network.check_known(self, ids: [Transmitter]) fails UnknownTransmitter {
+  claim succeeds == cover.all_exist(@coverage, ids)
+
+  if ids.first_where(id => id < 0 or id >= @coverage.size) is some(number) {
+    fail UnknownTransmitter { number }
   }
 }
 

@@ -51,6 +51,8 @@ pub data Plan {
   uncounted: Regions,
   // The targets that no working transmitter reaches. They have to be warned some other way.
   unreachable: Regions,
+  // Those of them that a transmitter would reach if it weren't out of service.
+  cut_off: Regions,
   // Whether the search stopped at `max_steps`, so that another choice might wake fewer people.
   was_cut_short: Bool,
 }
@@ -69,6 +71,8 @@ pub data Comparison {
   outside_people: Int,
   // The list's outside regions whose population was never set, whatever the verdict.
   uncounted: Regions,
+  // The list's transmitters that are out of service, in rising order. They wake nobody.
+  out_of_service: List<Transmitter>,
   // The changes that turn the list into the plan, each in rising order.
   to_add: List<Transmitter>,
   to_drop: List<Transmitter>,
@@ -167,8 +171,9 @@ pub fn Network.choose(self, targets: Regions, max_steps: Size? = default_max_ste
     }
   }
 
-  // No transmitter that's out of service is relied on.
+  // No transmitter that's out of service is relied on, and the targets that this costs are named.
   claim every id in result.transmitters { not @out_of_service.has(id) }
+  claim every region: Region { result.cut_off.has(region) == @is_cut_off(targets, region) }
 
   // No transmitter can be removed without uncovering a target.
   claim every id in result.transmitters { is_needed(@coverage, result.transmitters, targets, id) }
@@ -258,12 +263,14 @@ pub fn Network.choose(self, targets: Regions, max_steps: Size? = default_max_ste
     prove found.spill.has_all(spill)
   }
 
+  unreachable = targets.difference(heard)
   Plan {
     transmitters,
     outside,
     outside_people: @people_in(outside),
     uncounted: outside.difference(@counted),
-    unreachable: targets.difference(heard),
+    unreachable,
+    cut_off: unreachable.intersection(cover.reach(@full_coverage, @out_of_service.keys())),
     was_cut_short: found.was_cut_short,
   }
 }
@@ -335,14 +342,26 @@ pub fn Network.compare(
     }
   }
 
+  // A transmitter that's out of service is pointed out, and is always one to drop.
+  claim if succeeds {
+    cover.is_rising(result.out_of_service) and every id: Transmitter {
+      result.out_of_service.has(id) == (proposed.has(id) and @out_of_service.has(id))
+    }
+  }
+
+  claim if succeeds {
+    every id in result.out_of_service { result.to_drop.has(id) }
+  }
+
   @check_known(proposed)
+  listed = cover.in_order(proposed)
   plan = @choose(targets, max_steps)
   heard = cover.reach(@coverage, proposed)
   missed = targets.difference(plan.unreachable).difference(heard)
   outside = heard.difference(targets)
   outside_people = @people_in(outside)
   proof cover.rises_throughout(plan.transmitters)
-  proof cover.rises_throughout(cover.in_order(proposed))
+  proof cover.rises_throughout(listed)
   proof @counts_the_woken(targets, proposed, outside)
   proof @counts_the_woken(targets, plan.transmitters, plan.outside)
   Comparison {
@@ -355,8 +374,9 @@ pub fn Network.compare(
     outside,
     outside_people,
     uncounted: outside.difference(@counted),
+    out_of_service: listed.filter(id => @out_of_service.has(id)),
     to_add: plan.transmitters.filter(id => not proposed.has(id)),
-    to_drop: cover.in_order(proposed).filter(id => not plan.transmitters.has(id)),
+    to_drop: listed.filter(id => not plan.transmitters.has(id)),
     plan,
   }
 }
@@ -400,6 +420,13 @@ fn Network.weights(self) -> Weights {
 
 pub spec fn Network.total_population(self, set: Regions) -> Int {
   range_list(0, max_regions).sum(region => if set.has(region) { @populations[region] } else { 0 })
+}
+
+// Whether it's a target that only transmitters that are out of service would reach.
+pub spec fn Network.is_cut_off(self, targets: Regions, region: Region) -> Bool {
+  targets.has(region)
+    and not is_reachable(@coverage, region)
+    and is_reachable(@full_coverage, region)
 }
 
 // Whether one list wakes fewer people outside the targets than another, or as many in fewer

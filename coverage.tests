@@ -254,12 +254,13 @@ test "a plan does without the transmitters that are out of service, until they'r
   (working, targets) = with_outages([])
   first = working.choose(targets)
   expect first.transmitters == [0, 4] and first.unreachable.list() == [3]
+  expect first.cut_off.is_empty()
 
   var network = working
   for id in [0, 4] { network.set_in_service(id, false) }
   by_twin = network.choose(targets)
   expect by_twin.transmitters == [1] and by_twin.outside.list() == [5]
-  expect by_twin.unreachable.list() == [2, 3]
+  expect by_twin.unreachable.list() == [2, 3] and by_twin.cut_off.list() == [2]
 
   network.set_in_service(1, false)
   louder = network.choose(targets)
@@ -293,4 +294,22 @@ test "a transmitter that's added during an outage gets the next number, and work
   var network = failing
   expect network.add_transmitter(Regions.of([2])) == 5
   expect network.choose(targets).transmitters == [0, 5]
+}
+
+test "a list's transmitters that are out of service wake nobody, and are to be dropped" {
+  (network, targets) = with_outages([0, 4])
+  dead = network.compare(targets, each([0, 4], [4, 0, 4]))
+  expect dead.verdict == :misses_targets and dead.missed.list() == [0, 1]
+  expect dead.outside.is_empty() and dead.out_of_service == [0, 4]
+  expect dead.to_add == [1] and dead.to_drop == [0, 4]
+
+  partly = network.compare(targets, [1, 4])
+  expect partly.verdict == :wakes_as_many and partly.out_of_service == [4]
+  expect partly.to_add.is_empty() and partly.to_drop == [4]
+}
+
+test "a transmitter that never reached anyone is still listed as out of service" {
+  var network = network_of([[], []])
+  network.set_in_service(1, false)
+  expect network.compare(Regions {}, [0, 1]).out_of_service == [1]
 }

@@ -6,16 +6,23 @@ data World {
   coverage: List<List<Region>>,
   targets: List<Region>,
   populations: Map<Region, Population>,
+  // The transmitters that are out of service. A number that no transmitter has means nothing.
+  failed: List<Int> = [],
 }
 
 fn World.network(self) -> Network {
   var network = Network.new()
   for reached in @coverage { _ = network.add_transmitter(Regions.of(reached)) }
   for region, people in @populations { network.set_population(region, people) }
+  for id in 0..@coverage.size { network.set_in_service(id, not @failed.has(id)) }
   network
 }
 
-fn World.heard(self, ids: [Int]) -> Set<Region> { Set.of(ids.flat_map(id => @coverage[id])) }
+fn World.working(self, ids: [Int]) -> List<Int> { ids.filter(id => not @failed.has(id)) }
+
+fn World.heard(self, ids: [Int]) -> Set<Region> {
+  Set.of(@working(ids).flat_map(id => @coverage[id]))
+}
 
 fn World.outside(self, ids: [Int]) -> List<Region> {
   @heard(ids).keys().filter(region => not @targets.has(region)).sorted()
@@ -31,6 +38,10 @@ fn World.unwarned(self, ids: [Int]) -> List<Region> {
 }
 
 fn World.unreachable(self) -> List<Region> { @unwarned(List.filled_by(@coverage.size, id => id)) }
+
+fn World.cut_off(self) -> List<Region> {
+  @unreachable().filter(target => @coverage.any(reached => reached.has(target)))
+}
 
 // People come first, and regions break a tie.
 type Cost = (Int, Int)
@@ -82,6 +93,8 @@ fn World.least_cost_by_regions(self) -> Cost {
 fn World.expect_sound(self, plan: Plan) {
   expect @unwarned(plan.transmitters) == @unreachable()
   expect plan.unreachable.list() == @unreachable()
+  expect plan.cut_off.list() == @cut_off()
+  expect @working(plan.transmitters) == plan.transmitters
   expect plan.outside.list() == @outside(plan.transmitters)
   expect plan.outside_people == @cost(plan.outside.list()).0
   expect plan.uncounted.list() == @uncounted(plan.transmitters)
@@ -182,8 +195,25 @@ test "a limit ends the search of a network that's too tangled to finish" {
   world.expect_sound(plan)
 }
 
-test "a comparison agrees with the model" (seed: u32, pick: u8) {
-  world = random_world(seed, targets: 3, others: 4, transmitters: 8)
+test "an outage gives the plan of a network that's rebuilt without it" (seed: u32, pick: u16) {
+  drawn = random_world(seed, targets: 6, others: 9, transmitters: 16)
+  everyone = List.filled_by(16, id => id)
+  world = World { ..drawn, failed: subset(everyone, pick) }
+  working = world.working(everyone)
+  rebuilt = World { ..drawn, coverage: working.map(id => drawn.coverage[id]) }
+  for max_steps in [0, 1, 1 << 12] {
+    plan = world.network().choose(Regions.of(world.targets), max_steps)
+    world.expect_sound(plan)
+
+    renumbered = rebuilt.network().choose(Regions.of(world.targets), max_steps)
+    transmitters = renumbered.transmitters.map(id => working[id])
+    expect plan == Plan { ..renumbered, transmitters, cut_off: plan.cut_off }
+  }
+}
+
+test "a comparison agrees with the model" (seed: u32, pick: u8, outages: u8) {
+  drawn = random_world(seed, targets: 3, others: 4, transmitters: 8)
+  world = World { ..drawn, failed: subset(List.filled_by(8, id => id), each(0, Int(outages))) }
   proposed = subset(List.filled_by(8, id => id), pick)
   comparison = world.network().compare(Regions.of(world.targets), proposed.reversed() + proposed)
   expect comparison.plan == world.network().choose(Regions.of(world.targets))
@@ -194,6 +224,7 @@ test "a comparison agrees with the model" (seed: u32, pick: u8) {
   expect comparison.outside.list() == world.outside(proposed)
   expect comparison.outside_people == cost.0
   expect comparison.uncounted.list() == world.uncounted(proposed)
+  expect comparison.out_of_service == proposed.filter(id => world.failed.has(id))
 
   if not missed.is_empty() {
     expect comparison.verdict == :misses_targets

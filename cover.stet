@@ -15,6 +15,7 @@ pub fn build(coverage: [Regions], targets: Regions, allowed: Regions) -> List<Tr
   claim if is_enough(coverage, targets, allowed) { stay_within(coverage, result, allowed) }
   claim every id in result { is_first_of_its_kind(coverage, id) }
 
+  // Later picks can make an earlier one unnecessary.
   without_spares(coverage, in_order(pick_greedily(coverage, targets, allowed)), targets)
 }
 
@@ -80,9 +81,9 @@ fn most_useful(coverage: [Regions], waiting: Regions, allowed: Regions) -> Trans
   best
 }
 
-// Later picks can make an earlier one unnecessary. One pass is enough, since dropping a transmitter
-// never makes another one less needed.
-fn without_spares(
+// Goes through the transmitters in the order given, and drops each one that's spare by its turn.
+// One pass is enough, since dropping a transmitter never makes another one less needed.
+pub fn without_spares(
   coverage: [Regions],
   picked: [Transmitter],
   targets: Regions,
@@ -96,24 +97,40 @@ fn without_spares(
 
   claim every id in result { is_needed(coverage, result, targets, id) }
 
-  var kept = copy picked
+  heard_from = reach_from_each(coverage, picked)
+  var kept = List<Transmitter>(), heard = Regions {}
   for at, id in picked {
-    invariant if is_rising(picked) { is_rising(kept) }
+    invariant every region: Region { heard.has(region) == hears(coverage, kept, region) }
 
     // No target that heard the alert loses it.
     invariant every region: Region {
-      if targets.has(region) and hears(coverage, picked, region) { hears(coverage, kept, region) }
+      if targets.has(region) and hears(coverage, picked, region) {
+        heard.has(region) or heard_from[at].has(region)
+      }
     }
 
-    invariant every done in picked[..at] {
-      if kept.has(done) { is_needed(coverage, kept, targets, done) }
-    }
+    invariant every done in kept { is_needed(coverage, kept + picked[at..], targets, done) }
 
-    others = kept.filter(other => other != id)
-    if reach(coverage, others).has_all(coverage[id].intersection(targets)) { kept = others }
+    if heard.union(heard_from[at + 1]).has_all(coverage[id].intersection(targets)) { continue }
+    kept.push(id)
+    heard = heard.union(coverage[id])
   }
 
   kept
+}
+
+// Returns the regions that hear the transmitters from each position on.
+fn reach_from_each(coverage: [Regions], ids: [Transmitter]) -> List<Regions> {
+  proved require all_exist(coverage, ids)
+  claim result.size == ids.size + 1
+  claim every at, heard in result {
+    every region: Region { heard.has(region) == hears(coverage, ids[at..], region) }
+  }
+
+  var heard_from = List.filled(ids.size + 1, Regions {})
+  for at, id in reverse ids { heard_from[at] = heard_from[at + 1].union(coverage[id]) }
+
+  heard_from
 }
 
 // Returns the regions that hear at least one of the transmitters.

@@ -232,7 +232,7 @@ pub fn Network.choose(self, targets: Regions, max_steps: Size? = default_max_ste
   claim every id in result.transmitters { cover.is_first_of_its_kind(@coverage, id) }
 
   weights = @weights()
-  found = search.lightest_spill(@coverage, targets, weights, max_steps)
+  found = search.lightest_spill(@coverage, targets, free: targets, weights, max_steps)
   transmitters = cover.build(@coverage, targets, targets.union(found.spill))
   heard = cover.reach(@coverage, transmitters)
   outside = heard.difference(targets)

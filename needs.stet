@@ -5,11 +5,11 @@ part of search
 // less those that are already woken. A need is met as soon as one of its ways is empty.
 type Need { ways: List<Regions> }
 
-// Leaves out the targets that can't be reached, and those that can be reached for nothing.
-fn needs_of(coverage: [Regions], targets: Regions) -> List<Need> {
+// Leaves out the targets that can't be reached, and those that can be reached within `free`.
+fn needs_of(coverage: [Regions], targets: Regions, free: Regions) -> List<Need> {
   claim are_open(result)
   claim every spill: Regions {
-    meets_all(spill, result) == is_enough(coverage, targets, targets.union(spill))
+    meets_all(spill, result) == is_enough(coverage, targets, free.union(spill))
   }
 
   var needs = List<Need>()
@@ -17,13 +17,11 @@ fn needs_of(coverage: [Regions], targets: Regions) -> List<Need> {
   for at, target in listed {
     invariant every spill: Regions {
       meets_all(spill, needs) == every done in listed[..at] {
-        if is_reachable(coverage, done) {
-          is_reachable_within(coverage, targets.union(spill), done)
-        }
+        if is_reachable(coverage, done) { is_reachable_within(coverage, free.union(spill), done) }
       }
     }
 
-    ways = ways_to(coverage, targets, target)
+    ways = ways_to(coverage, free, target)
     if not ways.is_empty() and not ways.any(way => way.is_empty()) {
       needs.push(Need { ways: without_supersets(ways) })
     }
@@ -32,13 +30,13 @@ fn needs_of(coverage: [Regions], targets: Regions) -> List<Need> {
   needs
 }
 
-fn ways_to(coverage: [Regions], targets: Regions, target: Region) -> List<Regions> {
+fn ways_to(coverage: [Regions], free: Regions, target: Region) -> List<Regions> {
   claim result.is_empty() == not is_reachable(coverage, target)
   claim every spill: Regions {
-    has_way(spill, result) == is_reachable_within(coverage, targets.union(spill), target)
+    has_way(spill, result) == is_reachable_within(coverage, free.union(spill), target)
   }
 
-  coverage.filter(reached => reached.has(target)).map(way => way.difference(targets))
+  coverage.filter(reached => reached.has(target)).map(way => way.difference(free))
 }
 
 // A way that wakes all that another one does is never the better of the two.

@@ -32,26 +32,28 @@ type Search {
   claim is_just_enough(@best, @goal)
   claim if @was_cut_short { @steps_left == 0 }
 
-// Every target that can be reached has a transmitter that wakes no outside region beyond `spill`.
-// No part of it would do. Unless the search was cut short, nor would any lighter set.
+// Every target that can be reached has a transmitter that stays within `spill` and the free
+// regions. No part of `spill` would do. Unless the search was cut short, nor would any lighter set.
 pub data Found { spill: Regions, was_cut_short: Bool }
 
+// It costs nothing to reach the regions in `free`, which should include the targets.
 pub fn lightest_spill(
   coverage: [Regions],
   targets: Regions,
+  free: Regions,
   weights: Weights,
   max_steps: Size?,
 ) -> Found {
-  claim is_enough(coverage, targets, targets.union(result.spill))
+  claim is_enough(coverage, targets, free.union(result.spill))
   claim every part: Regions {
-    if result.spill.has_all(part) and is_enough(coverage, targets, targets.union(part)) {
+    if result.spill.has_all(part) and is_enough(coverage, targets, free.union(part)) {
       part.has_all(result.spill)
     }
   }
 
   claim if not result.was_cut_short {
     every rival: Regions {
-      if is_enough(coverage, targets, targets.union(rival)) {
+      if is_enough(coverage, targets, free.union(rival)) {
         weight_of(weights, result.spill) <= weight_of(weights, rival)
       }
     }
@@ -68,13 +70,34 @@ pub fn lightest_spill(
     }
   }
 
-  needs = needs_of(coverage, targets)
+  needs = needs_of(coverage, targets, free)
   var search = Search.new(needs, weights, max_steps, is_whole: true)
   search.explore(needs, Regions {}, levels_left: max_regions)
 
   // The search starts with nothing woken, which weighs nothing.
   prove weight_of(weights, Regions {}) == 0
   Found { spill: search.best, was_cut_short: search.was_cut_short }
+}
+
+// Spares each region of `spill` that the targets can do without, starting with the heaviest.
+pub fn trimmed_spill(
+  coverage: [Regions],
+  targets: Regions,
+  free: Regions,
+  spill: Regions,
+  weights: Weights,
+) -> Regions {
+  proved require is_enough(coverage, targets, free.union(spill))
+  claim spill.has_all(result) and is_enough(coverage, targets, free.union(result))
+  claim every part: Regions {
+    if result.has_all(part) and is_enough(coverage, targets, free.union(part)) {
+      part.has_all(result)
+    }
+  }
+
+  // The other transmitters can't help, and `needs_of` is slow with many.
+  usable = coverage.filter(reached => free.union(spill).has_all(reached))
+  trimmed(spill, needs_of(usable, targets, free), weights)
 }
 
 fn Search.new(

@@ -33,7 +33,7 @@ fn linked_rings(count: Int) -> (Network, Regions) {
 
 // Searches a network that has no populations.
 fn search_by_hand(network: Network, targets: Regions, max_steps: Size) -> Search {
-  needs = needs_of(network.coverage, targets)
+  needs = needs_of(network.coverage, targets, free: targets)
   var search = Search.new(needs, [1; max_regions], max_steps, is_whole: true)
   search.explore(needs, Regions {}, levels_left: max_regions)
   search
@@ -99,4 +99,21 @@ test "a plan that's cut short wakes the best set that any of its steps found" (s
     fewest = best.count()
     expect network.choose(targets, max_steps).outside == best
   }
+}
+
+test "a free region costs nothing, though it isn't a target" {
+  coverage = [Regions.of([0, 7]), Regions.of([0, 8, 9, 10])]
+  free = Regions.of([0, 8, 9, 10])
+  found = lightest_spill(coverage, Regions.of([0]), free, [1; max_regions], max_steps: none)
+  expect found.spill.is_empty()
+}
+
+test "trimming spares the heaviest region that it can" {
+  coverage = [Regions.of([0, 7]), Regions.of([0, 8]), Regions.of([0, 9])]
+  targets = Regions.of([0])
+  (heavy, light) = each((7, 8), (8, 7))
+  var weights: Weights = [1; max_regions]
+  weights[heavy] = 2
+  spill = trimmed_spill(coverage, targets, free: targets, Regions.of([6, 7, 8]), weights)
+  expect spill.list() == [light]
 }

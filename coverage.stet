@@ -3,13 +3,15 @@
 
 pub module
 
+part update
+
 // This covers the other modules too.
 must not panic
 
 import ./cover { hears, is_needed, is_reachable }
 import ./regions { max_regions }
 import ./search
-import ./weights { Weights, more_weighs_more, weight_of }
+import ./weights { Weights, more_weighs_more, weigh, weight_of }
 
 pub type Region = regions.Region
 pub type Regions = regions.Regions
@@ -234,8 +236,7 @@ pub fn Network.choose(self, targets: Regions, max_steps: Size? = default_max_ste
   weights = @weights()
   found = search.lightest_spill(@coverage, targets, free: targets, weights, max_steps)
   transmitters = cover.build(@coverage, targets, targets.union(found.spill))
-  heard = cover.reach(@coverage, transmitters)
-  outside = heard.difference(targets)
+  spec outside = cover.reach(@coverage, transmitters).difference(targets)
   proof cover.wakes_within(@coverage, transmitters, targets, found.spill, outside)
   proof more_weighs_more(weights, found.spill, outside)
   prove every rival: List<Transmitter> {
@@ -263,16 +264,7 @@ pub fn Network.choose(self, targets: Regions, max_steps: Size? = default_max_ste
     prove found.spill.has_all(spill)
   }
 
-  unreachable = targets.difference(heard)
-  Plan {
-    transmitters,
-    outside,
-    outside_people: @people_in(outside),
-    uncounted: outside.difference(@counted),
-    unreachable,
-    cut_off: unreachable.intersection(cover.reach(@full_coverage, @out_of_service.keys())),
-    was_cut_short: found.was_cut_short,
-  }
+  @plan_of(targets, transmitters, found.was_cut_short)
 }
 
 // Sets a caller's list beside the plan that `choose` makes. The list's order and repeats don't
@@ -378,6 +370,29 @@ pub fn Network.compare(
     to_add: plan.transmitters.filter(id => not proposed.has(id)),
     to_drop: listed.filter(id => not plan.transmitters.has(id)),
     plan,
+  }
+}
+
+// Reports on transmitters that cover every target that can be reached.
+fn Network.plan_of(
+  self,
+  targets: Regions,
+  take transmitters: List<Transmitter>,
+  was_cut_short: Bool,
+) -> Plan {
+  proved require cover.all_exist(@coverage, transmitters)
+
+  heard = cover.reach(@coverage, transmitters)
+  outside = heard.difference(targets)
+  unreachable = targets.difference(heard)
+  Plan {
+    transmitters,
+    outside,
+    outside_people: @people_in(outside),
+    uncounted: outside.difference(@counted),
+    unreachable,
+    cut_off: unreachable.intersection(cover.reach(@full_coverage, @out_of_service.keys())),
+    was_cut_short,
   }
 }
 

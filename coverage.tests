@@ -149,6 +149,19 @@ test "a chain of 30 gets a plan, though the caller gave no limit" {
   expect comparison.plan == plan and comparison.verdict == :misses_targets
 }
 
+test "a chain of 30 is cut short in the first update, and left alone in the second" {
+  set_time_limit(120s)
+  (network, targets) = chain(30)
+  first = network.update(targets, [])
+  expect first.plan == network.choose(targets) and first.plan.was_cut_short
+  expect first.switch_on == first.plan.transmitters
+  expect first.newly_woken == first.plan.outside and first.newly_woken.count() == 45
+
+  second = network.update(targets, first.plan.transmitters)
+  expect second.switch_on.is_empty() and second.switch_off.is_empty()
+  expect not second.plan.was_cut_short
+}
+
 test "a region that's woken is uncounted until its population is set, even to 0" {
   targets = Regions.of([0])
   var network = network_of([[0, 1], [0, 2]])

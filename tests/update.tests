@@ -1,0 +1,121 @@
+// Follows live warnings through failures and moves.
+import coverage { Network, Population, Region, Regions, UnknownTransmitter }
+
+fn network_of(coverage: [List<Region>], populations: [(Region, Population)] = []) -> Network {
+  var network = Network.new()
+  for reached in coverage { _ = network.add_transmitter(Regions.of(reached)) }
+  for (region, people) in populations { network.set_population(region, people) }
+  network
+}
+
+test "a failed transmitter is replaced by one that wakes few who haven't heard" {
+  var network = network_of(
+    [[0, 5], [1, 6], [1, 6, 8], [1, 7], [0, 1, 7]],
+    [(5, 100), (6, 5_000), (7, 300), (8, 20)],
+  )
+  network.set_in_service(1, false)
+  targets = Regions.of([0, 1])
+  expect network.choose(targets).transmitters == [4]
+
+  update = network.update(targets, [0, 1])
+  expect update.switch_on == [2] and update.switch_off == [1]
+  expect update.plan.transmitters == [0, 2] and update.plan.outside.list() == [5, 6, 8]
+  expect update.plan.outside_people == 5_120
+  expect update.newly_woken.list() == [8] and update.newly_woken_people == 20
+  expect update.heard_so_far.list() == [0, 1, 5, 6, 8]
+}
+
+test "a region that heard an earlier plan isn't newly woken by a later one" {
+  network = network_of([[0, 5], [0, 1, 6], [2, 7], [2, 5], [2, 8]], [(5, 400), (7, 30), (8, 50)])
+  first = network.update(Regions.of([0, 1]), [0])
+  expect first.switch_on == [1] and first.switch_off == [0]
+  expect first.newly_woken.list() == [6] and first.newly_woken_people == 0
+  expect first.newly_uncounted.list() == [6] and first.heard_so_far.list() == [0, 1, 5, 6]
+
+  next = network.update(Regions.of([0, 1, 2]), [1], first.heard_so_far)
+  expect next.switch_on == [3] and next.switch_off.is_empty()
+  expect next.plan.outside.list() == [5, 6] and next.plan.outside_people == 400
+  expect next.plan.uncounted.list() == [6]
+  expect next.newly_woken.is_empty() and next.newly_uncounted.is_empty()
+
+  forgetful = network.update(Regions.of([0, 1, 2]), [1])
+  expect forgetful.switch_on == [2]
+  expect forgetful.newly_woken.list() == [7] and forgetful.newly_woken_people == 30
+}
+
+fn with_twins() -> Network {
+  network_of([[0, 5], [0, 5], [0], [1, 6]], [(5, 1_000), (6, 10)])
+}
+
+test "a listed transmitter isn't swapped for an earlier twin, or for a quieter one" {
+  update = with_twins().update(Regions.of([0, 1]), [3, 1, 3])
+  expect update.switch_on.is_empty() and update.switch_off.is_empty()
+  expect update.plan.transmitters == [1, 3]
+}
+
+test "a region that has already heard isn't reached again for nothing" {
+  var network = with_twins()
+  network.set_in_service(1, false)
+  update = network.update(Regions.of([0, 1]), [3, 1, 3], max_steps: each(0, 100_000))
+  expect update.switch_on == [2] and update.switch_off == [1] and update.plan.outside.list() == [6]
+}
+
+test "an update that lists a transmitter that doesn't exist is refused" {
+  number = each(4, -1, Int.max_value())
+  expect with_twins().update(Regions.of([0, 1]), [1, number]) fails UnknownTransmitter { number }
+}
+
+fn with_spares() -> Network {
+  network_of([[0, 1, 5], [0, 2, 6], [3]], [(1, 10), (2, 10), (3, 10), (5, 9_000), (6, 40)])
+}
+
+test "when the storm shrinks, the spare transmitter that wakes the most people goes first" {
+  update = with_spares().update(Regions.of([0]), [0, 1, 2])
+  expect update.switch_on.is_empty() and update.switch_off == [0, 2]
+  expect update.plan.transmitters == [1] and update.plan.outside.list() == [2, 6]
+  expect update.plan.outside_people == 50 and update.newly_woken.is_empty()
+}
+
+test "of spares that wake as many people, more regions go first, and then the higher number" {
+  targets = Regions.of([0])
+  by_regions = network_of([[0, 5, 6], [0, 7]], [(5, 30), (6, 20), (7, 50)])
+  expect by_regions.update(targets, [0, 1]).switch_off == [0]
+
+  by_number = network_of([[0, 5], [0, 6], [0, 5]], [(5, 50), (6, 50)])
+  expect by_number.update(targets, [2, 0, 1]).switch_off == [1, 2]
+}
+
+test "with no targets, everything is switched off" {
+  update = with_spares().update(Regions {}, [0, 1, 2])
+  expect update.switch_off == [0, 1, 2] and update.plan.transmitters.is_empty()
+  expect update.heard_so_far.list() == [0, 1, 2, 3, 5, 6]
+}
+
+test "a target that has already heard is still reported as cut off" {
+  var network = with_spares()
+  network.set_in_service(2, false)
+  update = network.update(Regions.of([0, 3]), [1, 2])
+  expect update.switch_on.is_empty() and update.switch_off == [2]
+  expect update.plan.transmitters == [1] and update.heard_so_far.has(3)
+  expect update.plan.unreachable.list() == [3] and update.plan.cut_off.list() == [3]
+}
+
+// Each valley has one target, and three transmitters that each wake two of its three towns. One of
+// them reaches the city too.
+test "a city that has already heard doesn't tie 31 valleys together" {
+  city = 127
+  var network = Network.new(), targets = Regions {}
+  for target in 0..124 by 4 {
+    targets = targets.union(Regions.only(target))
+    for town in 1..=3 {
+      network.set_population(target + town, 20_000 + 1_000 * town)
+      reached = Regions.of([target, target + town, target + town % 3 + 1])
+      _ = network.add_transmitter(
+        if town == 1 { reached.union(Regions.only(city)) } else { reached }
+      )
+    }
+  }
+
+  update = network.update(targets, [], heard_earlier: Regions.only(city))
+  expect not update.plan.was_cut_short and update.newly_woken_people == 31 * (21_000 + 22_000)
+}

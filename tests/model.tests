@@ -1,5 +1,5 @@
 // Compares the package with a plain model, which is written from the spec and uses no masks.
-import coverage { Network, Plan, Population, Region, Regions }
+import coverage { Network, Plan, Population, Region, Regions, Update }
 import random
 
 data World {
@@ -91,6 +91,12 @@ fn World.least_cost_by_regions(self) -> Cost {
 }
 
 fn World.expect_sound(self, plan: Plan) {
+  @expect_covers(plan)
+  @expect_no_needless_region(plan.transmitters, kept: [])
+}
+
+// These rules hold of an update's plan too.
+fn World.expect_covers(self, plan: Plan) {
   expect @unwarned(plan.transmitters) == @unreachable()
   expect plan.unreachable.list() == @unreachable()
   expect plan.cut_off.list() == @cut_off()
@@ -103,14 +109,16 @@ fn World.expect_sound(self, plan: Plan) {
     _ = fewer.remove(at)
     expect @unwarned(fewer) != @unreachable()
   }
+}
 
-  // No outside region can be spared without waking another.
-  outside = plan.outside.list()
+// No outside region of `ids` can be spared without reaching another, while `kept` stays on.
+fn World.expect_no_needless_region(self, ids: [Int], kept: [Int]) {
+  outside = @outside(ids)
   within = List
     .filled_by(@coverage.size, id => id)
     .filter(id => @outside([id]).all(region => outside.has(region)))
   for spared in outside {
-    expect @unwarned(within.filter(id => not @coverage[id].has(spared))) != @unreachable()
+    expect @unwarned(within.filter(id => not @coverage[id].has(spared)) + kept) != @unreachable()
   }
 }
 
@@ -325,5 +333,150 @@ test "setting the missing populations to 0 changes nothing but what's uncounted"
   for max_steps in [0, 1, 1 << 12] {
     plan = world.network().choose(targets, max_steps)
     expect filled.choose(targets, max_steps) == Plan { ..plan, uncounted: Regions {} }
+  }
+}
+
+// A warning that's on the air: the transmitters that are listed, and the regions that heard it
+// earlier.
+data Live { airing: List<Int>, earlier: List<Region> }
+
+fn World.has_heard(self, live: Live, region: Region) -> Bool {
+  live.earlier.has(region) or live.airing.any(id => @coverage[id].has(region))
+}
+
+fn World.newly_woken(self, live: Live, ids: [Int]) -> List<Region> {
+  @outside(ids).filter(region => not @has_heard(live, region))
+}
+
+// The best update is the best plan for the waiting targets, on a map without the other regions that
+// it's free to reach.
+fn World.what_waits(self, live: Live) -> World {
+  waiting = @unwarned(live.airing)
+  coverage = @coverage.map(reached => {
+    reached.filter(region => {
+      waiting.has(region) or not (@targets.has(region) or @has_heard(live, region))
+    })
+  })
+
+  World { ..self, coverage, targets: waiting }
+}
+
+// Drops the loudest spare transmitter, and looks again.
+fn World.after_spares_go(self, live: Live, added: [Int]) -> List<Int> {
+  var on = Set.of(@working(live.airing) + added).keys().sorted()
+  loop {
+    spares = on.filter(id => {
+      live.airing.has(id) and @unwarned(on.filter(other => other != id)) == @unwarned(on)
+    })
+
+    loudest = spares.max_by(id => (@cost(@outside([id])), id)) else return on
+    on = on.filter(id => id != loudest)
+  }
+}
+
+fn World.update(self, live: Live, max_steps: Size?) -> Update {
+  @network().update(Regions.of(@targets), live.airing, Regions.of(live.earlier), max_steps)
+}
+
+fn World.expect_sound_update(self, live: Live, update: Update) {
+  chosen = update.plan.transmitters
+  @expect_covers(update.plan)
+  @expect_no_needless_region(update.switch_on, kept: live.airing)
+  expect chosen == @after_spares_go(live, update.switch_on)
+  expect update.switch_on == chosen.filter(id => not live.airing.has(id))
+  expect update.switch_off == Set.of(live.airing).keys().filter(id => not chosen.has(id)).sorted()
+
+  waiting = @unwarned(live.airing)
+  for id in update.switch_on {
+    lost = @unwarned(chosen.filter(other => other != id))
+    expect lost.any(target => waiting.has(target) and @coverage[id].has(target))
+
+    earlier = @working(List.filled_by(id, other => other))
+    expect earlier.all(other => @heard([other]) != @heard([id]))
+  }
+
+  newly_woken = @newly_woken(live, chosen)
+  expect update.newly_woken.list() == newly_woken
+  expect update.newly_woken_people == @cost(newly_woken).0
+  expect update.newly_uncounted.list() == newly_woken.filter(region => not @populations.has(region))
+
+  heard = @heard(chosen)
+  for region in 0..128 {
+    expect update.heard_so_far.has(region) == (@has_heard(live, region) or heard.has(region))
+  }
+}
+
+// About one transmitter in five is out, and one outside region in four heard the warning earlier.
+fn random_live(seed: u32, edit world: World, listed: Int) -> Live {
+  var rng = random.new(Int(seed) + 1)
+  everyone = List.filled_by(world.coverage.size, id => id)
+  world.failed = everyone.filter(_ => rng.below(5) == 0)
+  Live {
+    airing: List.filled_by(rng.below(listed + 1), _ => rng.below(everyone.size)),
+    earlier: List.filled_by(128, region => Region(region)).filter(_ => rng.below(4) == 0),
+  }
+}
+
+test "an update is sound at any limit, and the best unless it says otherwise" (seed: u32) {
+  var world = random_world(seed, targets: 14, others: 11, transmitters: 60)
+  live = random_live(seed, edit world, listed: 4)
+  least = world.what_waits(live).least_cost_by_regions()
+  for max_steps in [0, 1, 2, 3, 5, 1 << 12] {
+    update = world.update(live, max_steps)
+    world.expect_sound_update(live, update)
+    expect update.plan.was_cut_short or world.cost(update.newly_woken.list()) == least
+    if max_steps == 1 << 12 { expect not update.plan.was_cut_short }
+  }
+}
+
+test "spares go in order, where most of a long list is spare" (seed: u32) {
+  var world = random_world(seed, targets: 6, others: 5, transmitters: 20)
+  live = random_live(seed, edit world, listed: 25)
+  world.expect_sound_update(live, world.update(live, max_steps: none))
+}
+
+test "a higher limit never gives a worse update" (seed: u32) {
+  var world = random_world(seed, targets: 14, others: 24, transmitters: 50)
+  live = random_live(seed, edit world, listed: 2)
+  costs = List.filled_by(30, max_steps => {
+    world.cost(world.update(live, max_steps).newly_woken.list())
+  })
+
+  expect costs.reversed().is_sorted()
+}
+
+test "with nothing listed or heard, an update gives the ordinary plan" (seed: u32) {
+  var world = random_world(seed, targets: 14, others: 11, transmitters: 60)
+  _ = random_live(seed, edit world, listed: 0)
+  for max_steps in [0, 1, 2, 1 << 12] {
+    plan = world.network().choose(Regions.of(world.targets), max_steps)
+    expect world.update(Live { airing: [], earlier: [] }, max_steps).plan == plan
+  }
+}
+
+test "a warning is followed through failures, repairs and moves" (seed: u32) {
+  var rng = random.new(seed)
+  var world = random_world(seed, targets: 5, others: 6, transmitters: 7)
+  var network = world.network(), live = Live { airing: [], earlier: [] }
+  everyone = List.filled_by(7, id => id)
+  map = world.heard(everyone).keys()
+  for _ in 0..6 {
+    (marked, is_working) = (rng.below(7), rng.below(2) == 0)
+    network.set_in_service(marked, is_working)
+    world.failed = world.failed.filter(id => id != marked)
+    if not is_working { world.failed.push(marked) }
+    if rng.below(2) == 0 { world.targets = map.filter(_ => rng.below(3) == 0) }
+
+    update = network.update(Regions.of(world.targets), live.airing, Regions.of(live.earlier))
+    world.expect_sound_update(live, update)
+
+    // No list at all that covers the targets newly wakes fewer.
+    for pick in 0..(1 << 7) {
+      rival = subset(everyone, pick)
+      if world.unwarned(rival) != update.plan.unreachable.list() { continue }
+      expect world.cost(update.newly_woken.list()) <= world.cost(world.newly_woken(live, rival))
+    }
+
+    live = Live { airing: update.plan.transmitters, earlier: update.heard_so_far.list() }
   }
 }

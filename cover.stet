@@ -154,6 +154,14 @@ pub fn in_order(ids: [Transmitter]) -> List<Transmitter> {
   ordered
 }
 
+// Returns those of `ids` that aren't in `kept`, in rising order and with each of them once.
+pub fn left_out(ids: [Transmitter], kept: [Transmitter]) -> List<Transmitter> {
+  claim is_rising(result)
+  claim every id: Transmitter { result.has(id) == (ids.has(id) and not kept.has(id)) }
+
+  in_order(ids.filter(id => not kept.has(id)))
+}
+
 pub fn all_exist(coverage: [Regions], ids: [Transmitter]) -> Bool {
   ids.all(id => 0 <= id < coverage.size)
 }
@@ -162,14 +170,6 @@ pub fn all_exist(coverage: [Regions], ids: [Transmitter]) -> Bool {
 
 pub spec fn is_rising(ids: [Transmitter]) -> Bool {
   every at in 1..ids.size { ids[at - 1] < ids[at] }
-}
-
-// This form of the order survives a `filter`.
-pub proof fn rises_throughout(ids: [Transmitter]) {
-  require is_rising(ids)
-  claim every later in 0..ids.size {
-    every at in 0..later { ids[at] < ids[later] }
-  }
 }
 
 pub spec fn reaches(coverage: [Regions], id: Transmitter, region: Region) -> Bool {
@@ -204,6 +204,26 @@ pub spec fn is_needed(
   }
 }
 
+// The order of a list, and its repeats, make no difference.
+pub proof fn same_members(coverage: [Regions], ids: [Transmitter], others: [Transmitter]) {
+  require every id: Transmitter { ids.has(id) == others.has(id) }
+  claim all_exist(coverage, ids) == all_exist(coverage, others)
+  claim every region: Region {
+    hears(coverage, ids, region) == hears(coverage, others, region)
+  }
+}
+
+pub proof fn still_needed(
+  coverage: [Regions],
+  ids: [Transmitter],
+  fewer: [Transmitter],
+  targets: Regions,
+  id: Transmitter,
+) {
+  require is_needed(coverage, ids, targets, id) and every other in fewer { ids.has(other) }
+  claim is_needed(coverage, fewer, targets, id)
+}
+
 // Whether the region can be reached without waking any beyond `allowed`.
 pub spec fn is_reachable_within(coverage: [Regions], allowed: Regions, region: Region) -> Bool {
   any reached in coverage { reached.has(region) and allowed.has_all(reached) }
@@ -229,6 +249,19 @@ pub proof fn reach_is_enough(
   }
 
   claim is_enough(coverage, targets, allowed)
+}
+
+pub proof fn only_usable_matter(
+  coverage: [Regions],
+  usable: [Regions],
+  targets: Regions,
+  allowed: Regions,
+  part: Regions,
+) {
+  require is_enough(coverage, targets, allowed) and allowed.has_all(part)
+  require every reached in usable { coverage.has(reached) }
+  require every reached in coverage { usable.has(reached) or not allowed.has_all(reached) }
+  claim is_enough(usable, targets, part) == is_enough(coverage, targets, part)
 }
 
 pub spec fn stay_within(coverage: [Regions], ids: [Transmitter], allowed: Regions) -> Bool {

@@ -346,14 +346,11 @@ pub fn Network.compare(
   }
 
   @check_known(proposed)
-  listed = cover.in_order(proposed)
   plan = @choose(targets, max_steps)
   heard = cover.reach(@coverage, proposed)
   missed = targets.difference(plan.unreachable).difference(heard)
   outside = heard.difference(targets)
   outside_people = @people_in(outside)
-  proof cover.rises_throughout(plan.transmitters)
-  proof cover.rises_throughout(listed)
   proof @counts_the_woken(targets, proposed, outside)
   proof @counts_the_woken(targets, plan.transmitters, plan.outside)
   Comparison {
@@ -366,9 +363,9 @@ pub fn Network.compare(
     outside,
     outside_people,
     uncounted: outside.difference(@counted),
-    out_of_service: listed.filter(id => @out_of_service.has(id)),
-    to_add: plan.transmitters.filter(id => not proposed.has(id)),
-    to_drop: listed.filter(id => not plan.transmitters.has(id)),
+    out_of_service: cover.in_order(proposed.filter(id => @out_of_service.has(id))),
+    to_add: cover.left_out(plan.transmitters, proposed),
+    to_drop: cover.left_out(proposed, plan.transmitters),
     plan,
   }
 }
@@ -381,6 +378,9 @@ fn Network.plan_of(
   was_cut_short: Bool,
 ) -> Plan {
   proved require cover.all_exist(@coverage, transmitters)
+  proved require cover.covers(@coverage, transmitters, targets)
+  claim result.transmitters == old transmitters and result.was_cut_short == was_cut_short
+  claim @is_accurate(targets, result)
 
   heard = cover.reach(@coverage, transmitters)
   outside = heard.difference(targets)
@@ -435,6 +435,17 @@ fn Network.weights(self) -> Weights {
 
 pub spec fn Network.total_population(self, set: Regions) -> Int {
   range_list(0, max_regions).sum(region => if set.has(region) { @populations[region] } else { 0 })
+}
+
+// Whether all that a plan says of the regions is true of its transmitters.
+pub spec fn Network.is_accurate(self, targets: Regions, plan: Plan) -> Bool {
+  plan.outside_people == @total_population(plan.outside) and every region: Region {
+    plan.outside.has(region) == @wakes(targets, plan.transmitters, region)
+      and plan.uncounted.has(region) == (plan.outside.has(region) and not @counted.has(region))
+      and plan.unreachable.has(region)
+        == (targets.has(region) and not is_reachable(@coverage, region))
+      and plan.cut_off.has(region) == @is_cut_off(targets, region)
+  }
 }
 
 // Whether it's a target that only transmitters that are out of service would reach.

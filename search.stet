@@ -97,7 +97,16 @@ pub fn trimmed_spill(
 
   // The other transmitters can't help, and `needs_of` is slow with many.
   usable = coverage.filter(reached => free.union(spill).has_all(reached))
-  trimmed(spill, needs_of(usable, targets, free), weights)
+  needs = needs_of(usable, targets, free)
+  prove every part: Regions {
+    if spill.has_all(part) {
+      meets_all(part, needs) == is_enough(coverage, targets, free.union(part))
+    }
+  } by {
+    cover.only_usable_matter(coverage, usable, targets, free.union(spill), free.union(part))
+  }
+
+  trimmed(spill, needs, weights)
 }
 
 fn Search.new(

@@ -1,9 +1,9 @@
 // Claims about the package as a caller uses it. The package's users can't import this file.
-import ./coverage { Comparison, Network, Plan, Region, Regions, Transmitter }
+import ./coverage { Comparison, Network, Plan, Region, Regions, Transmitter, Update }
 import ./search
 
-// `choose` can't tell whether `max_steps` was left out, so these two make such a call. The limit is
-// written out here, so that a change to the package's own default breaks their claims.
+// `choose` can't tell whether `max_steps` was left out, so these three make such a call. The limit
+// is written out here, so that a change to the package's own default breaks their claims.
 pub fn choose_by_default(network: Network, targets: Regions) -> Plan {
   // No network can keep the caller waiting for more steps than this, and no search gives up sooner.
   claim search.Search.prune.calls.size <= 100_000
@@ -28,6 +28,20 @@ pub fn compare_by_default(
   network.compare(targets, proposed)
 }
 
+pub fn update_by_default(
+  network: Network,
+  targets: Regions,
+  airing: [Transmitter],
+  heard_earlier: Regions,
+) -> Update {
+  claim search.Search.prune.calls.size <= 100_000
+  claim if succeeds {
+    result == network.update(targets, airing, heard_earlier, max_steps: 100_000)
+  }
+
+  network.update(targets, airing, heard_earlier)
+}
+
 // Whatever the missing figures turn out to be, a count is never too high, and it's only too low if
 // it says that it's incomplete. `census` has the real population of every region.
 pub fn compare_with_census(
@@ -50,6 +64,29 @@ pub fn compare_with_census(
   proof counts_honestly(network, census, comparison.outside, comparison.uncounted)
   proof counts_honestly(network, census, comparison.plan.outside, comparison.plan.uncounted)
   comparison
+}
+
+pub fn update_with_census(
+  network: Network,
+  census: Network,
+  targets: Regions,
+  airing: [Transmitter],
+  heard_earlier: Regions,
+  max_steps: Size?,
+) -> Update {
+  proved require agrees(network, census)
+  claim if succeeds {
+    is_honest(result.newly_woken_people, result.newly_woken, result.newly_uncounted, census)
+  }
+
+  claim if succeeds {
+    is_honest(result.plan.outside_people, result.plan.outside, result.plan.uncounted, census)
+  }
+
+  update = network.update(targets, airing, heard_earlier, max_steps)
+  proof counts_honestly(network, census, update.newly_woken, update.newly_uncounted)
+  proof counts_honestly(network, census, update.plan.outside, update.plan.uncounted)
+  update
 }
 
 // Whether the census has every figure that the network was given.

@@ -103,16 +103,71 @@ pub fn Network.update(
     }
   }
 
-  @check_known(airing)
+  // No other list that reaches the targets newly wakes fewer people, or as many in fewer regions.
+  claim if succeeds and not result.plan.was_cut_short {
+    every rival: List<Transmitter> {
+      if cover.all_exist(@coverage, rival) and cover.covers(@coverage, rival, targets) {
+        not @wakes_fewer(
+          targets.union(@already_heard(airing, heard_earlier)),
+          rival,
+          result.plan.transmitters,
+        )
+      }
+    }
+  }
 
-  // A transmitter that has since failed was heard all the same.
-  already_heard = heard_earlier.union(cover.reach(@full_coverage, airing))
+  // Whatever the limit, what's switched on reaches no outside region for nothing. Any list that
+  // covers the waiting targets and reaches no other outside regions has to reach all of these.
+  claim if succeeds {
+    every rival: List<Transmitter> {
+      if cover.all_exist(@coverage, rival) and @covers_waiting(targets, airing, rival) {
+        not @wakes_just_part(targets, rival, result.switch_on)
+      }
+    }
+  }
+
+  // The limit works as it does for `choose`.
+  claim if max_steps is some(limit) { search.Search.prune.calls.size <= limit }
+  claim if succeeds and result.plan.was_cut_short {
+    max_steps is some(limit) and search.Search.prune.calls.size == limit
+  }
+
+  claim if succeeds {
+    every search.Search.offer(searcher, offered) returned _ {
+      if searcher.is_whole { @is_no_worse(result.newly_woken, offered) }
+    }
+  }
+
+  @check_known(airing)
+  already_heard = @already_heard(airing, heard_earlier)
   unserved = targets.difference(cover.reach(@coverage, airing))
   added = @additions(targets, unserved, already_heard, max_steps)
   transmitters = @without_spares(targets, airing, added.transmitters)
   proof @keeps_additions(targets, airing, unserved, added.transmitters, transmitters)
   plan = @plan_of(targets, transmitters, added.was_cut_short)
-  newly_woken = plan.outside.difference(already_heard)
+
+  // A listed transmitter can't newly wake anyone.
+  newly_woken = added.newly_woken
+  prove every region: Region {
+    newly_woken.has(region) == (plan.outside.has(region) and not already_heard.has(region))
+  }
+
+  prove every rival: List<Transmitter> {
+    if not added.was_cut_short
+        and cover.all_exist(@coverage, rival)
+        and cover.covers(@coverage, rival, targets) {
+      not @wakes_fewer(targets.union(already_heard), rival, transmitters)
+    }
+  } by {
+    prove cover.covers(@coverage, rival, unserved)
+    @counts_the_woken(targets.union(already_heard), transmitters, newly_woken)
+    @counts_the_woken(targets.union(already_heard), added.transmitters, newly_woken)
+  }
+
+  prove every rival: List<Transmitter> {
+    if @covers_waiting(targets, airing, rival) { cover.covers(@coverage, rival, unserved) }
+  }
+
   Update {
     switch_on: added.transmitters,
     switch_off: cover.left_out(airing, transmitters),
@@ -124,7 +179,17 @@ pub fn Network.update(
   }
 }
 
-data Additions { transmitters: List<Transmitter>, was_cut_short: Bool }
+// A transmitter that has since gone out of service was heard all the same.
+fn Network.already_heard(self, airing: [Transmitter], heard_earlier: Regions) -> Regions {
+  proved require cover.all_exist(@coverage, airing)
+  claim every region: Region {
+    result.has(region) == @has_heard(airing, heard_earlier, region)
+  }
+
+  heard_earlier.union(cover.reach(@full_coverage, airing))
+}
+
+data Additions { transmitters: List<Transmitter>, newly_woken: Regions, was_cut_short: Bool }
 
 // Picks the transmitters to switch on for `unserved`, the targets that nothing on the air reaches.
 fn Network.additions(
@@ -141,17 +206,71 @@ fn Network.additions(
       and cover.is_first_of_its_kind(@coverage, id)
   }
 
+  claim every region: Region {
+    result.newly_woken.has(region)
+      == @wakes(targets.union(already_heard), result.transmitters, region)
+  }
+
+  claim every rival: List<Transmitter> {
+    if not result.was_cut_short
+        and cover.all_exist(@coverage, rival)
+        and cover.covers(@coverage, rival, unserved) {
+      not @wakes_fewer(targets.union(already_heard), rival, result.transmitters)
+    }
+  }
+
+  claim every rival: List<Transmitter> {
+    if cover.all_exist(@coverage, rival) and cover.covers(@coverage, rival, unserved) {
+      not @wakes_just_part(targets, rival, result.transmitters)
+    }
+  }
+
+  claim if max_steps is some(limit) { search.Search.prune.calls.size <= limit }
+  claim if result.was_cut_short {
+    max_steps is some(limit) and search.Search.prune.calls.size == limit
+  }
+
+  claim every search.Search.offer(searcher, offered) returned _ {
+    if searcher.is_whole { @is_no_worse(result.newly_woken, offered) }
+  }
+
   // The search is blind to the regions that have already heard, so they can't link targets that it
   // could take one at a time. Those that aren't needed are spared afterward.
   weights = @weights()
   free = targets.union(already_heard)
   found = search.lightest_spill(@coverage, unserved, free, weights, max_steps)
   untrimmed = found.spill.union(already_heard)
+  prove targets.union(untrimmed) == free.union(found.spill)
   spill = search.trimmed_spill(@coverage, unserved, free: targets, untrimmed, weights)
-  Additions {
-    transmitters: cover.build(@coverage, unserved, targets.union(spill)),
-    was_cut_short: found.was_cut_short,
+  transmitters = cover.build(@coverage, unserved, targets.union(spill))
+  outside = cover.reach(@coverage, transmitters).difference(targets)
+  newly_woken = outside.difference(already_heard)
+  proof cover.wakes_within(@coverage, transmitters, targets, spill, outside)
+  proof more_weighs_more(weights, found.spill, newly_woken)
+  prove every rival: List<Transmitter> {
+    if not found.was_cut_short
+        and cover.all_exist(@coverage, rival)
+        and cover.covers(@coverage, rival, unserved) {
+      not @wakes_fewer(free, rival, transmitters)
+    }
+  } by {
+    woken = cover.reach(@coverage, rival).difference(free)
+    cover.reach_is_enough(@coverage, unserved, rival, free.union(woken))
+    @counts_the_woken(free, rival, woken)
+    @counts_the_woken(free, transmitters, newly_woken)
   }
+
+  prove every rival: List<Transmitter> {
+    if cover.all_exist(@coverage, rival) and cover.covers(@coverage, rival, unserved) {
+      not @wakes_just_part(targets, rival, transmitters)
+    }
+  } by {
+    woken = cover.reach(@coverage, rival).difference(targets)
+    cover.reach_is_enough(@coverage, unserved, rival, targets.union(woken))
+    prove if outside.has_all(woken) { spill.has_all(woken) and woken.has_all(outside) }
+  }
+
+  Additions { transmitters, newly_woken, was_cut_short: found.was_cut_short }
 }
 
 // Returns the transmitters that stay on and those that are added, in rising order. Of the spare
@@ -212,6 +331,38 @@ pub spec fn Network.is_waiting(
   region: Region,
 ) -> Bool {
   targets.has(region) and is_reachable(@coverage, region) and not hears(@coverage, airing, region)
+}
+
+pub spec fn Network.covers_waiting(
+  self,
+  targets: Regions,
+  airing: [Transmitter],
+  ids: [Transmitter],
+) -> Bool {
+  every region: Region {
+    if @is_waiting(targets, airing, region) { hears(@coverage, ids, region) }
+  }
+}
+
+// Whether one list reaches only some of another's outside regions, and no more.
+pub spec fn Network.wakes_just_part(
+  self,
+  targets: Regions,
+  ids: [Transmitter],
+  others: [Transmitter],
+) -> Bool {
+  every region: Region {
+    @wakes(targets, others, region) or not @wakes(targets, ids, region)
+  }
+    and any region: Region {
+      @wakes(targets, others, region) and not @wakes(targets, ids, region)
+    }
+}
+
+// Whether a set has fewer people than another, or as many in no more regions.
+pub spec fn Network.is_no_worse(self, set: Regions, other: Regions) -> Bool {
+  @total_population(set) < @total_population(other)
+    or (@total_population(set) == @total_population(other) and set.count() <= other.count())
 }
 
 // Whether some waiting target hears this transmitter, and none of the others.

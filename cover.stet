@@ -96,6 +96,7 @@ pub fn without_spares(
   }
 
   claim every id in result { is_needed(coverage, result, targets, id) }
+  claim every id in result { was_needed_in_turn(coverage, picked, result, targets, id) }
 
   heard_from = reach_from_each(coverage, picked)
   var kept = List<Transmitter>(), heard = Regions {}
@@ -110,6 +111,11 @@ pub fn without_spares(
     }
 
     invariant every done in kept { is_needed(coverage, kept + picked[at..], targets, done) }
+    invariant every done in kept {
+      any turn in 0..at {
+        picked[turn] == done and is_needed(coverage, kept + picked[turn..], targets, done)
+      }
+    }
 
     if heard.union(heard_from[at + 1]).has_all(coverage[id].intersection(targets)) { continue }
     kept.push(id)
@@ -201,6 +207,19 @@ pub spec fn is_needed(
     targets.has(region)
       and reaches(coverage, id, region)
       and every other in ids { other == id or not reaches(coverage, other, region) }
+  }
+}
+
+// Whether the transmitter is needed even with all that come after it in the queue.
+pub spec fn was_needed_in_turn(
+  coverage: [Regions],
+  queue: [Transmitter],
+  kept: [Transmitter],
+  targets: Regions,
+  id: Transmitter,
+) -> Bool {
+  any turn in 0..queue.size {
+    queue[turn] == id and is_needed(coverage, kept + queue[turn..], targets, id)
   }
 }
 

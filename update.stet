@@ -79,6 +79,12 @@ pub fn Network.update(
     }
   }
 
+  // Spare ones go loudest first, so a listed transmitter only stays if it would be needed even with
+  // all the quieter ones on.
+  claim if succeeds {
+    @keeps_the_quietest(targets, airing, result.plan.transmitters)
+  }
+
   // The newly woken regions, their people and the regions that have heard so far are exact.
   claim if succeeds {
     every region: Region {
@@ -293,6 +299,9 @@ fn Network.without_spares(
     }
   }
 
+  claim if every id in added { not listed.has(id) } { @keeps_the_quietest(targets, listed, result) }
+
+  spec ranked = @loudest_first(targets, listed)
   queue = @loudest_first(targets, listed) + added
   prove every id: Transmitter { queue.has(id) == (listed.has(id) or added.has(id)) }
   kept = cover.without_spares(@coverage, queue, targets)
@@ -302,15 +311,32 @@ fn Network.without_spares(
     cover.still_needed(@coverage, kept, ordered, targets, id)
   }
 
+  prove every id in ordered {
+    if listed.has(id) and not added.has(id) {
+      is_needed(@coverage, ordered + @quieter(targets, listed, id), targets, id)
+    }
+  } by {
+    @outlasts_the_quieter(targets, listed, ranked, added, kept, ordered, id)
+  }
+
   ordered
 }
 
 fn Network.loudest_first(self, targets: Regions, ids: [Transmitter]) -> List<Transmitter> {
   proved require cover.all_exist(@coverage, ids)
   claim every id: Transmitter { result.has(id) == ids.has(id) }
+  claim @is_loudest_first(targets, result)
 
   weights = @weights()
-  ids.sorted_by(id => (-weigh(weights, @coverage[id].difference(targets)), -id))
+  ranked = ids.sorted_by(id => (-weigh(weights, @coverage[id].difference(targets)), -id))
+  prove every id in ids {
+    weight_of(weights, @coverage[id].difference(targets))
+      == @people_woken(targets, [id]) * (max_regions + 1) + @regions_woken(targets, [id])
+  } by {
+    @counts_the_woken(targets, [id], @coverage[id].difference(targets))
+  }
+
+  ranked
 }
 
 // The claims are written in terms of these definitions.
@@ -365,6 +391,40 @@ pub spec fn Network.is_no_worse(self, set: Regions, other: Regions) -> Bool {
     or (@total_population(set) == @total_population(other) and set.count() <= other.count())
 }
 
+// Whether one transmitter reaches more people outside the targets than another, or else more
+// outside regions, or else has the higher number.
+pub spec fn Network.is_louder(self, targets: Regions, id: Transmitter, other: Transmitter) -> Bool {
+  @wakes_fewer(targets, [other], [id]) or (not @wakes_fewer(targets, [id], [other]) and id > other)
+}
+
+pub spec fn Network.quieter(
+  self,
+  targets: Regions,
+  ids: [Transmitter],
+  id: Transmitter,
+) -> [Transmitter] {
+  ids.filter(other => @is_louder(targets, id, other))
+}
+
+pub spec fn Network.keeps_the_quietest(
+  self,
+  targets: Regions,
+  airing: [Transmitter],
+  kept: [Transmitter],
+) -> Bool {
+  every id in kept {
+    if airing.has(id) {
+      is_needed(@coverage, kept + @quieter(targets, airing, id), targets, id)
+    }
+  }
+}
+
+spec fn Network.is_loudest_first(self, targets: Regions, ids: [Transmitter]) -> Bool {
+  every later in 0..ids.size {
+    every at in 0..later { not @is_louder(targets, ids[later], ids[at]) }
+  }
+}
+
 // Whether some waiting target hears this transmitter, and none of the others.
 pub spec fn Network.is_waited_for(
   self,
@@ -398,4 +458,35 @@ proof fn Network.keeps_additions(
   require cover.covers(@coverage, kept, targets)
   claim every id: Transmitter { added.has(id) == (kept.has(id) and not airing.has(id)) }
   claim every id in added { @is_waited_for(targets, airing, kept, id) }
+}
+
+// When a listed transmitter had its turn, all the quieter ones were still on.
+proof fn Network.outlasts_the_quieter(
+  self,
+  targets: Regions,
+  listed: [Transmitter],
+  ranked: [Transmitter],
+  added: [Transmitter],
+  kept: [Transmitter],
+  ordered: [Transmitter],
+  id: Transmitter,
+) {
+  require @is_loudest_first(targets, ranked) and every other in listed { ranked.has(other) }
+  require every other in ordered { kept.has(other) }
+  require cover.was_needed_in_turn(@coverage, ranked + added, kept, targets, id)
+  require not added.has(id)
+
+  spec queue = ranked + added
+  spec rivals = ordered + @quieter(targets, listed, id)
+  claim is_needed(@coverage, rivals, targets, id)
+
+  prove every turn in 0..queue.size {
+    if queue[turn] == id and is_needed(@coverage, kept + queue[turn..], targets, id) {
+      is_needed(@coverage, rivals, targets, id)
+    }
+  } by {
+    prove turn < ranked.size
+    prove every other in @quieter(targets, listed, id) { queue[turn..].has(other) }
+    cover.still_needed(@coverage, kept + queue[turn..], rivals, targets, id)
+  }
 }

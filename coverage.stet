@@ -3,7 +3,7 @@
 
 pub module
 
-part update
+part update, additions, spares
 
 // This covers the other modules too.
 must not panic

@@ -195,150 +195,6 @@ fn Network.already_heard(self, airing: [Transmitter], heard_earlier: Regions) ->
   heard_earlier.union(cover.reach(@full_coverage, airing))
 }
 
-data Additions { transmitters: List<Transmitter>, newly_woken: Regions, was_cut_short: Bool }
-
-// Picks the transmitters to switch on for `unserved`, the targets that nothing on the air reaches.
-fn Network.additions(
-  self,
-  targets: Regions,
-  unserved: Regions,
-  already_heard: Regions,
-  max_steps: Size?,
-) -> Additions {
-  claim cover.all_exist(@coverage, result.transmitters) and cover.is_rising(result.transmitters)
-  claim cover.covers(@coverage, result.transmitters, unserved)
-  claim every id in result.transmitters {
-    is_needed(@coverage, result.transmitters, unserved, id)
-      and cover.is_first_of_its_kind(@coverage, id)
-  }
-
-  claim every region: Region {
-    result.newly_woken.has(region)
-      == @wakes(targets.union(already_heard), result.transmitters, region)
-  }
-
-  claim every rival: List<Transmitter> {
-    if not result.was_cut_short
-        and cover.all_exist(@coverage, rival)
-        and cover.covers(@coverage, rival, unserved) {
-      not @wakes_fewer(targets.union(already_heard), rival, result.transmitters)
-    }
-  }
-
-  claim every rival: List<Transmitter> {
-    if cover.all_exist(@coverage, rival) and cover.covers(@coverage, rival, unserved) {
-      not @wakes_just_part(targets, rival, result.transmitters)
-    }
-  }
-
-  claim if max_steps is some(limit) { search.Search.prune.calls.size <= limit }
-  claim if result.was_cut_short {
-    max_steps is some(limit) and search.Search.prune.calls.size == limit
-  }
-
-  claim every search.Search.offer(searcher, offered) returned _ {
-    if searcher.is_whole { @is_no_worse(result.newly_woken, offered) }
-  }
-
-  // The search is blind to the regions that have already heard, so they can't link targets that it
-  // could take one at a time. Those that aren't needed are spared afterward.
-  weights = @weights()
-  free = targets.union(already_heard)
-  found = search.lightest_spill(@coverage, unserved, free, weights, max_steps)
-  untrimmed = found.spill.union(already_heard)
-  prove targets.union(untrimmed) == free.union(found.spill)
-  spill = search.trimmed_spill(@coverage, unserved, free: targets, untrimmed, weights)
-  transmitters = cover.build(@coverage, unserved, targets.union(spill))
-  outside = cover.reach(@coverage, transmitters).difference(targets)
-  newly_woken = outside.difference(already_heard)
-  proof cover.wakes_within(@coverage, transmitters, targets, spill, outside)
-  proof more_weighs_more(weights, found.spill, newly_woken)
-  prove every rival: List<Transmitter> {
-    if not found.was_cut_short
-        and cover.all_exist(@coverage, rival)
-        and cover.covers(@coverage, rival, unserved) {
-      not @wakes_fewer(free, rival, transmitters)
-    }
-  } by {
-    woken = cover.reach(@coverage, rival).difference(free)
-    cover.reach_is_enough(@coverage, unserved, rival, free.union(woken))
-    @counts_the_woken(free, rival, woken)
-    @counts_the_woken(free, transmitters, newly_woken)
-  }
-
-  prove every rival: List<Transmitter> {
-    if cover.all_exist(@coverage, rival) and cover.covers(@coverage, rival, unserved) {
-      not @wakes_just_part(targets, rival, transmitters)
-    }
-  } by {
-    woken = cover.reach(@coverage, rival).difference(targets)
-    cover.reach_is_enough(@coverage, unserved, rival, targets.union(woken))
-    prove if outside.has_all(woken) { spill.has_all(woken) and woken.has_all(outside) }
-  }
-
-  Additions { transmitters, newly_woken, was_cut_short: found.was_cut_short }
-}
-
-// Returns the transmitters that stay on and those that are added, in rising order. Of the spare
-// ones, the first to go reaches the most people outside the targets, then the most outside regions,
-// and then has the higher number.
-fn Network.without_spares(
-  self,
-  targets: Regions,
-  listed: [Transmitter],
-  added: [Transmitter],
-) -> List<Transmitter> {
-  proved require cover.all_exist(@coverage, listed) and cover.all_exist(@coverage, added)
-  claim cover.all_exist(@coverage, result) and cover.is_rising(result)
-  claim every id in result { listed.has(id) or added.has(id) }
-  claim every id in result { is_needed(@coverage, result, targets, id) }
-  claim every region: Region {
-    if targets.has(region)
-        and (hears(@coverage, listed, region) or hears(@coverage, added, region)) {
-      hears(@coverage, result, region)
-    }
-  }
-
-  claim if every id in added { not listed.has(id) } { @keeps_the_quietest(targets, listed, result) }
-
-  spec ranked = @loudest_first(targets, listed)
-  queue = @loudest_first(targets, listed) + added
-  prove every id: Transmitter { queue.has(id) == (listed.has(id) or added.has(id)) }
-  kept = cover.without_spares(@coverage, queue, targets)
-  ordered = cover.in_order(kept)
-  proof cover.same_members(@coverage, kept, ordered)
-  prove every id in ordered { is_needed(@coverage, ordered, targets, id) } by {
-    cover.still_needed(@coverage, kept, ordered, targets, id)
-  }
-
-  prove every id in ordered {
-    if listed.has(id) and not added.has(id) {
-      is_needed(@coverage, ordered + @quieter(targets, listed, id), targets, id)
-    }
-  } by {
-    @outlasts_the_quieter(targets, listed, ranked, added, kept, ordered, id)
-  }
-
-  ordered
-}
-
-fn Network.loudest_first(self, targets: Regions, ids: [Transmitter]) -> List<Transmitter> {
-  proved require cover.all_exist(@coverage, ids)
-  claim every id: Transmitter { result.has(id) == ids.has(id) }
-  claim @is_loudest_first(targets, result)
-
-  weights = @weights()
-  ranked = ids.sorted_by(id => (-weigh(weights, @coverage[id].difference(targets)), -id))
-  prove every id in ids {
-    weight_of(weights, @coverage[id].difference(targets))
-      == @people_woken(targets, [id]) * (max_regions + 1) + @regions_woken(targets, [id])
-  } by {
-    @counts_the_woken(targets, [id], @coverage[id].difference(targets))
-  }
-
-  ranked
-}
-
 // The claims are written in terms of these definitions.
 
 pub spec fn Network.has_heard(
@@ -367,61 +223,6 @@ pub spec fn Network.covers_waiting(
 ) -> Bool {
   every region: Region {
     if @is_waiting(targets, airing, region) { hears(@coverage, ids, region) }
-  }
-}
-
-// Whether one list reaches only some of another's outside regions, and no more.
-pub spec fn Network.wakes_just_part(
-  self,
-  targets: Regions,
-  ids: [Transmitter],
-  others: [Transmitter],
-) -> Bool {
-  every region: Region {
-    @wakes(targets, others, region) or not @wakes(targets, ids, region)
-  }
-    and any region: Region {
-      @wakes(targets, others, region) and not @wakes(targets, ids, region)
-    }
-}
-
-// Whether a set has fewer people than another, or as many in no more regions.
-pub spec fn Network.is_no_worse(self, set: Regions, other: Regions) -> Bool {
-  @total_population(set) < @total_population(other)
-    or (@total_population(set) == @total_population(other) and set.count() <= other.count())
-}
-
-// Whether one transmitter reaches more people outside the targets than another, or else more
-// outside regions, or else has the higher number.
-pub spec fn Network.is_louder(self, targets: Regions, id: Transmitter, other: Transmitter) -> Bool {
-  @wakes_fewer(targets, [other], [id]) or (not @wakes_fewer(targets, [id], [other]) and id > other)
-}
-
-pub spec fn Network.quieter(
-  self,
-  targets: Regions,
-  ids: [Transmitter],
-  id: Transmitter,
-) -> [Transmitter] {
-  ids.filter(other => @is_louder(targets, id, other))
-}
-
-pub spec fn Network.keeps_the_quietest(
-  self,
-  targets: Regions,
-  airing: [Transmitter],
-  kept: [Transmitter],
-) -> Bool {
-  every id in kept {
-    if airing.has(id) {
-      is_needed(@coverage, kept + @quieter(targets, airing, id), targets, id)
-    }
-  }
-}
-
-spec fn Network.is_loudest_first(self, targets: Regions, ids: [Transmitter]) -> Bool {
-  every later in 0..ids.size {
-    every at in 0..later { not @is_louder(targets, ids[later], ids[at]) }
   }
 }
 
@@ -458,35 +259,4 @@ proof fn Network.keeps_additions(
   require cover.covers(@coverage, kept, targets)
   claim every id: Transmitter { added.has(id) == (kept.has(id) and not airing.has(id)) }
   claim every id in added { @is_waited_for(targets, airing, kept, id) }
-}
-
-// When a listed transmitter had its turn, all the quieter ones were still on.
-proof fn Network.outlasts_the_quieter(
-  self,
-  targets: Regions,
-  listed: [Transmitter],
-  ranked: [Transmitter],
-  added: [Transmitter],
-  kept: [Transmitter],
-  ordered: [Transmitter],
-  id: Transmitter,
-) {
-  require @is_loudest_first(targets, ranked) and every other in listed { ranked.has(other) }
-  require every other in ordered { kept.has(other) }
-  require cover.was_needed_in_turn(@coverage, ranked + added, kept, targets, id)
-  require not added.has(id)
-
-  spec queue = ranked + added
-  spec rivals = ordered + @quieter(targets, listed, id)
-  claim is_needed(@coverage, rivals, targets, id)
-
-  prove every turn in 0..queue.size {
-    if queue[turn] == id and is_needed(@coverage, kept + queue[turn..], targets, id) {
-      is_needed(@coverage, rivals, targets, id)
-    }
-  } by {
-    prove turn < ranked.size
-    prove every other in @quieter(targets, listed, id) { queue[turn..].has(other) }
-    cover.still_needed(@coverage, kept + queue[turn..], rivals, targets, id)
-  }
 }

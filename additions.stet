@@ -1,0 +1,109 @@
+// Picks the transmitters to switch on.
+part of coverage
+
+data Additions { transmitters: List<Transmitter>, newly_woken: Regions, was_cut_short: Bool }
+
+// Picks the transmitters to switch on for `unserved`, the targets that nothing on the air reaches.
+fn Network.additions(
+  self,
+  targets: Regions,
+  unserved: Regions,
+  already_heard: Regions,
+  max_steps: Size?,
+) -> Additions {
+  claim cover.all_exist(@coverage, result.transmitters) and cover.is_rising(result.transmitters)
+  claim cover.covers(@coverage, result.transmitters, unserved)
+  claim every id in result.transmitters {
+    is_needed(@coverage, result.transmitters, unserved, id)
+      and cover.is_first_of_its_kind(@coverage, id)
+  }
+
+  claim every region: Region {
+    result.newly_woken.has(region)
+      == @wakes(targets.union(already_heard), result.transmitters, region)
+  }
+
+  claim every rival: List<Transmitter> {
+    if not result.was_cut_short
+        and cover.all_exist(@coverage, rival)
+        and cover.covers(@coverage, rival, unserved) {
+      not @wakes_fewer(targets.union(already_heard), rival, result.transmitters)
+    }
+  }
+
+  claim every rival: List<Transmitter> {
+    if cover.all_exist(@coverage, rival) and cover.covers(@coverage, rival, unserved) {
+      not @wakes_just_part(targets, rival, result.transmitters)
+    }
+  }
+
+  claim if max_steps is some(limit) { search.Search.prune.calls.size <= limit }
+  claim if result.was_cut_short {
+    max_steps is some(limit) and search.Search.prune.calls.size == limit
+  }
+
+  claim every search.Search.offer(searcher, offered) returned _ {
+    if searcher.is_whole { @is_no_worse(result.newly_woken, offered) }
+  }
+
+  // The search is blind to the regions that have already heard, so they can't link targets that it
+  // could take one at a time. Those that aren't needed are spared afterward.
+  weights = @weights()
+  free = targets.union(already_heard)
+  found = search.lightest_spill(@coverage, unserved, free, weights, max_steps)
+  untrimmed = found.spill.union(already_heard)
+  prove targets.union(untrimmed) == free.union(found.spill)
+  spill = search.trimmed_spill(@coverage, unserved, free: targets, untrimmed, weights)
+  transmitters = cover.build(@coverage, unserved, targets.union(spill))
+  outside = cover.reach(@coverage, transmitters).difference(targets)
+  newly_woken = outside.difference(already_heard)
+  proof cover.wakes_within(@coverage, transmitters, targets, spill, outside)
+  proof more_weighs_more(weights, found.spill, newly_woken)
+  prove every rival: List<Transmitter> {
+    if not found.was_cut_short
+        and cover.all_exist(@coverage, rival)
+        and cover.covers(@coverage, rival, unserved) {
+      not @wakes_fewer(free, rival, transmitters)
+    }
+  } by {
+    woken = cover.reach(@coverage, rival).difference(free)
+    cover.reach_is_enough(@coverage, unserved, rival, free.union(woken))
+    @counts_the_woken(free, rival, woken)
+    @counts_the_woken(free, transmitters, newly_woken)
+  }
+
+  prove every rival: List<Transmitter> {
+    if cover.all_exist(@coverage, rival) and cover.covers(@coverage, rival, unserved) {
+      not @wakes_just_part(targets, rival, transmitters)
+    }
+  } by {
+    woken = cover.reach(@coverage, rival).difference(targets)
+    cover.reach_is_enough(@coverage, unserved, rival, targets.union(woken))
+    prove if outside.has_all(woken) { spill.has_all(woken) and woken.has_all(outside) }
+  }
+
+  Additions { transmitters, newly_woken, was_cut_short: found.was_cut_short }
+}
+
+// The claims are written in terms of these definitions.
+
+// Whether one list reaches only some of another's outside regions, and no more.
+pub spec fn Network.wakes_just_part(
+  self,
+  targets: Regions,
+  ids: [Transmitter],
+  others: [Transmitter],
+) -> Bool {
+  every region: Region {
+    @wakes(targets, others, region) or not @wakes(targets, ids, region)
+  }
+    and any region: Region {
+      @wakes(targets, others, region) and not @wakes(targets, ids, region)
+    }
+}
+
+// Whether a set has fewer people than another, or as many in no more regions.
+pub spec fn Network.is_no_worse(self, set: Regions, other: Regions) -> Bool {
+  @total_population(set) < @total_population(other)
+    or (@total_population(set) == @total_population(other) and set.count() <= other.count())
+}

@@ -1,0 +1,129 @@
+// Decides which of an update's listed transmitters go off.
+part of coverage
+
+// Returns the transmitters that stay on and those that are added, in rising order. Of the spare
+// ones, the first to go reaches the most people outside the targets, then the most outside regions,
+// and then has the higher number.
+fn Network.without_spares(
+  self,
+  targets: Regions,
+  listed: [Transmitter],
+  added: [Transmitter],
+) -> List<Transmitter> {
+  proved require cover.all_exist(@coverage, listed) and cover.all_exist(@coverage, added)
+  claim cover.all_exist(@coverage, result) and cover.is_rising(result)
+  claim every id in result { listed.has(id) or added.has(id) }
+  claim every id in result { is_needed(@coverage, result, targets, id) }
+  claim every region: Region {
+    if targets.has(region)
+        and (hears(@coverage, listed, region) or hears(@coverage, added, region)) {
+      hears(@coverage, result, region)
+    }
+  }
+
+  claim if every id in added { not listed.has(id) } { @keeps_the_quietest(targets, listed, result) }
+
+  spec ranked = @loudest_first(targets, listed)
+  queue = @loudest_first(targets, listed) + added
+  prove every id: Transmitter { queue.has(id) == (listed.has(id) or added.has(id)) }
+  kept = cover.without_spares(@coverage, queue, targets)
+  ordered = cover.in_order(kept)
+  proof cover.same_members(@coverage, kept, ordered)
+  prove every id in ordered { is_needed(@coverage, ordered, targets, id) } by {
+    cover.still_needed(@coverage, kept, ordered, targets, id)
+  }
+
+  prove every id in ordered {
+    if listed.has(id) and not added.has(id) {
+      is_needed(@coverage, ordered + @quieter(targets, listed, id), targets, id)
+    }
+  } by {
+    @outlasts_the_quieter(targets, listed, ranked, added, kept, ordered, id)
+  }
+
+  ordered
+}
+
+fn Network.loudest_first(self, targets: Regions, ids: [Transmitter]) -> List<Transmitter> {
+  proved require cover.all_exist(@coverage, ids)
+  claim every id: Transmitter { result.has(id) == ids.has(id) }
+  claim @is_loudest_first(targets, result)
+
+  weights = @weights()
+  ranked = ids.sorted_by(id => (-weigh(weights, @coverage[id].difference(targets)), -id))
+  prove every id in ids {
+    weight_of(weights, @coverage[id].difference(targets))
+      == @people_woken(targets, [id]) * (max_regions + 1) + @regions_woken(targets, [id])
+  } by {
+    @counts_the_woken(targets, [id], @coverage[id].difference(targets))
+  }
+
+  ranked
+}
+
+// The claims are written in terms of these definitions.
+
+// Whether one transmitter reaches more people outside the targets than another, or else more
+// outside regions, or else has the higher number.
+pub spec fn Network.is_louder(self, targets: Regions, id: Transmitter, other: Transmitter) -> Bool {
+  @wakes_fewer(targets, [other], [id]) or (not @wakes_fewer(targets, [id], [other]) and id > other)
+}
+
+pub spec fn Network.quieter(
+  self,
+  targets: Regions,
+  ids: [Transmitter],
+  id: Transmitter,
+) -> [Transmitter] {
+  ids.filter(other => @is_louder(targets, id, other))
+}
+
+pub spec fn Network.keeps_the_quietest(
+  self,
+  targets: Regions,
+  airing: [Transmitter],
+  kept: [Transmitter],
+) -> Bool {
+  every id in kept {
+    if airing.has(id) {
+      is_needed(@coverage, kept + @quieter(targets, airing, id), targets, id)
+    }
+  }
+}
+
+spec fn Network.is_loudest_first(self, targets: Regions, ids: [Transmitter]) -> Bool {
+  every later in 0..ids.size {
+    every at in 0..later { not @is_louder(targets, ids[later], ids[at]) }
+  }
+}
+
+// When a listed transmitter had its turn, all the quieter ones were still on.
+proof fn Network.outlasts_the_quieter(
+  self,
+  targets: Regions,
+  listed: [Transmitter],
+  ranked: [Transmitter],
+  added: [Transmitter],
+  kept: [Transmitter],
+  ordered: [Transmitter],
+  id: Transmitter,
+) {
+  require @is_loudest_first(targets, ranked) and every other in listed { ranked.has(other) }
+  require every other in ordered { kept.has(other) }
+  require cover.was_needed_in_turn(@coverage, ranked + added, kept, targets, id)
+  require not added.has(id)
+
+  spec queue = ranked + added
+  spec rivals = ordered + @quieter(targets, listed, id)
+  claim is_needed(@coverage, rivals, targets, id)
+
+  prove every turn in 0..queue.size {
+    if queue[turn] == id and is_needed(@coverage, kept + queue[turn..], targets, id) {
+      is_needed(@coverage, rivals, targets, id)
+    }
+  } by {
+    prove turn < ranked.size
+    prove every other in @quieter(targets, listed, id) { queue[turn..].has(other) }
+    cover.still_needed(@coverage, kept + queue[turn..], rivals, targets, id)
+  }
+}

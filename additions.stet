@@ -51,9 +51,14 @@ fn Network.additions(
   weights = @weights()
   free = targets.union(already_heard)
   found = search.lightest_spill(@coverage, unserved, free, weights, max_steps)
-  untrimmed = found.spill.union(already_heard)
-  prove targets.union(untrimmed) == free.union(found.spill)
-  spill = search.trimmed_spill(@coverage, unserved, free: targets, untrimmed, weights)
+  prove targets.union(found.spill.union(already_heard)) == free.union(found.spill)
+  prove if already_heard.is_empty() { free == targets } by { regions.are_equal(free, targets) }
+  spill = if already_heard.is_empty() {
+    found.spill
+  } else {
+    search.trimmed_spill(@coverage, unserved, targets, found.spill.union(already_heard), weights)
+  }
+
   transmitters = cover.build(@coverage, unserved, targets.union(spill))
   outside = cover.reach(@coverage, transmitters).difference(targets)
   newly_woken = outside.difference(already_heard)

@@ -178,6 +178,14 @@ pub spec fn is_rising(ids: [Transmitter]) -> Bool {
   every at in 1..ids.size { ids[at - 1] < ids[at] }
 }
 
+pub proof fn has_one_order(ids: [Transmitter], others: [Transmitter]) {
+  require is_rising(ids) and is_rising(others)
+  require every id: Transmitter { ids.has(id) == others.has(id) }
+  claim ids == others
+
+  same_members_sorted(ids, others, (id, other) => id < other)
+}
+
 pub spec fn reaches(coverage: [Regions], id: Transmitter, region: Region) -> Bool {
   0 <= id < coverage.size and coverage[id].has(region)
 }

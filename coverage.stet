@@ -233,38 +233,14 @@ pub fn Network.choose(self, targets: Regions, max_steps: Size? = default_max_ste
   // Of two working transmitters with the same coverage, the earlier is used.
   claim every id in result.transmitters { cover.is_first_of_its_kind(@coverage, id) }
 
-  weights = @weights()
-  found = search.lightest_spill(@coverage, targets, free: targets, weights, max_steps)
-  transmitters = cover.build(@coverage, targets, targets.union(found.spill))
-  spec outside = cover.reach(@coverage, transmitters).difference(targets)
-  proof cover.wakes_within(@coverage, transmitters, targets, found.spill, outside)
-  proof more_weighs_more(weights, found.spill, outside)
-  prove every rival: List<Transmitter> {
-    if not found.was_cut_short
-        and cover.all_exist(@coverage, rival)
-        and cover.covers(@coverage, rival, targets) {
-      not @wakes_fewer(targets, rival, transmitters)
-    }
-  } by {
-    spill = cover.reach(@coverage, rival).difference(targets)
-    cover.reach_is_enough(@coverage, targets, rival, targets.union(spill))
-    @counts_the_woken(targets, rival, spill)
-    @counts_the_woken(targets, transmitters, outside)
-  }
+  added = @additions(targets, unserved: targets, already_heard: Regions {}, max_steps)
+  prove targets.union(Regions {}) == targets
+  proof regions.are_equal(
+    cover.reach(@coverage, added.transmitters).difference(targets),
+    added.newly_woken,
+  )
 
-  prove every rival: List<Transmitter> {
-    if cover.all_exist(@coverage, rival)
-        and cover.covers(@coverage, rival, targets)
-        and @wakes_only(targets, rival, outside) {
-      every region: Region { @wakes(targets, rival, region) == outside.has(region) }
-    }
-  } by {
-    spill = cover.reach(@coverage, rival).difference(targets)
-    cover.reach_is_enough(@coverage, targets, rival, targets.union(spill))
-    prove found.spill.has_all(spill)
-  }
-
-  @plan_of(targets, transmitters, found.was_cut_short)
+  @plan_of(targets, added.transmitters, added.was_cut_short)
 }
 
 // Sets a caller's list beside the plan that `choose` makes. The list's order and repeats don't
@@ -381,6 +357,7 @@ fn Network.plan_of(
   proved require cover.covers(@coverage, transmitters, targets)
   claim result.transmitters == old transmitters and result.was_cut_short == was_cut_short
   claim @is_accurate(targets, result)
+  claim result.outside == cover.reach(@coverage, result.transmitters).difference(targets)
 
   heard = cover.reach(@coverage, transmitters)
   outside = heard.difference(targets)

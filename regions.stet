@@ -72,6 +72,13 @@ pub fn Regions.count(self) -> Int {
   @mask.count_ones()
 }
 
+internal proof fn are_equal(set: Regions, other: Regions) {
+  require every region: Region { set.has(region) == other.has(region) }
+  claim set == other
+
+  prove set.has_all(other) and other.has_all(set)
+}
+
 internal proof fn has_fewer(part: Regions, set: Regions) {
   require set.has_all(part) and not part.has_all(set)
   claim part.count() < set.count()

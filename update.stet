@@ -144,12 +144,25 @@ pub fn Network.update(
     }
   }
 
+  // A warning that's just starting gets the ordinary plan.
+  claim if succeeds and airing.is_empty() and heard_earlier.is_empty() {
+    result.plan == @choose(targets, max_steps)
+  }
+
   @check_known(airing)
   already_heard = @already_heard(airing, heard_earlier)
   unserved = targets.difference(cover.reach(@coverage, airing))
   added = @additions(targets, unserved, already_heard, max_steps)
   transmitters = @without_spares(targets, airing, added.transmitters)
   proof @keeps_additions(targets, airing, unserved, added.transmitters, transmitters)
+  prove if airing.is_empty() and heard_earlier.is_empty() {
+    already_heard == Regions {} and unserved == targets and transmitters == added.transmitters
+  } by {
+    regions.are_equal(already_heard, Regions {})
+    regions.are_equal(unserved, targets)
+    cover.has_one_order(transmitters, added.transmitters)
+  }
+
   plan = @plan_of(targets, transmitters, added.was_cut_short)
 
   // A listed transmitter can't newly wake anyone.

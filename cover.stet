@@ -96,7 +96,7 @@ pub fn without_spares(
   }
 
   claim every id in result { is_needed(coverage, result, targets, id) }
-  claim every id in result { was_needed_in_turn(coverage, picked, result, targets, id) }
+  claim were_needed_in_turn(coverage, picked, result, targets)
 
   heard_from = reach_from_each(coverage, picked)
   var kept = List<Transmitter>(), heard = Regions {}
@@ -178,11 +178,21 @@ pub spec fn is_rising(ids: [Transmitter]) -> Bool {
   every at in 1..ids.size { ids[at - 1] < ids[at] }
 }
 
+proof fn rises_throughout(ids: [Transmitter]) {
+  require is_rising(ids)
+  claim every later in 0..ids.size {
+    every at in 0..later { ids[at] < ids[later] }
+  }
+}
+
 pub proof fn has_one_order(ids: [Transmitter], others: [Transmitter]) {
   require is_rising(ids) and is_rising(others)
-  require every id: Transmitter { ids.has(id) == others.has(id) }
+  require every id in ids { others.has(id) }
+  require every id in others { ids.has(id) }
   claim ids == others
 
+  rises_throughout(ids)
+  rises_throughout(others)
   same_members_sorted(ids, others, (id, other) => id < other)
 }
 
@@ -218,6 +228,16 @@ pub spec fn is_needed(
   }
 }
 
+pub spec fn were_needed_in_turn(
+  coverage: [Regions],
+  queue: [Transmitter],
+  kept: [Transmitter],
+  targets: Regions,
+) -> Bool {
+  opaque
+  every id in kept { was_needed_in_turn(coverage, queue, kept, targets, id) }
+}
+
 // Whether the transmitter is needed even with all that come after it in the queue.
 pub spec fn was_needed_in_turn(
   coverage: [Regions],
@@ -232,11 +252,20 @@ pub spec fn was_needed_in_turn(
 }
 
 // The order of a list, and its repeats, make no difference.
-pub proof fn same_members(coverage: [Regions], ids: [Transmitter], others: [Transmitter]) {
+pub proof fn same_members(
+  coverage: [Regions],
+  ids: [Transmitter],
+  others: [Transmitter],
+  targets: Regions,
+) {
   require every id: Transmitter { ids.has(id) == others.has(id) }
   claim all_exist(coverage, ids) == all_exist(coverage, others)
   claim every region: Region {
     hears(coverage, ids, region) == hears(coverage, others, region)
+  }
+
+  claim every id in others {
+    if is_needed(coverage, ids, targets, id) { is_needed(coverage, others, targets, id) }
   }
 }
 

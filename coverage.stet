@@ -234,6 +234,9 @@ pub fn Network.choose(self, targets: Regions, max_steps: Size? = default_max_ste
   claim every id in result.transmitters { cover.is_first_of_its_kind(@coverage, id) }
 
   added = @additions(targets, unserved: targets, already_heard: Regions {}, max_steps)
+
+  // Nothing after this takes a step.
+  prove if max_steps is some(limit) { search.Search.prune.calls.size <= limit }
   prove targets.union(Regions {}) == targets
   proof regions.are_equal(
     cover.reach(@coverage, added.transmitters).difference(targets),
@@ -318,11 +321,12 @@ pub fn Network.compare(
   }
 
   claim if succeeds {
-    every id in result.out_of_service { result.to_drop.has(id) }
+    every id: Transmitter { result.to_drop.has(id) or not result.out_of_service.has(id) }
   }
 
   @check_known(proposed)
   plan = @choose(targets, max_steps)
+  prove every id: Transmitter { not (plan.transmitters.has(id) and @out_of_service.has(id)) }
   heard = cover.reach(@coverage, proposed)
   missed = targets.difference(plan.unreachable).difference(heard)
   outside = heard.difference(targets)
@@ -362,13 +366,18 @@ fn Network.plan_of(
   heard = cover.reach(@coverage, transmitters)
   outside = heard.difference(targets)
   unreachable = targets.difference(heard)
+  lost = cover.reach(@full_coverage, @out_of_service.keys())
+  prove every region: Region {
+    is_reachable(@full_coverage, region) == (is_reachable(@coverage, region) or lost.has(region))
+  }
+
   Plan {
     transmitters,
     outside,
     outside_people: @people_in(outside),
     uncounted: outside.difference(@counted),
     unreachable,
-    cut_off: unreachable.intersection(cover.reach(@full_coverage, @out_of_service.keys())),
+    cut_off: unreachable.intersection(lost),
     was_cut_short,
   }
 }

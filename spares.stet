@@ -23,22 +23,18 @@ fn Network.without_spares(
 
   claim if every id in added { not listed.has(id) } { @keeps_the_quietest(targets, listed, result) }
 
-  spec ranked = @loudest_first(targets, listed)
-  queue = @loudest_first(targets, listed) + added
+  ranked = @loudest_first(targets, listed)
+  spec first = ranked
+  queue = ranked + added
   prove every id: Transmitter { queue.has(id) == (listed.has(id) or added.has(id)) }
   kept = cover.without_spares(@coverage, queue, targets)
   ordered = cover.in_order(kept)
-  proof cover.same_members(@coverage, kept, ordered)
-  prove every id in ordered { is_needed(@coverage, ordered, targets, id) } by {
-    cover.still_needed(@coverage, kept, ordered, targets, id)
-  }
-
-  prove every id in ordered {
-    if listed.has(id) and not added.has(id) {
-      is_needed(@coverage, ordered + @quieter(targets, listed, id), targets, id)
-    }
+  proof cover.same_members(@coverage, kept, ordered, targets)
+  prove every id in ordered { queue.has(id) }
+  prove if every id in added { not listed.has(id) } {
+    @keeps_the_quietest(targets, listed, ordered)
   } by {
-    @outlasts_the_quieter(targets, listed, ranked, added, kept, ordered, id)
+    @outlast_the_quieter(targets, listed, first, added, kept, ordered)
   }
 
   ordered
@@ -84,6 +80,7 @@ pub spec fn Network.keeps_the_quietest(
   airing: [Transmitter],
   kept: [Transmitter],
 ) -> Bool {
+  opaque
   every id in kept {
     if airing.has(id) {
       is_needed(@coverage, kept + @quieter(targets, airing, id), targets, id)
@@ -92,8 +89,33 @@ pub spec fn Network.keeps_the_quietest(
 }
 
 spec fn Network.is_loudest_first(self, targets: Regions, ids: [Transmitter]) -> Bool {
+  opaque
   every later in 0..ids.size {
     every at in 0..later { not @is_louder(targets, ids[later], ids[at]) }
+  }
+}
+
+proof fn Network.outlast_the_quieter(
+  self,
+  targets: Regions,
+  listed: [Transmitter],
+  ranked: [Transmitter],
+  added: [Transmitter],
+  kept: [Transmitter],
+  ordered: [Transmitter],
+) {
+  require @is_loudest_first(targets, ranked) and every other in listed { ranked.has(other) }
+  require every other in ordered { kept.has(other) }
+  require cover.were_needed_in_turn(@coverage, ranked + added, kept, targets)
+  require every id in added { not listed.has(id) }
+  claim @keeps_the_quietest(targets, listed, ordered)
+
+  prove every id in ordered {
+    if listed.has(id) {
+      is_needed(@coverage, ordered + @quieter(targets, listed, id), targets, id)
+    }
+  } by {
+    @outlasts_the_quieter(targets, listed, ranked, added, kept, ordered, id)
   }
 }
 

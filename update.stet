@@ -153,8 +153,12 @@ pub fn Network.update(
   already_heard = @already_heard(airing, heard_earlier)
   unserved = targets.difference(cover.reach(@coverage, airing))
   added = @additions(targets, unserved, already_heard, max_steps)
+
+  // Nothing after this takes a step.
+  prove if max_steps is some(limit) { search.Search.prune.calls.size <= limit }
   transmitters = @without_spares(targets, airing, added.transmitters)
   proof @keeps_additions(targets, airing, unserved, added.transmitters, transmitters)
+  proof @wakes_as_added(targets, airing, already_heard, unserved, added, transmitters)
   prove if airing.is_empty() and heard_earlier.is_empty() {
     already_heard == Regions {} and unserved == targets and transmitters == added.transmitters
   } by {
@@ -164,29 +168,7 @@ pub fn Network.update(
   }
 
   plan = @plan_of(targets, transmitters, added.was_cut_short)
-
-  // A listed transmitter can't newly wake anyone.
   newly_woken = added.newly_woken
-  prove every region: Region {
-    newly_woken.has(region) == (plan.outside.has(region) and not already_heard.has(region))
-  }
-
-  prove every rival: List<Transmitter> {
-    if not added.was_cut_short
-        and cover.all_exist(@coverage, rival)
-        and cover.covers(@coverage, rival, targets) {
-      not @wakes_fewer(targets.union(already_heard), rival, transmitters)
-    }
-  } by {
-    prove cover.covers(@coverage, rival, unserved)
-    @counts_the_woken(targets.union(already_heard), transmitters, newly_woken)
-    @counts_the_woken(targets.union(already_heard), added.transmitters, newly_woken)
-  }
-
-  prove every rival: List<Transmitter> {
-    if @covers_waiting(targets, airing, rival) { cover.covers(@coverage, rival, unserved) }
-  }
-
   Update {
     switch_on: added.transmitters,
     switch_off: cover.left_out(airing, transmitters),
@@ -272,4 +254,42 @@ proof fn Network.keeps_additions(
   require cover.covers(@coverage, kept, targets)
   claim every id: Transmitter { added.has(id) == (kept.has(id) and not airing.has(id)) }
   claim every id in added { @is_waited_for(targets, airing, kept, id) }
+  claim every id in added { kept.has(id) }
+  claim every rival: List<Transmitter> {
+    if @covers_waiting(targets, airing, rival) { cover.covers(@coverage, rival, unserved) }
+  }
+}
+
+// A listed transmitter can't newly wake anyone, so a plan is as good as what it adds.
+proof fn Network.wakes_as_added(
+  self,
+  targets: Regions,
+  airing: [Transmitter],
+  already_heard: Regions,
+  unserved: Regions,
+  added: Additions,
+  kept: [Transmitter],
+) {
+  spec free = targets.union(already_heard)
+
+  require targets.has_all(unserved)
+  require every region: Region {
+    already_heard.has(region) or not hears(@full_coverage, airing, region)
+  }
+
+  require every id in kept { airing.has(id) or added.transmitters.has(id) }
+  require every id in added.transmitters { kept.has(id) }
+  require every region: Region {
+    added.newly_woken.has(region) == @wakes(free, added.transmitters, region)
+  }
+
+  claim every region: Region { added.newly_woken.has(region) == @wakes(free, kept, region) }
+  claim @people_woken(free, kept) == @people_woken(free, added.transmitters)
+  claim @regions_woken(free, kept) == @regions_woken(free, added.transmitters)
+  claim every rival: List<Transmitter> {
+    if cover.covers(@coverage, rival, targets) { cover.covers(@coverage, rival, unserved) }
+  }
+
+  @counts_the_woken(free, kept, added.newly_woken)
+  @counts_the_woken(free, added.transmitters, added.newly_woken)
 }

@@ -1,5 +1,6 @@
 // Plans a flood warning for seven counties, and checks the operator's usual list against the plan.
-import coverage { Network, Regions, Transmitter }
+// Then it keeps the warning on the air when a mast fails, and when the flood moves.
+import coverage { Network, Regions, Transmitter, Update }
 
 // A county's position in this table is its region's number. Juniper's population isn't known.
 table County | people: Int? {
@@ -13,6 +14,7 @@ table County | people: Int? {
   harbor     | 410_000
   ivy        | 3_100
   juniper    | none
+  knoll      | 900
 }
 
 // They're added to the network in this order, so a mast's position is its transmitter's number.
@@ -24,7 +26,7 @@ fn counties_reached(mast: Mast) -> List<County> {
     :city => [:cedar, :dale, :elm, :fen, :harbor]
     :mill => [:cedar, :dale, :ivy]
     :ferry => [:elm, :fen, :juniper]
-    :quarry => [:birch, :cedar]
+    :quarry => [:birch, :cedar, :knoll]
   }
 }
 
@@ -40,6 +42,29 @@ fn mast_names(ids: [Transmitter]) -> Text { ids.map(id => Mast.all[id].name).joi
 fn head_count(people: Int, uncounted: Regions) -> Text {
   if uncounted.is_empty() { return "{people} people" }
   "at least {people} people, with no figure for {county_names(uncounted)}"
+}
+
+// Switching on comes first, since a target may rely on a mast that's going off until then.
+fn report(update: Update) {
+  Console.print("First switch on: {mast_names(update.switch_on)}")
+  Console.print("Then switch off: {mast_names(update.switch_off)}")
+  if not update.newly_woken.is_empty() {
+    woken = head_count(update.newly_woken_people, update.newly_uncounted)
+    Console.print("Newly woken: {county_names(update.newly_woken)} ({woken})")
+  }
+
+  plan = update.plan
+  if not plan.unreachable.is_empty() {
+    Console.print("Warn some other way: {county_names(plan.unreachable)}")
+  }
+
+  if not plan.cut_off.is_empty() {
+    Console.print("Cut off until a mast is repaired: {county_names(plan.cut_off)}")
+  }
+
+  if plan.was_cut_short {
+    Console.print("Another choice might newly wake fewer people.")
+  }
 }
 
 fn main() {
@@ -72,4 +97,13 @@ fn main() {
   Console.print(
     "To match the plan, drop {mast_names(usual.to_drop)} and add {mast_names(usual.to_add)}."
   )
+
+  Console.print("\nThe ridge mast fails.")
+  network.set_in_service(Int(Mast.ridge), false)
+  after_failure = network.update(flood, plan.transmitters)
+  report(after_failure)
+
+  Console.print("\nThe flood moves downstream.")
+  downstream = regions_of([:cedar, :dale, :elm, :fen, :harbor])
+  report(network.update(downstream, after_failure.plan.transmitters, after_failure.heard_so_far))
 }

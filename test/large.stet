@@ -1,0 +1,82 @@
+// Runs the calls on large and hard networks in a real build, where they have to be quick.
+import coverage { Network, Region, Regions, Transmitter }
+import random
+
+const transmitters = 100_000
+
+fn check(holds: Bool, what: Str) {
+  if not holds { panic("expected that {what}") }
+}
+
+fn check_time(start: MonotonicTime, what: Str) {
+  time = Clock.monotonic() - start
+  Console.print("{what}: {time}")
+  check(time < 10s, "{what} takes under 10 s")
+}
+
+fn regions_below(end: Region) -> Regions { Regions.of(List.filled_by(end, at => Region(at))) }
+
+fn reaches_all(network: Network, ids: [Transmitter], targets: Regions) -> Bool {
+  targets.list().all(region => ids.any(id => network.coverage[id].has(region)))
+}
+
+// Each transmitter reaches one of the first 64 regions, and a few of the others.
+fn large_network() -> Network {
+  var rng = random.new(0)
+  var network = Network.new()
+  for id in 0..transmitters {
+    spill = List.filled_by(4, _ => Region(64 + rng.below(64)))
+    _ = network.add_transmitter(Regions.of(spill).union(Regions.only(id % 64)))
+  }
+
+  for region in 0..128 { network.set_population(region, 1_000 + rng.below(1_000_000)) }
+  network
+}
+
+fn list_every_transmitter() {
+  var network = large_network()
+  targets = regions_below(64)
+  everything = List.filled_by(transmitters, id => id)
+
+  start = Clock.monotonic()
+  thinned = network.update(targets, everything + everything)
+  check(thinned.switch_on.is_empty(), "nothing is switched on")
+  check(thinned.switch_off.size == transmitters - 64, "one is kept for each target")
+  check(reaches_all(network, thinned.plan.transmitters, targets), "every target hears")
+
+  for id in thinned.plan.transmitters { network.set_in_service(id, false) }
+  mended = network.update(targets, thinned.plan.transmitters, thinned.heard_so_far)
+  check(mended.switch_off == thinned.plan.transmitters, "the failed ones are switched off")
+  check(reaches_all(network, mended.switch_on, targets), "the failed ones are replaced")
+  check(mended.newly_woken.is_empty(), "nobody is newly woken")
+
+  for id in everything { network.set_in_service(id, false) }
+  comparison = network.compare(targets, everything)
+  check(comparison.out_of_service == everything, "all are listed as out of service")
+  check(comparison.plan.cut_off == targets, "every target is cut off")
+
+  for id in everything { network.set_in_service(id, true) }
+  check(network.update(targets, everything) == thinned, "the repairs restore the first update")
+  check_time(start, "updating a list of {transmitters}")
+}
+
+fn update_a_chain() {
+  var network = Network.new()
+  for target in 0..30 {
+    a = 30 + 3 * target
+    for (near, far) in [(a, a + 1), (a + 1, a + 2), (a, a + 2), (a + 2, a + 3)] {
+      _ = network.add_transmitter(Regions.of([Region(target), Region(near), Region(far)]))
+    }
+  }
+
+  start = Clock.monotonic()
+  update = network.update(regions_below(30), [])
+  check(update.plan.was_cut_short, "the chain is cut short")
+  check(update.newly_woken.count() == 45, "45 regions are newly woken")
+  check_time(start, "updating a chain of 30")
+}
+
+fn main() {
+  list_every_transmitter()
+  update_a_chain()
+}

@@ -435,6 +435,17 @@ test "spares go in order, where most of a long list is spare" (seed: u32) {
   world.expect_sound_update(live, world.update(live, max_steps: none))
 }
 
+test "the order of an update's list and its repeats change nothing" (seed: u32) {
+  var world = random_world(seed, targets: 14, others: 11, transmitters: 60)
+  live = random_live(seed, edit world, listed: 12)
+  var airing = live.airing + live.airing
+  var rng = random.new(seed)
+  rng.shuffle(edit airing)
+  for max_steps in [0, 2, 1 << 12] {
+    expect world.update(Live { ..live, airing }, max_steps) == world.update(live, max_steps)
+  }
+}
+
 test "a higher limit never gives a worse update" (seed: u32) {
   var world = random_world(seed, targets: 14, others: 24, transmitters: 50)
   live = random_live(seed, edit world, listed: 2)

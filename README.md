@@ -1,5 +1,5 @@
 # coverage
-A Stet package that picks the transmitters for a warning: they reach every target region, and wake as few people outside it as possible. It holds up to 128 regions, numbered 0 to 127, and any number of transmitters.
+A Stet package that picks the transmitters for a warning: they reach every target region, and wake as few people outside it as possible. It also keeps a warning on the air when a transmitter fails or the targets move. It holds up to 128 regions, numbered 0 to 127, and any number of transmitters.
 
 Add it to your project with `stet add PATH/TO/THIS/FOLDER alerts/coverage`.
 
@@ -33,18 +33,72 @@ demo/main.stet is a longer example, with named counties and masts.
 |-|-|
 | `add_transmitter(reached)` | Adds a transmitter, and returns its number. |
 | `set_population(region, people)` | Sets a region's population. Until then, the region counts as nobody (see Missing populations). |
+| `set_in_service(id, is_working)` | Marks a transmitter out of service, or back in (see Out of service). |
 | `choose(targets)` | Returns the plan that wakes the fewest people outside the targets, and among those, the fewest regions. With no populations, that's just the fewest regions. On a hard network, it returns the best that it found, and sets `was_cut_short` (see Time). |
-| `compare(targets, proposed)` | Returns the plan, a verdict on your list (`misses_targets`, `wakes_more`, `wakes_as_many` or `wakes_fewer`), the targets that it misses, whom it wakes, and what to add and drop to match the plan. If the verdict is `wakes_fewer`, keep your own list. It fails with `UnknownTransmitter` for a number that isn't in the network. |
+| `compare(targets, proposed)` | Returns the plan, a verdict on your list (`misses_targets`, `wakes_more`, `wakes_as_many` or `wakes_fewer`), the targets that it misses, whom it wakes, and what to add and drop to match the plan. If the verdict is `wakes_fewer`, keep your own list. |
+| `update(targets, airing, heard_earlier)` | Returns what to switch on and off so that a live warning reaches the targets as they are now (see Updating a live warning). |
+
+`set_in_service`, `compare` and `update` fail with `UnknownTransmitter` for a number that isn't in the network.
 
 A `Regions` is a 128-bit mask, in which bit n is region n. Build one with `Regions.of(list)` or `Regions { mask }`. It has `has`, `list`, `count`, `union`, `intersection` and `difference`, among others. A region or a population that's out of range panics, as does a negative `max_steps`. So check numbers from outside with `Region.of(n)`, `Population.of(n)` and `Size.of(n)`, which return none.
 
+## Out of service
+A transmitter that's out of service keeps its number, but reaches nobody, so everything here goes by the working ones. Marking it twice is harmless. A plan's `cut_off` has those of its `unreachable` targets that a repair would bring back. A failed transmitter on a list that you `compare` is no error: it's in the comparison's `out_of_service`, and in `to_drop`.
+
+The network's `coverage` has what each transmitter reaches now, and `full_coverage` what it reaches when it works.
+
+## Updating a live warning
+`choose` starts from scratch, so it may swap transmitters that are doing their job. Once a warning is on the air, call `update`, with the targets as they are now and the transmitters that have been airing it. **Switch on before you switch off,** or a target may be left without the warning in between.
+
+```stet
+import alerts/coverage { Network, Regions }
+
+fn main() {
+  var network = Network.new()
+  for reached in [Regions.of([0, 5]), Regions.of([1, 6]), Regions.of([1, 6, 8])] {
+    _ = network.add_transmitter(reached)
+  }
+
+  _ = network.add_transmitter(Regions.of([1, 2, 7]))
+  network.set_population(7, 300)
+  network.set_population(8, 20)
+
+  storm = Regions.of([0, 1])
+  plan = network.choose(storm)  // [0, 1], which also wakes regions 5 and 6.
+
+  // Transmitter 1 fails.
+  network.set_in_service(1, false)
+  mended = network.update(storm, plan.transmitters)
+  Console.print("first on {mended.switch_on}, then off {mended.switch_off}")  // [2], [1]
+  Console.print("newly woken: {mended.newly_woken}, {mended.newly_woken_people} people")  // [8], 20
+
+  // The storm moves. Each update is handed the last one's plan, and who has heard so far.
+  moved = network.update(Regions.of([1, 2]), mended.plan.transmitters, mended.heard_so_far)
+  Console.print("first on {moved.switch_on}, then off {moved.switch_off}")  // [3], [0, 2]
+  Console.print("newly woken: {moved.newly_woken}, {moved.newly_woken_people} people")  // [7], 300
+  Console.print("warn some other way: {moved.plan.unreachable}")  // []
+}
+```
+
+A target is **waiting** if a working transmitter reaches it, but no listed working one does. A region has **already heard** if it's in `heard_earlier`, which you can leave out, or a listed transmitter reaches it, even one that has since failed.
+- Transmitters are only switched on for waiting targets. They wake the fewest people in outside regions that haven't already heard, and then the fewest such regions.
+- A listed working transmitter stays on, even if there's a quieter one, unless it's then spare. Spare ones go one at a time: first the one that reaches the most people outside the targets, then the most outside regions, then the higher number.
+- A target that has already heard is still covered, or reported as unreachable.
+
+| Field of an `Update` | What it has |
+|-|-|
+| `plan` | The whole plan, with all that `choose` reports. |
+| `switch_on`, `switch_off` | The changes that turn your list into the plan, each in rising order. |
+| `newly_woken`, `newly_woken_people`, `newly_uncounted` | The plan's outside regions that haven't already heard, their people, and those of them whose population was never set. |
+| `heard_so_far` | Every region that has heard, counting this plan. Hand it to the next update. |
+
 ## Missing populations
-A plan's `uncounted` has those of its outside regions whose population was never set, and a comparison's has the same for your list, whatever the verdict. **While `uncounted` isn't empty, `outside_people` is only a lower bound.** A population that was set to 0 is known, so that region isn't uncounted. With no populations at all, every outside region is.
+A plan's `uncounted` has those of its outside regions whose population was never set, and a comparison's has the same for your list, whatever the verdict. **While `uncounted` isn't empty, `outside_people` is only a lower bound.** The same goes for an update's `newly_uncounted` and `newly_woken_people`. A population that was set to 0 is known, so that region isn't uncounted. With no populations at all, every outside region is.
 
 The plan and the verdict go by the figures that you gave, so a region without one is woken before any that has people. Supply the missing figures, ask again, and check again, since the new plan may wake other regions that have none.
 
 ## Time
-The problem is NP-hard, so `choose` and `compare` stop searching after `max_steps`, **which is 100,000 if you leave it out.** A search that reaches its limit returns the best that it found, with `was_cut_short` set. That plan may wake more people than it has to, but it keeps every other rule below, and a higher limit never makes it worse. You can give a lower limit or a higher one. With `max_steps: none` there's no limit, so the plan is always the best, but a hard network can take longer than any warning can wait.
+The problem is NP-hard, so `choose`, `compare` and `update` stop searching after `max_steps`, **which is 100,000 if you leave it out.** A search that reaches its limit returns the best that it found, with `was_cut_short` set. That plan may wake more people than it has to, but it keeps every other rule below, and a higher limit never makes it worse. You can give a lower limit or a higher one. With `max_steps: none` there's no limit, so the plan is always the best, but a hard network can take longer than any warning can wait.
 
 bench/main.stet times networks of 128 regions, with no limit. These are the worst of 20 rounds with 1,000 transmitters.
 
@@ -53,15 +107,15 @@ bench/main.stet times networks of 128 regions, with no limit. These are the wors
 | A storm, or a strip of coast | under 1 ms | under 1 ms |
 | A third of the regions, scattered over the map | 4 ms | 2 s (the median is 0.05 s) |
 
-Targets that share no outside region are searched separately. But a hard network needn't be large: a chain of 24 targets, each sharing outside regions with the next, can take millions of steps.
+Targets that share no outside region are searched separately. An update only searches for the waiting targets, and a region that has already heard doesn't tie them together. But a hard network needn't be large: a chain of 24 targets, each sharing outside regions with the next, can take millions of steps.
 
 **The limit counts steps, not seconds.** It doesn't bound how long a step takes, or the work before the first step and after the last. On a network that's made to be hard, 100,000 steps took 0.4 s and didn't finish. A step takes longer with more transmitters, and so does the sorting before the first step, which at worst is quadratic: it took 0.1 s with 10,000 transmitters, and 6 s with 100,000.
 
 ## What's proved
 For every network, every set of targets and every limit, of `choose`:
-- Every target that some transmitter can reach is covered by a chosen transmitter.
-- The targets that are reported as unreachable are exactly those that no transmitter reaches.
-- No chosen transmitter can be removed without uncovering a target. Each one exists, is listed once, and is the earliest with its coverage.
+- Every target that some working transmitter can reach is covered by a chosen transmitter.
+- The targets that are reported as unreachable are exactly those that no working transmitter reaches, and `cut_off` is exactly those of them that one that's out of service would reach.
+- No chosen transmitter can be removed without uncovering a target. Each one exists, is in service, is listed once, and is the earliest working one with its coverage.
 - The reported outside regions are exactly those that the chosen transmitters reach, less the targets, and `outside_people` is the total of the populations that were given for them.
 - `uncounted` is exactly those outside regions that were never given a population.
 - Unless the plan was cut short, no other list that reaches those targets wakes fewer people outside, or as many in fewer regions.
@@ -74,12 +128,29 @@ Of `compare`:
 - It says `misses_targets` exactly when your list leaves out a target that could be reached. Otherwise the verdict is exact, by people and then by regions, and it's only `wakes_fewer` if the plan was cut short.
 - The targets that it says you miss, your outside regions, their given population and which of them are uncounted are exact.
 - `to_add` is exactly what the plan has and your list lacks, and `to_drop` is the reverse. Both are in rising order, without repeats.
+- `out_of_service` is exactly your list's transmitters that are out of service, in rising order. They count as waking nobody, and all are in `to_drop`.
 
-With `max_steps` left out, both calls give just what they give with `max_steps: 100_000`, and take at most that many steps. So all of the above holds for the default too.
+Of `update`:
+- It fails exactly when a listed transmitter doesn't exist, and names such a one.
+- Its plan covers every target that a working transmitter can reach, has none to spare, and has none that's out of service. Its outside regions, their people, and its uncounted, unreachable and cut-off regions are exact.
+- `switch_on` is exactly what the plan has and your list lacks, and `switch_off` is the reverse. Both are in rising order, without repeats.
+- Each transmitter that's switched on is the plan's only one for some waiting target, and is the earliest working one with its coverage.
+- Unless the plan was cut short, no other list that reaches the targets newly wakes fewer people, or as many in fewer regions.
+- Even if it was cut short, no other list covers the waiting targets and reaches only some of the outside regions that `switch_on` reaches.
+- A listed transmitter only goes off if the plan covers the targets without it. It only stays on if a target would need it even with all the listed ones that come later in the order for spares still on.
+- `newly_woken`, its given population, `newly_uncounted` and `heard_so_far` are exact.
+- It takes at most `max_steps` steps, and is only cut short if there was a limit and it used all of it.
+- With nothing listed and nothing heard earlier, its plan is the one that `choose` makes.
 
-Whatever the missing populations really are, `outside_people` is never too high, and it's exact if `uncounted` is empty. That goes for a plan and for your list.
+Of `set_in_service`:
+- It fails exactly when the transmitter doesn't exist, names it, and then changes nothing.
+- Otherwise it changes only that transmitter's mark. A transmitter reaches nobody while it's out, and all that it was given while it's in.
 
-Both calls always end. Nothing in the package panics, given regions, populations and a limit that are in range.
+With `max_steps` left out, `choose`, `compare` and `update` give just what they give with `max_steps: 100_000`, and take at most that many steps. So all of the above holds for the default too.
+
+Whatever the missing populations really are, `outside_people` is never too high, and it's exact if `uncounted` is empty. That goes for a plan and for your list, and likewise for `newly_woken_people` and `newly_uncounted`.
+
+All three calls always end. Nothing in the package panics, given regions, populations and a limit that are in range.
 
 ### Where the proofs stop
 - They don't say how long a call takes. A step is one lower bound and the pruning that follows it. `max_steps` doesn't limit the size of a step, or the work before the first and after the last.
@@ -92,8 +163,10 @@ Both calls always end. Nothing in the package panics, given regions, populations
 - That `list` and `each` go in rising order, that `each` visits every region once, and that `first` is the lowest.
 - That a target's own population doesn't change which of two equally good plans you get, or a plan that's cut short.
 - That setting a missing population to 0 changes nothing in a plan but `uncounted`.
-- That a higher limit never gives a worse plan.
-- That targets which share no outside region don't multiply each other's steps.
+- That a higher limit never gives a worse plan, or an update that newly wakes more.
+- That targets which share no outside region, or in an update only ones that have already heard, don't multiply each other's steps.
+- That an outage gives the very plan of a network that's rebuilt without that transmitter, and that a repair gives the first plan again.
+- That the order of an update's list, and its repeats, don't change which of two equally good answers you get.
 - That a few steps already improve on no search, on one made-up network.
 
-The tests also compare small networks with trying every choice, as a check on what the claims mean. Speed is only measured, by bench/main.stet.
+The tests also compare small networks with trying every choice, as a check on what the claims mean. Speed is only measured, by bench/main.stet, and by test/large.stet, which gives an update of 100,000 listed transmitters, and one of a hard chain, 10 s each.

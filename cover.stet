@@ -110,6 +110,7 @@ pub fn without_spares(
       }
     }
 
+    // One that's kept stays needed, whichever of the rest are kept too.
     invariant every done in kept { is_needed(coverage, kept + picked[at..], targets, done) }
     invariant every done in kept {
       any turn in 0..at {
@@ -193,6 +194,8 @@ pub proof fn has_one_order(ids: [Transmitter], others: [Transmitter]) {
 
   rises_throughout(ids)
   rises_throughout(others)
+
+  // Two sorted lists with the same members are the same list.
   same_members_sorted(ids, others, (id, other) => id < other)
 }
 

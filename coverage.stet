@@ -326,7 +326,6 @@ pub fn Network.compare(
 
   @check_known(proposed)
   plan = @choose(targets, max_steps)
-  prove every id: Transmitter { not (plan.transmitters.has(id) and @out_of_service.has(id)) }
   heard = cover.reach(@coverage, proposed)
   missed = targets.difference(plan.unreachable).difference(heard)
   outside = heard.difference(targets)

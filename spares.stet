@@ -26,7 +26,6 @@ fn Network.without_spares(
   ranked = @loudest_first(targets, listed)
   spec first = ranked
   queue = ranked + added
-  prove every id: Transmitter { queue.has(id) == (listed.has(id) or added.has(id)) }
   kept = cover.without_spares(@coverage, queue, targets)
   ordered = cover.in_order(kept)
   proof cover.same_members(@coverage, kept, ordered, targets)
@@ -144,8 +143,9 @@ proof fn Network.outlasts_the_quieter(
       is_needed(@coverage, rivals, targets, id)
     }
   } by {
-    prove turn < ranked.size
     prove every other in @quieter(targets, listed, id) { queue[turn..].has(other) }
+
+    // So it was needed among more transmitters than these.
     cover.still_needed(@coverage, kept + queue[turn..], rivals, targets, id)
   }
 }

@@ -291,5 +291,5 @@ proof fn Network.wakes_as_added(
   }
 
   @counts_the_woken(free, kept, added.newly_woken)
-  @counts_the_woken(free, added.transmitters, added.newly_woken)
+  @counts_the_woken(free, added.transmitters, added.newly_woken)  // Both wake the same set.
 }

@@ -1,5 +1,8 @@
 # Notes
 
+## Open question
+- If a transmitter is given new regions while it's out of service, and an update then lists it, should those regions count as having already heard? They do, since a listed transmitter counts by its new regions, and counts even if it has failed. But it never aired there, so the update may wake them without calling them newly woken. Targets are covered either way.
+
 ## Rules that must always hold
 1. Every target that some working transmitter can reach hears the alert.
 2. I'm told of every target that no working transmitter can reach, and of no other.
@@ -16,6 +19,8 @@
 13. No other update newly wakes fewer people, or as many people in fewer regions. A region isn't newly woken if it heard the warning earlier, or a listed transmitter reaches it, even one that's now out of service.
 14. What an update switches on reaches no outside region that could be spared without reaching another, even one that has already heard, and a higher limit is never worse by rule 13.
 15. An update only switches a listed working transmitter off if it's spare.
+16. After a transmitter's regions are changed, no plan, comparison or update depends on what it used to reach.
+17. I'm told of every region that such a change leaves dark, and of no other. A region goes dark if a working transmitter reached it before the change, and none does after it, whether or not it's a target.
 
 For an update, rules 13 and 14 replace 5 and 7. Rules 5 and 13 are waived only for a plan that says it was cut short, which never happens with `max_steps: none`.
 
@@ -28,5 +33,6 @@ For an update, rules 13 and 14 replace 5 and 7. Rules 5 and 13 are waived only f
 - A population is at least 0 and below 2^48, so that totals can't overflow.
 - The order of a proposed list doesn't matter, and nor do repeats. A spare transmitter only counts against it by whom it wakes.
 - A new transmitter is in service.
+- A transmitter that's out of service can be given new regions. It stays out, so nothing goes dark, and its new regions decide what's cut off and what a repair brings back.
 - An update tries to spare the most populous of the regions that have already heard first, but it needn't reach the fewest people among them.
 - A limit of 0 always marks a plan as cut short, even in an update that has no target waiting.

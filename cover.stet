@@ -151,6 +151,21 @@ pub fn reach(coverage: [Regions], ids: [Transmitter]) -> Regions {
   heard
 }
 
+// Returns those of the regions that no transmitter reaches.
+pub fn out_of_reach(coverage: [Regions], wanted: Regions) -> Regions {
+  claim every region: Region {
+    result.has(region) == (wanted.has(region) and not is_reachable(coverage, region))
+  }
+
+  var unreached = wanted
+  for reached in coverage {
+    if unreached.is_empty() { break }
+    unreached = unreached.difference(reached)
+  }
+
+  unreached
+}
+
 // Returns the same transmitters in rising order, with each of them once.
 pub fn in_order(ids: [Transmitter]) -> List<Transmitter> {
   claim is_rising(result)

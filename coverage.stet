@@ -134,6 +134,36 @@ pub fn Network.set_in_service(edit self, id: Transmitter, is_working: Bool)
   }
 }
 
+// Replaces the regions that a transmitter reaches. It keeps its number, and stays in or out of
+// service. Returns the regions that went dark: a plan could reach them before, and none can now.
+pub fn Network.set_coverage(edit self, id: Transmitter, reached: Regions) -> Regions
+    fails UnknownTransmitter {
+  claim terminates
+  claim fails == (id < 0 or id >= @coverage.size)
+  claim if fails unknown { unknown.number == id and identical(self, old self) }
+  claim @full_coverage.size == old @full_coverage.size and @out_of_service == old @out_of_service
+  claim @populations == old @populations and @counted == old @counted
+  claim if succeeds {
+    every other, given in @full_coverage {
+      given == if other == id { reached } else { (old @full_coverage)[other] }
+    }
+  }
+
+  // Exactly the regions that lost their last working transmitter are reported.
+  claim if succeeds {
+    every region: Region {
+      result.has(region)
+        == (is_reachable(old @coverage, region) and not is_reachable(@coverage, region))
+    }
+  }
+
+  @check_known([id])
+  reached_before = @coverage[id]
+  @full_coverage[id] = reached
+  if not @out_of_service.has(id) { @coverage[id] = reached }
+  cover.out_of_reach(@coverage, reached_before.difference(reached))
+}
+
 // Sets how many people an alert wakes in a region when it isn't a target.
 pub fn Network.set_population(edit self, region: Region, people: Population) {
   claim @coverage == old @coverage

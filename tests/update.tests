@@ -1,12 +1,6 @@
 // Follows live warnings through failures and moves.
-import coverage { Network, Population, Region, Regions, UnknownTransmitter }
-
-fn network_of(coverage: [List<Region>], populations: [(Region, Population)] = []) -> Network {
-  var network = Network.new()
-  for reached in coverage { _ = network.add_transmitter(Regions.of(reached)) }
-  for (region, people) in populations { network.set_population(region, people) }
-  network
-}
+import coverage { Network, Regions, UnknownTransmitter }
+import ./networks { network_of }
 
 test "a failed transmitter is replaced by one that wakes few who haven't heard" {
   var network = network_of(

@@ -491,3 +491,47 @@ test "a warning is followed through failures, repairs and moves" (seed: u32) {
     live = Live { airing: update.plan.transmitters, earlier: update.heard_so_far.list() }
   }
 }
+
+// Gives a transmitter new regions, and returns those that went dark.
+fn World.change(edit self, id: Int, take reached: List<Region>) -> List<Region> {
+  everyone = List.filled_by(@coverage.size, other => other)
+  before = @heard(everyone)
+  @coverage[id] = reached
+  before.difference(@heard(everyone)).keys().sorted()
+}
+
+// The model's network is built afresh each time, so it can't know what anything used to reach.
+test "after changes and outages, the answers are those of a rebuilt network" (seed: u32) {
+  var rng = random.new(seed)
+  var world = random_world(seed, targets: 5, others: 6, transmitters: 7)
+  var network = world.network(), live = Live { airing: [], earlier: [] }
+  targets = Regions.of(world.targets)
+  map = Set.of(world.coverage.flat_map(reached => reached) + [0, 63, 64, 127]).keys()
+  for _ in 0..8 {
+    (marked, is_working) = (rng.below(7), rng.below(2) == 0)
+    network.set_in_service(marked, is_working)
+    world.failed = world.failed.filter(id => id != marked)
+    if not is_working { world.failed.push(marked) }
+
+    // The new regions are none, some transmitter's, or any at all.
+    changed = rng.below(7)
+    reached: List<Region> = match rng.below(4) {
+      0 => []
+      1 => world.coverage[rng.below(7)]
+      else => map.filter(_ => rng.below(4) == 0)
+    }
+
+    dark = network.set_coverage(changed, Regions.of(reached))
+    expect dark.list() == world.change(changed, reached)
+
+    rebuilt = world.network()
+    expect network == rebuilt
+    expect network.compare(targets, live.airing) == rebuilt.compare(targets, live.airing)
+    world.expect_sound(network.choose(targets))
+
+    update = network.update(targets, live.airing, Regions.of(live.earlier))
+    expect update == rebuilt.update(targets, live.airing, Regions.of(live.earlier))
+    world.expect_sound_update(live, update)
+    live = Live { airing: update.plan.transmitters, earlier: update.heard_so_far.list() }
+  }
+}

@@ -60,6 +60,30 @@ fn list_every_transmitter() {
   check_time(start, "updating a list of {transmitters}")
 }
 
+fn change_every_transmitter() {
+  var network = large_network()
+  coast = Regions.only(127)
+  last_on_coast = network.coverage.find_last_where(reached => reached.has_all(coast))
+
+  start = Clock.monotonic()
+  for id in 0..transmitters {
+    dark = network.set_coverage(id, network.coverage[id].difference(coast))
+    expected = if id == last_on_coast { coast } else { Regions {} }
+    check(dark == expected, "the coast goes dark with its last transmitter")
+  }
+
+  check(network.choose(coast).unreachable == coast, "the coast is unreachable")
+
+  // This is the slowest kind of change, since it has to look at every transmitter.
+  for id in 0..1_000 {
+    inland = network.coverage[id]
+    check(network.set_coverage(id, inland.union(coast)).is_empty(), "a gain leaves nothing dark")
+    check(network.set_coverage(id, inland) == coast, "the coast goes dark again")
+  }
+
+  check_time(start, "changing {transmitters} transmitters")
+}
+
 fn update_a_chain() {
   var network = Network.new()
   for target in 0..30 {
@@ -78,5 +102,6 @@ fn update_a_chain() {
 
 fn main() {
   list_every_transmitter()
+  change_every_transmitter()
   update_a_chain()
 }

@@ -1,4 +1,5 @@
 // Claims about the package as a caller uses it. The package's users can't import this file.
+import ./cover { hears }
 import ./coverage { Comparison, Network, Plan, Region, Regions, Transmitter, Update }
 import ./search
 
@@ -87,6 +88,60 @@ pub fn update_with_census(
   proof counts_honestly(network, census, update.newly_woken, update.newly_uncounted)
   proof counts_honestly(network, census, update.plan.outside, update.plan.uncounted)
   update
+}
+
+// Whatever a transmitter used to reach, a change leaves the very same network. So nothing that's
+// asked of it afterward can depend on the old regions.
+pub fn forgets_old_regions(
+  network: Network,
+  id: Transmitter,
+  former: Regions,
+  reached: Regions,
+) -> ProofOnly<Bool> {
+  proved require 0 <= id < network.coverage.size
+  claim succeeds and result
+
+  var direct = copy network, roundabout = copy network
+  _ = direct.set_coverage(id, reached)
+  _ = roundabout.set_coverage(id, former)
+  _ = roundabout.set_coverage(id, reached)
+  proof_only(identical(direct, roundabout))
+}
+
+pub fn same_regions_change_nothing(network: Network, id: Transmitter) -> ProofOnly<Bool> {
+  proved require 0 <= id < network.coverage.size
+  claim succeeds and result
+
+  var changed = copy network
+  dark = changed.set_coverage(id, network.full_coverage[id])
+  proof_only(dark.is_empty() and identical(changed, network))
+}
+
+// No target loses the warning to a change without the caller being told, and there's no false
+// alarm. This goes by who hears the plans themselves.
+pub fn tells_who_loses_the_warning(
+  network: Network,
+  id: Transmitter,
+  reached: Regions,
+  targets: Regions,
+  max_steps: Size?,
+) -> ProofOnly<Bool> {
+  proved require 0 <= id < network.coverage.size
+  claim succeeds and result
+
+  var changed = copy network
+  dark = changed.set_coverage(id, reached)
+  before = network.choose(targets, max_steps)
+  after = changed.choose(targets, max_steps)
+  proof_only(
+    every region: Region {
+      if targets.has(region) {
+        dark.has(region)
+          == (hears(network.coverage, before.transmitters, region)
+            and not hears(changed.coverage, after.transmitters, region))
+      }
+    }
+  )
 }
 
 // Whether the census has every figure that the network was given.

@@ -1,5 +1,5 @@
 # coverage
-A Stet package that picks the transmitters for a warning: they reach every target region, and wake as few people outside it as possible. It also keeps a warning on the air when a transmitter fails or the targets move. It holds up to 128 regions, numbered 0 to 127, and any number of transmitters.
+A Stet package that picks the transmitters for a warning: they reach every target region, and wake as few people outside it as possible. It also keeps a warning on the air when a transmitter fails, its reach changes or the targets move. It holds up to 128 regions, numbered 0 to 127, and any number of transmitters.
 
 Add it to your project with `stet add PATH/TO/THIS/FOLDER alerts/coverage`.
 
@@ -34,11 +34,12 @@ demo/main.stet is a longer example, with named counties and masts.
 | `add_transmitter(reached)` | Adds a transmitter, and returns its number. |
 | `set_population(region, people)` | Sets a region's population. Until then, the region counts as nobody (see Missing populations). |
 | `set_in_service(id, is_working)` | Marks a transmitter out of service, or back in (see Out of service). |
+| `set_coverage(id, reached)` | Replaces the regions that a transmitter reaches, and returns those that went dark (see Changing a transmitter's reach). |
 | `choose(targets)` | Returns the plan that wakes the fewest people outside the targets, and among those, the fewest regions. With no populations, that's just the fewest regions. On a hard network, it returns the best that it found, and sets `was_cut_short` (see Time). |
 | `compare(targets, proposed)` | Returns the plan, a verdict on your list (`misses_targets`, `wakes_more`, `wakes_as_many` or `wakes_fewer`), the targets that it misses, whom it wakes, and what to add and drop to match the plan. If the verdict is `wakes_fewer`, keep your own list. |
 | `update(targets, airing, heard_earlier)` | Returns what to switch on and off so that a live warning reaches the targets as they are now (see Updating a live warning). |
 
-`set_in_service`, `compare` and `update` fail with `UnknownTransmitter` for a number that isn't in the network.
+`set_in_service`, `set_coverage`, `compare` and `update` fail with `UnknownTransmitter` for a number that isn't in the network.
 
 A `Regions` is a 128-bit mask, in which bit n is region n. Build one with `Regions.of(list)` or `Regions { mask }`. It has `has`, `list`, `count`, `union`, `intersection` and `difference`, among others. A region or a population that's out of range panics, as does a negative `max_steps`. So check numbers from outside with `Region.of(n)`, `Population.of(n)` and `Size.of(n)`, which return none.
 
@@ -92,6 +93,41 @@ A target is **waiting** if a working transmitter reaches it, but no listed worki
 | `newly_woken`, `newly_woken_people`, `newly_uncounted` | The plan's outside regions that haven't already heard, their people, and those of them whose population was never set. |
 | `heard_so_far` | Every region that has heard, counting this plan. Hand it to the next update. |
 
+## Changing a transmitter's reach
+`set_coverage` gives a transmitter the regions that it reaches from now on, which may be more, fewer, others or none. It keeps its number. The call returns the regions that **went dark**: a plan could reach them before the change, and none can after it, whether or not they're targets.
+
+**The network keeps no history.** An update takes a listed transmitter's new regions as having already heard, and not its old ones. To have the old ones counted, pass them in `heard_earlier`. If the warning has had an update since that transmitter went on, they're in that update's `heard_so_far`.
+
+```stet
+import alerts/coverage { Network, Regions }
+
+fn main() {
+  var network = Network.new()
+  hill = network.add_transmitter(Regions.of([0, 1, 4, 5]))
+  _ = network.add_transmitter(Regions.of([1, 5]))
+  _ = network.add_transmitter(Regions.of([1, 6]))
+  network.set_population(5, 400)
+  network.set_population(6, 30)
+
+  storm = Regions.of([0, 1])
+  plan = network.choose(storm)  // [0], which also wakes regions 4 and 5.
+
+  // Ice damages the feed line. Note who has heard before the network forgets.
+  heard = network.full_coverage[hill]
+  dark = network.set_coverage(hill, Regions.of([0]))
+  Console.print("went dark: {dark}")  // [4]
+
+  // Without `heard`, this would switch on [2] to spare region 5, and newly wake region 6.
+  mended = network.update(storm, plan.transmitters, heard_earlier: heard)
+  Console.print("first on {mended.switch_on}, then off {mended.switch_off}")  // [1], []
+  Console.print("newly woken: {mended.newly_woken}")  // []
+}
+```
+
+**A target can lose the warning without going dark,** as region 1 does here, since a transmitter that's off could still reach it. So update a live warning after every change, even if nothing went dark.
+
+Only working transmitters keep a region from going dark. One that's out of service can be changed too. It stays out, so nothing goes dark, and it has its new regions when it's back.
+
 ## Missing populations
 A plan's `uncounted` has those of its outside regions whose population was never set, and a comparison's has the same for your list, whatever the verdict. **While `uncounted` isn't empty, `outside_people` is only a lower bound.** The same goes for an update's `newly_uncounted` and `newly_woken_people`. A population that was set to 0 is known, so that region isn't uncounted. With no populations at all, every outside region is.
 
@@ -110,6 +146,8 @@ bench/main.stet times networks of 128 regions, with no limit. These are the wors
 Targets that share no outside region are searched separately. An update only searches for the waiting targets, and a region that has already heard doesn't tie them together. But a hard network needn't be large: a chain of 24 targets, each sharing outside regions with the next, can take millions of steps.
 
 **The limit counts steps, not seconds.** It doesn't bound how long a step takes, or the work before the first step and after the last. On a network that's made to be hard, 100,000 steps took 0.4 s and didn't finish. A step takes longer with more transmitters, and so does the sorting before the first step, which at worst is quadratic: it took 0.1 s with 10,000 transmitters, and 6 s with 100,000.
+
+`set_coverage` doesn't search, and at worst looks once at each transmitter. With 100,000 of them, that took under 0.1 ms a call, and changing them all took up to 3 s.
 
 ## What's proved
 For every network, every set of targets and every limit, of `choose`:
@@ -146,11 +184,18 @@ Of `set_in_service`:
 - It fails exactly when the transmitter doesn't exist, names it, and then changes nothing.
 - Otherwise it changes only that transmitter's mark. A transmitter reaches nobody while it's out, and all that it was given while it's in.
 
+Of `set_coverage`:
+- It fails exactly when the transmitter doesn't exist, names it, and then changes nothing.
+- Otherwise that transmitter has just its new regions. The other transmitters, the populations and what's in service stay as they were.
+- It leaves the very same network whatever the transmitter used to reach, so no later plan, comparison or update can depend on that.
+- It returns exactly the regions that a working transmitter reached before, and that none reaches now. So for any targets and limit, a target is among them exactly when it hears `choose`'s plan from before the change, and not the one from after it.
+- Giving a transmitter the regions that it already has changes nothing, and nothing goes dark.
+
 With `max_steps` left out, `choose`, `compare` and `update` give just what they give with `max_steps: 100_000`, and take at most that many steps. So all of the above holds for the default too.
 
 Whatever the missing populations really are, `outside_people` is never too high, and it's exact if `uncounted` is empty. That goes for a plan and for your list, and likewise for `newly_woken_people` and `newly_uncounted`.
 
-All three calls always end. Nothing in the package panics, given regions, populations and a limit that are in range.
+`choose`, `compare`, `update` and `set_coverage` always end. Nothing in the package panics, given regions, populations and a limit that are in range.
 
 ### Where the proofs stop
 - They don't say how long a call takes. A step is one lower bound and the pruning that follows it. `max_steps` doesn't limit the size of a step, or the work before the first and after the last.
@@ -166,7 +211,8 @@ All three calls always end. Nothing in the package panics, given regions, popula
 - That a higher limit never gives a worse plan, or an update that newly wakes more.
 - That targets which share no outside region, or in an update only ones that have already heard, don't multiply each other's steps.
 - That an outage gives the very plan of a network that's rebuilt without that transmitter, and that a repair gives the first plan again.
+- That a run of changes and outages gives the very answers of a network that's built afresh.
 - That the order of an update's list, and its repeats, don't change which of two equally good answers you get.
 - That a few steps already improve on no search, on one made-up network.
 
-The tests also compare small networks with trying every choice, as a check on what the claims mean. Speed is only measured, by bench/main.stet, and by test/large.stet, which gives an update of 100,000 listed transmitters, and one of a hard chain, 10 s each.
+The tests also compare small networks with trying every choice, as a check on what the claims mean. Speed is only measured, by bench/main.stet, and by test/large.stet, which allows 10 s each for updating a list of 100,000 transmitters, changing them all, and updating a hard chain.

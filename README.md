@@ -96,7 +96,7 @@ A target is **waiting** if a working transmitter reaches it, but no listed worki
 ## Changing a transmitter's reach
 `set_coverage` gives a transmitter the regions that it reaches from now on, which may be more, fewer, others or none. It keeps its number. The call returns the regions that **went dark**: a plan could reach them before the change, and none can after it, whether or not they're targets.
 
-**The network keeps no history.** An update takes a listed transmitter's new regions as having already heard, and not its old ones. To have the old ones counted, pass them in `heard_earlier`. If the warning has had an update since that transmitter went on, they're in that update's `heard_so_far`.
+**The network keeps no history.** An update takes a listed transmitter's new regions as having already heard, and not its old ones. To have the old ones counted, pass them in `heard_earlier`. An earlier update's `heard_so_far` already has what its transmitters reached at that time.
 
 ```stet
 import alerts/coverage { Network, Regions }
@@ -147,7 +147,7 @@ Targets that share no outside region are searched separately. An update only sea
 
 **The limit counts steps, not seconds.** It doesn't bound how long a step takes, or the work before the first step and after the last. On a network that's made to be hard, 100,000 steps took 0.4 s and didn't finish. A step takes longer with more transmitters, and so does the sorting before the first step, which at worst is quadratic: it took 0.1 s with 10,000 transmitters, and 6 s with 100,000.
 
-`set_coverage` doesn't search, and at worst looks once at each transmitter. With 100,000 of them, that took under 0.1 ms a call, and changing them all took up to 3 s.
+`set_coverage` doesn't search, and at worst looks once at each transmitter. With 100,000 of them, that took under 0.1 ms a call, so changing them all can take several seconds.
 
 ## What's proved
 For every network, every set of targets and every limit, of `choose`:

@@ -41,7 +41,7 @@ demo/main.stet is a longer example, with named counties and masts.
 
 `set_in_service`, `set_coverage`, `compare` and `update` fail with `UnknownTransmitter` for a number that isn't in the network.
 
-A `Regions` is a 128-bit mask, in which bit n is region n. Build one with `Regions.of(list)` or `Regions { mask }`. It has `has`, `list`, `count`, `union`, `intersection` and `difference`, among others. A region or a population that's out of range panics, as does a negative `max_steps`. So check numbers from outside with `Region.of(n)`, `Population.of(n)` and `Size.of(n)`, which return none.
+A `Regions` is a 128-bit mask, in which bit n is region n. Build one with `Regions.of(list)` or `Regions { mask }`. It has `has`, `list`, `count`, `union`, `intersection` and `difference`, among others. A region or a population that's out of range panics, as does a negative `max_steps`. So check numbers from outside with `Region.of(n)`, `Population.of(n)` and `Size.of(n)`, which return none. Don't pass that none on as `max_steps`, where it means no limit.
 
 ## Out of service
 A transmitter that's out of service keeps its number, but reaches nobody, so everything here goes by the working ones. Marking it twice is harmless. A plan's `cut_off` has those of its `unreachable` targets that a repair would bring back. A failed transmitter on a list that you `compare` is no error: it's in the comparison's `out_of_service`, and in `to_drop`.
@@ -143,65 +143,62 @@ bench/main.stet times networks of 128 regions, with no limit. These are the wors
 | A storm, or a strip of coast | under 1 ms | under 1 ms |
 | A third of the regions, scattered over the map | 4 ms | 2 s (the median is 0.05 s) |
 
-Targets that share no outside region are searched separately. An update only searches for the waiting targets, and a region that has already heard doesn't tie them together. But a hard network needn't be large: a chain of 24 targets, each sharing outside regions with the next, can take millions of steps.
+Targets that share no outside region are partly searched separately, but they share one limit. So a hard area can use it up, and leave an easy one with a worse plan than it would get alone. An update only searches for the waiting targets, and a region that has already heard doesn't tie them together. But a hard network needn't be large: a chain of 24 targets, each sharing outside regions with the next, can take millions of steps.
 
-**The limit counts steps, not seconds.** It doesn't bound how long a step takes, or the work before the first step and after the last. On a network that's made to be hard, 100,000 steps took 0.4 s and didn't finish. A step takes longer with more transmitters, and so does the sorting before the first step, which at worst is quadratic: it took 0.1 s with 10,000 transmitters, and 6 s with 100,000.
+**The limit counts steps, not seconds.** It doesn't bound how long a step takes, or the work before the first step and after the last. On a network that's made to be hard, 100,000 steps took 0.4 s and didn't finish. Where each transmitter reaches 40 random regions, they took 5 s with 1,000 transmitters, and a minute with 100,000. A step takes longer with more transmitters, and so does the sorting before the first step, which at worst is quadratic: it took 0.1 s with 10,000 transmitters, and 6 s with 100,000.
 
 `set_coverage` doesn't search, and at worst looks once at each transmitter. With 100,000 of them, that took under 0.1 ms a call, so changing them all can take several seconds.
 
 ## What's proved
-For every network, every set of targets and every limit, of `choose`:
-- Every target that some working transmitter can reach is covered by a chosen transmitter.
-- The targets that are reported as unreachable are exactly those that no working transmitter reaches, and `cut_off` is exactly those of them that one that's out of service would reach.
-- No chosen transmitter can be removed without uncovering a target. Each one exists, is in service, is listed once, and is the earliest working one with its coverage.
-- The reported outside regions are exactly those that the chosen transmitters reach, less the targets, and `outside_people` is the total of the populations that were given for them.
-- `uncounted` is exactly those outside regions that were never given a population.
-- Unless the plan was cut short, no other list that reaches those targets wakes fewer people outside, or as many in fewer regions.
-- Even if it was cut short, no region is woken for nothing: no other list reaches those targets and wakes only some of the plan's outside regions.
-- The search takes at most `max_steps` steps. A plan is only cut short if there was a limit and the search used all of it, and even then it's as good as any set of outside regions that a step proposed for all the targets.
+These hold for every network, every set of targets and every limit. "People" means the populations that you gave, and a "reachable" target is one that a working transmitter reaches.
+
+Of every plan, whether it's from `choose`, `compare` or `update`:
+- Every reachable target hears the alert.
+- `unreachable` has exactly the other targets, and `cut_off` has exactly those of them that a repair would bring back.
+- No chosen transmitter can be removed without uncovering a target. Each one exists, is in service and is listed once.
+- `outside` has exactly the regions that hear the alert and aren't targets. `outside_people` is their total, and `uncounted` has exactly those that were never given a population.
+- The search takes at most `max_steps` steps, or 100,000 if you leave that out. A plan is only cut short if the search used them all, and then it's still as good as the best complete answer that was found.
+
+Of `choose`:
+- Unless the plan was cut short, no other way to cover the reachable targets wakes fewer people outside, or as many in fewer regions.
+- Even if it was cut short, no outside region could be spared without waking another.
+- Of two working transmitters with the same coverage, it never uses the later.
 
 Of `compare`:
-- It fails exactly when a transmitter on your list doesn't exist, and names such a one.
-- Its plan is the one that `choose` makes, and it keeps to the same limit.
-- It says `misses_targets` exactly when your list leaves out a target that could be reached. Otherwise the verdict is exact, by people and then by regions, and it's only `wakes_fewer` if the plan was cut short.
-- The targets that it says you miss, your outside regions, their given population and which of them are uncounted are exact.
-- `to_add` is exactly what the plan has and your list lacks, and `to_drop` is the reverse. Both are in rising order, without repeats.
-- `out_of_service` is exactly your list's transmitters that are out of service, in rising order. They count as waking nobody, and all are in `to_drop`.
+- Its plan is the one that `choose` makes.
+- It says `misses_targets` exactly when your list leaves out a reachable target. Otherwise the verdict goes by people and then by regions, and it's only `wakes_fewer` if the plan was cut short.
+- The targets that your list misses, its outside regions, their people and which of them are uncounted are exact.
+- `to_add` and `to_drop` are exactly the changes that turn your list into the plan, in rising order.
+- `out_of_service` has exactly your list's failed transmitters, in rising order. They wake nobody, and all are in `to_drop`.
 
 Of `update`:
-- It fails exactly when a listed transmitter doesn't exist, and names such a one.
-- Its plan covers every target that a working transmitter can reach, has none to spare, and has none that's out of service. Its outside regions, their people, and its uncounted, unreachable and cut-off regions are exact.
-- `switch_on` is exactly what the plan has and your list lacks, and `switch_off` is the reverse. Both are in rising order, without repeats.
-- Each transmitter that's switched on is the plan's only one for some waiting target, and is the earliest working one with its coverage.
-- Unless the plan was cut short, no other list that reaches the targets newly wakes fewer people, or as many in fewer regions.
-- Even if it was cut short, no other list covers the waiting targets and reaches only some of the outside regions that `switch_on` reaches.
-- A listed transmitter only goes off if the plan covers the targets without it. It only stays on if a target would need it even with all the listed ones that come later in the order for spares still on.
-- `newly_woken`, its given population, `newly_uncounted` and `heard_so_far` are exact.
-- It takes at most `max_steps` steps, and is only cut short if there was a limit and it used all of it.
+- `switch_on` and `switch_off` are exactly the changes that turn your list into the plan, in rising order.
+- A transmitter is only switched on if a waiting target needs it. Of two working ones with the same coverage, it's never the later.
+- A listed working transmitter only goes off if it's spare, and spare ones go in the order given under Updating a live warning.
+- Unless the plan was cut short, no other way to cover the reachable targets newly wakes fewer people, or as many in fewer regions.
+- Even if it was cut short, what's switched on reaches no outside region that could be spared without reaching another.
+- `newly_woken`, `newly_woken_people`, `newly_uncounted` and `heard_so_far` are exact, going by what counts as having already heard (see Where the proofs stop).
 - With nothing listed and nothing heard earlier, its plan is the one that `choose` makes.
 
 Of `set_in_service`:
-- It fails exactly when the transmitter doesn't exist, names it, and then changes nothing.
-- Otherwise it changes only that transmitter's mark. A transmitter reaches nobody while it's out, and all that it was given while it's in.
+- It changes only whether that transmitter is in service. A transmitter reaches nobody while it's out, and all of its regions while it's in.
 
 Of `set_coverage`:
-- It fails exactly when the transmitter doesn't exist, names it, and then changes nothing.
-- Otherwise that transmitter has just its new regions. The other transmitters, the populations and what's in service stay as they were.
-- It leaves the very same network whatever the transmitter used to reach, so no later plan, comparison or update can depend on that.
-- It returns exactly the regions that a working transmitter reached before, and that none reaches now. So for any targets and limit, a target is among them exactly when it hears `choose`'s plan from before the change, and not the one from after it.
+- It changes only that transmitter's regions. Nothing is kept of the old ones, so no later plan, comparison or update can depend on them.
+- It returns exactly the regions that a working transmitter reached before, and that none reaches now. So it names every target that `choose` could cover before and can't now, but not every one that a live warning has lost.
 - Giving a transmitter the regions that it already has changes nothing, and nothing goes dark.
 
-With `max_steps` left out, `choose`, `compare` and `update` give just what they give with `max_steps: 100_000`, and take at most that many steps. So all of the above holds for the default too.
-
-Whatever the missing populations really are, `outside_people` is never too high, and it's exact if `uncounted` is empty. That goes for a plan and for your list, and likewise for `newly_woken_people` and `newly_uncounted`.
-
-`choose`, `compare`, `update` and `set_coverage` always end. Nothing in the package panics, given regions, populations and a limit that are in range.
+Of the whole package:
+- A call fails exactly when you give it a transmitter that doesn't exist. It names one such number, and changes nothing.
+- Whatever the missing populations really are, a count of people is never too high, and it's exact if none of its regions is uncounted.
+- `choose`, `compare`, `update` and `set_coverage` always end.
+- Nothing panics, given regions, populations and a limit that are in range.
 
 ### Where the proofs stop
-- They don't say how long a call takes. A step is one lower bound and the pruning that follows it. `max_steps` doesn't limit the size of a step, or the work before the first and after the last.
+- They don't say who really heard a warning. An update takes every region that a listed transmitter has now as having already heard, even one that it was given after it failed. So it may wake that region in place of a smaller one, and not call it newly woken.
 - They don't say how close a plan that was cut short is to the best.
-- They don't cover running out of memory. The search is proved to go at most 128 levels deep, and the caller has to leave it the stack for that.
-- The range of a region, a population or a limit that you pass in is checked at run time, unless your own code proves it.
+- They don't say how long a call takes (see Time).
+- They don't cover running out of memory or stack. The search goes at most 128 levels deep.
 
 ## What's only tested
 - That region n is bit n of a mask, and how sets and failures are printed.
@@ -209,7 +206,7 @@ Whatever the missing populations really are, `outside_people` is never too high,
 - That a target's own population doesn't change which of two equally good plans you get, or a plan that's cut short.
 - That setting a missing population to 0 changes nothing in a plan but `uncounted`.
 - That a higher limit never gives a worse plan, or an update that newly wakes more.
-- That targets which share no outside region, or in an update only ones that have already heard, don't multiply each other's steps.
+- That many small areas are planned within the default limit, if they share no outside region, or in an update only ones that have already heard.
 - That an outage gives the very plan of a network that's rebuilt without that transmitter, and that a repair gives the first plan again.
 - That a run of changes and outages gives the very answers of a network that's built afresh.
 - That the order of an update's list, and its repeats, don't change which of two equally good answers you get.

@@ -1,5 +1,44 @@
 # Reviews
 
+## 2027-01-07, second review, of commit 88c2f23
+**One bug found:** a program that calls `update` can't be released. No answer broke a rule. There are five more gaps for the owner to decide.
+
+### Bug: a program that calls `update` can't be released
+- **Input.** Make a project with `stet new app tool`, and empty its src/ and test/. Add the package with `stet add PATH alerts/coverage`, as the README says. Save the README's example from "Updating a live warning" as src/main.stet, and run `stet release`.
+- **Right answer.** It builds out/main, as it does for the README's first example. SPEC.md asks for a package that other programs import, and `stet release` is how they ship.
+- **What happened.** It exits with 1, and builds nothing: `release: FAILED: the claim at deps/alerts.coverage/cover.stet:280 isn't proved.` The importer has no claim or `must` line of its own.
+- **How far it goes,** with stet 20270105-b000e3838:
+  - The README's third example fails in the same way, as does a program that only calls `update` on a network of one transmitter, even with `--fresh`. The importer's plain `stet prove` fails too.
+  - Programs that use `choose`, `compare`, `set_in_service` or `set_coverage`, but not `update`, are released.
+  - These all pass, so they don't show it: the importer's `stet build` and `stet prove deps`, and this project's `stet release` and `stet release demo/main.stet`.
+
+### What I tried
+All of it was from separate programs that import the package, and is what the first review left out.
+- Releasing importers, and trying to change a network's fields from one, which doesn't compile.
+- 200 full-size networks, each with a plan and an update at 155 limits. A higher limit was never worse, development and optimized builds agreed on every field, and repeating an update switched nothing.
+- 240 networks built around a known answer, and 560 made of small separate areas. None was cut short, and none did worse than the known answer.
+- 2,160 maps with 1, 2 or 7 neighboring targets, none of which was cut short. Rivers, coasts and scattered targets on regular grids, with many ties.
+- Copies of a network, passing it its own masks, the order and bits of generated sets, and 16 tasks planning at once with the largest populations.
+- The gaps that README.md and NOTES.md name.
+
+### For the owner to decide
+The worst is first. The first review's four are still open. "Even populations" means that region r has 9,000 + (37 × r² mod 2,000) people.
+
+1. **An update can sound the alert again for nine times as many people as it has to.** NOTES.md allows this, and the plan isn't marked as cut short.
+   - Transmitters reach 0 to 10, [0, 1], and 0 with 2 to 10. Region 1 has 100,000 people, and 2 to 10 have 99,000 each. Transmitter 0 goes out of service.
+   - An update for target 0 that lists [0] switches on [2], which reaches 891,000 people outside. `choose` picks [1], which reaches 100,000. Neither wakes anyone newly.
+   - Should such a tie go to the fewest people among those who have already heard?
+2. **A taller mast can wake a city, and no call says that it's newly woken.** The ticket asks for this, but unlike the first review's gap 1, it needs no outage.
+   - Transmitters reach [0] and [0, 6]. Region 5 has 900,000 people, and region 6 has 10. Transmitter 0 is airing a warning for target 0, and is changed to [0, 5].
+   - Nothing goes dark. An update that lists [0] keeps it on, with 0 people newly woken, even when it's told that only [0] heard earlier. Only the plan's `outside` and `outside_people` show the city.
+   - Should a change also report the regions that it gains?
+3. **The default limit can cut short an ordinary river warning, or even one target.** These plans do say that they were cut short.
+   - On a grid of 18 by 7 with even populations, region 18y + x is at (x, y). Each region has a transmitter that reaches all within a distance of 2.5. For the middle row, 54 to 71, the plan wakes 568,985 people in 0.7 s. With no limit, it wakes 538,443 in 0.9 s. With widely varying populations, no grid was cut short.
+   - With one target, the best plan is just its quietest transmitter. Give it 300 that each reach 32 random other regions, with even populations. The plan woke 314,053 people where 312,207 would do, and with no limit it took 38 s.
+   - Is 100,000 still the right default, and should one target always get its best plan?
+4. **An importer that says `must not panic` can't release a call of `choose` or `compare`,** though the README says that nothing panics. `stet release` says that "`choose` may panic", at needs.stet:172 and 10 other places. I saw no real panic, and `must only panic explicitly` works for `choose`. Should such importers be supported?
+5. **Even `max_steps: 0` can take a minute.** With 100,000 transmitters that each reach all 20 targets and 20 random other regions, `choose` took 56 s, and with 10,000 it took 0.6 s. The README's figures for this work are 6 s and 0.1 s, which could be read as the worst. No real map is likely to look like that.
+
 ## 2027-01-07, of commit 3504e53
 **No bug found.** There are four gaps for the owner to decide, below.
 

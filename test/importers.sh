@@ -46,3 +46,30 @@ warn some other way: []"
 readme_example 3 | release "the README's third example" "went dark: [4]
 first on [1], then off []
 newly woken: []"
+
+# What an importer has to prove depends on what it calls, so each call gets a program to itself.
+release_call() {
+  release "a program that calls $1" "$2" <<END
+import alerts/coverage { Network, Regions }
+
+fn main() {
+  var network = Network.new()
+  _ = network.add_transmitter(Regions.of([0, 4]))
+  $1
+}
+END
+}
+
+release_call 'network.set_population(4, 30)' ''
+release_call 'network.set_in_service(0, false)' ''
+release_call 'Console.print("{network.set_coverage(0, Regions.only(0))}")' '[4]'
+release_call 'Console.print("{network.choose(Regions.only(0)).transmitters}")' '[0]'
+release_call 'Console.print("{network.compare(Regions.only(0), []).verdict}")' 'misses_targets'
+release_call 'Console.print("{network.update(Regions.only(0), []).switch_on}")' '[0]'
+release_call 'set = Regions.of([1, 2]).union(Regions.only(3)).difference(Regions.only(1))
+  set.intersection(set).each(region => Console.print("{region} {set.has(region)}"))
+  Console.print("{set.list()} {set.count()} {set.first() == 2} {set.is_empty()}")
+  Console.print("{set.has_all(set)} {set.has_any(set)}")' '2 true
+3 true
+[2, 3] 2 true false
+true true'

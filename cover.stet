@@ -184,11 +184,11 @@ pub fn left_out(ids: [Transmitter], kept: [Transmitter]) -> List<Transmitter> {
   in_order(ids.filter(id => not kept.has(id)))
 }
 
-pub fn all_exist(coverage: [Regions], ids: [Transmitter]) -> Bool {
-  ids.all(id => 0 <= id < coverage.size)
-}
-
 // The claims are written in terms of these definitions.
+
+pub spec fn all_exist(coverage: [Regions], ids: [Transmitter]) -> Bool {
+  every id in ids { 0 <= id < coverage.size }
+}
 
 pub spec fn is_rising(ids: [Transmitter]) -> Bool {
   every at in 1..ids.size { ids[at - 1] < ids[at] }
@@ -276,7 +276,8 @@ pub proof fn same_members(
   others: [Transmitter],
   targets: Regions,
 ) {
-  require every id: Transmitter { ids.has(id) == others.has(id) }
+  require every id in ids { others.has(id) }
+  require every id in others { ids.has(id) }
   claim all_exist(coverage, ids) == all_exist(coverage, others)
   claim every region: Region {
     hears(coverage, ids, region) == hears(coverage, others, region)

@@ -73,3 +73,15 @@ release_call 'set = Regions.of([1, 2]).union(Regions.only(3)).difference(Regions
 3 true
 [2, 3] 2 true false
 true true'
+
+release "a program that promises never to panic" "[0]" <<'END'
+must not panic
+
+import alerts/coverage { Network, Regions }
+
+fn main() {
+  var network = Network.new()
+  _ = network.add_transmitter(Regions.of([0, 4]))
+  Console.print("{network.choose(Regions.of([0])).transmitters}")
+}
+END

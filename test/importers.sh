@@ -47,9 +47,12 @@ readme_example 3 | release "the README's third example" "went dark: [4]
 first on [1], then off []
 newly woken: []"
 
-# What an importer has to prove depends on what it calls, so each call gets a program to itself.
+# What an importer has to prove depends on what it calls and on what it promises, so each call gets
+# programs to itself.
 release_call() {
-  release "a program that calls $1" "$2" <<END
+  for promise in '' 'must not panic'; do
+    release "a program that says '$promise' and calls $1" "$2" <<END
+$promise
 import alerts/coverage { Network, Regions }
 
 fn main() {
@@ -58,6 +61,7 @@ fn main() {
   $1
 }
 END
+  done
 }
 
 release_call 'network.set_population(4, 30)' ''

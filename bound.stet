@@ -1,9 +1,11 @@
 // Works out the least that meeting the needs could weigh, so that the search can skip a branch.
 part of search
 
+type Tolls = Int where it >= 0
+
 // A lower bound, found by dual ascent. Any set of regions that meets the needs weighs at least
 // `tolls` plus what's `unpaid` of its own regions. `paid` has the regions with nothing left unpaid.
-type Bound { tolls: Int, unpaid: Weights, paid: Regions }
+type Bound { tolls: Tolls, unpaid: Weights, paid: Regions }
 
 spec fn Bound.holds(self, needs: [Need], weights: Weights) -> Bool {
   every spill: Regions {
@@ -21,7 +23,8 @@ spec fn Bound.is_paid_off(self) -> Bool {
 
 // Charges tolls until the paid regions meet every need. Returns none if the tolls reach `limit`.
 fn lower_bound(needs: [Need], weights: Weights, limit: Int) -> Bound? {
-  proved require are_open(needs) and limit <= max_total_weight
+  require limit <= max_total_weight
+  proved require are_open(needs)
   claim if needs.is_empty() {
     result is some(bound) and bound.tolls == 0 and bound.paid.is_empty()
   }
@@ -104,7 +107,8 @@ fn Bound.gates(self, need: Need) -> Regions? {
 // Every answer wakes at least one of the gates, so a toll that comes off all their weights can be
 // counted once.
 fn Bound.charge(edit self, gates: Regions) {
-  proved require @is_paid_off() and @tolls <= max_total_weight
+  require @tolls <= max_total_weight
+  proved require @is_paid_off()
   claim @tolls >= old @tolls
   claim @is_paid_off() and @paid.has_all(old @paid)
   claim if not gates.is_empty() { @paid.has_any(gates) }
@@ -129,8 +133,12 @@ fn Bound.charge(edit self, gates: Regions) {
       }
     }
 
-    @unpaid[gate] -= toll
-    if @unpaid[gate] == 0 { @paid = @paid.union(Regions.only(gate)) }
+    if @unpaid[gate] > toll {
+      @unpaid[gate] -= toll
+    } else {
+      @unpaid[gate] = 0
+      @paid = @paid.union(Regions.only(gate))
+    }
   }
 
   prove every spill: Regions {

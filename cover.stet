@@ -118,9 +118,10 @@ pub fn without_spares(
       }
     }
 
-    if heard.union(heard_from[at + 1]).has_all(coverage[id].intersection(targets)) { continue }
+    reached = reached_by(coverage, id)
+    if heard.union(heard_from[at + 1]).has_all(reached.intersection(targets)) { continue }
     kept.push(id)
-    heard = heard.union(coverage[id])
+    heard = heard.union(reached)
   }
 
   kept
@@ -135,7 +136,9 @@ fn reach_from_each(coverage: [Regions], ids: [Transmitter]) -> List<Regions> {
   }
 
   var heard_from = List.filled(ids.size + 1, Regions {})
-  for at, id in reverse ids { heard_from[at] = heard_from[at + 1].union(coverage[id]) }
+  for at, id in reverse ids {
+    heard_from[at] = heard_from[at + 1].union(reached_by(coverage, id))
+  }
 
   heard_from
 }
@@ -146,9 +149,18 @@ pub fn reach(coverage: [Regions], ids: [Transmitter]) -> Regions {
   claim every region: Region { result.has(region) == hears(coverage, ids, region) }
 
   var heard = Regions {}
-  for id in ids { heard = heard.union(coverage[id]) }
+  for id in ids { heard = heard.union(reached_by(coverage, id)) }
 
   heard
+}
+
+// Callers prove that the transmitter exists. A plain index would still leave a guard, which an
+// importer's `must not panic` refuses.
+pub fn reached_by(coverage: [Regions], id: Transmitter) -> Regions {
+  proved require 0 <= id < coverage.size
+  claim result == coverage[id]
+
+  coverage.get(id) else Regions {}
 }
 
 // Returns those of the regions that no transmitter reaches.

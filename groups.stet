@@ -56,7 +56,7 @@ fn separate_area(sets: [Regions]) -> Regions? {
       and any set in sets { not area.has_all(set) }
   }
 
-  var linked = sets[0]
+  var linked = try sets.first()
   while sets.first_where(set => linked.has_any(set) and not linked.has_all(set)) is some(set) {
     decreases max_regions - linked.count()
     invariant linked.has_all(sets[0])

@@ -116,10 +116,11 @@ fn next_to_decide(needs: [Need], weights: Weights) -> (Regions, Bool) {
   }
 
   forced = unavoidable(needs)
-  if not forced.is_empty() { return (forced, true) }
+  if forced.is_empty() and most_wanted(needs, weights) is some(region) {
+    return (Regions.only(region), false)
+  }
 
-  region = most_wanted(needs, weights)
-  (Regions.only(region), false)
+  (forced, true)
 }
 
 // Returns the regions that some need can't be met without.
@@ -135,7 +136,7 @@ fn unavoidable(needs: [Need]) -> Regions {
 
   var forced = Regions {}
   for need in needs {
-    var common = need.ways[0]
+    var common = Regions { mask: u128.max_value }
     for way in need.ways { common = common.intersection(way) }
     prove every region: Region { common.has(region) == depends_on(need, region) }
     forced = forced.union(common)
@@ -146,9 +147,9 @@ fn unavoidable(needs: [Need]) -> Regions {
 
 // Picks the region to branch on: a heavy one that many needs lean on. The choice only affects
 // speed.
-fn most_wanted(needs: [Need], weights: Weights) -> Region {
-  proved require are_open(needs) and not needs.is_empty()
-  claim is_undecided(needs, result)
+fn most_wanted(needs: [Need], weights: Weights) -> Region? {
+  proved require are_open(needs)
+  claim if result is some(region) { is_undecided(needs, region) } else { needs.is_empty() }
 
   var demand = [0.0; max_regions], wanted = Regions {}
   for at, need in needs {
@@ -169,7 +170,7 @@ fn most_wanted(needs: [Need], weights: Weights) -> Region {
     }
   }
 
-  var most = wanted.pop_first() else panic("every need has a way that wakes some region")
+  var most = try wanted.pop_first()
   while wanted.pop_first() is some(region) {
     decreases wanted.count()
     invariant is_undecided(needs, most)
@@ -309,6 +310,15 @@ spec fn is_decided(needs: [Need], set: Regions) -> Bool {
 spec fn is_within(later: [Need], earlier: [Need]) -> Bool {
   every region: Region {
     if is_undecided(later, region) { is_undecided(earlier, region) }
+  }
+}
+
+proof fn has_undecided(needs: [Need]) {
+  require are_open(needs) and not needs.is_empty()
+  claim undecided_count(needs) > 0
+
+  if needs[0].ways[0].first() is some(extra) {
+    counts_fewer(_ => false, region => is_undecided(needs, region), extra)
   }
 }
 

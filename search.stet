@@ -161,6 +161,10 @@ fn Search.explore(
   if not @take_step() { return }
   if not @prune(edit needs, woken) { return }
 
+  // The levels never run out, but an importer's `must not panic` can't tell without this test.
+  proof has_undecided(needs)
+  if levels_left == 0 { return }
+
   if may_split and split(needs) is some(Split { area, group, rest }) {
     settled = @settle(group, levels_left - 1)
     proof leads_on(@goal, needs, woken, rest, settled)
@@ -265,9 +269,9 @@ fn Search.prune(edit self, edit needs: List<Need>, woken: Regions) -> Bool {
 
   // A way costs what's unpaid of its regions on top of the tolls. Each need keeps at least the way
   // that's all paid for.
-  room = @best_weight - spent - bound.tolls
-  if room <= 0 { return false }
-  keep_ways_under(edit needs, bound.unpaid, room)
+  room = @best_weight - spent
+  if room <= bound.tolls { return false }
+  keep_ways_under(edit needs, bound.unpaid, room - bound.tolls)
   prove meets_all(bound.paid, needs)
   prove are_open(needs) and is_within(needs, old needs) and not needs.is_empty()
   true

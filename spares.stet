@@ -45,7 +45,11 @@ fn Network.loudest_first(self, targets: Regions, ids: [Transmitter]) -> List<Tra
   claim @is_loudest_first(targets, result)
 
   weights = @weights()
-  ranked = ids.sorted_by(id => (-weigh(weights, @coverage[id].difference(targets)), -id))
+  var ranked = ids.sorted_by(id => {
+    (weigh(weights, cover.reached_by(@coverage, id).difference(targets)), id)
+  })
+
+  ranked.reverse()
   prove every id in ids {
     weight_of(weights, @coverage[id].difference(targets))
       == @people_woken(targets, [id]) * (max_regions + 1) + @regions_woken(targets, [id])

@@ -1,5 +1,6 @@
 // Plans easy areas beside hard ones that share no outside region with them.
 import coverage { Network, Population, Region, Regions }
+import random
 
 // Adds a chain in the regions from `first` on, and returns its targets. Each target shares an
 // outside region with the next, so a chain of 20 takes more than the default limit.
@@ -59,4 +60,82 @@ test "two chains that each take about 10,000 steps aren't cut short together" {
   east = add_chain(edit network, 14, first: 64)
   plan = network.choose(west.union(east))
   expect plan.outside.count() == 42 and not plan.was_cut_short
+}
+
+// Adds targets from `first` on, followed by their outside regions, and returns the targets. Each
+// transmitter reaches one target and up to `reach` of those regions.
+fn add_tangle(
+  edit network: Network,
+  edit rng: random.Rng,
+  first: Region,
+  targets: Size,
+  others: Size,
+  transmitters: Size,
+  reach: Size,
+) -> Regions {
+  for id in 0..transmitters {
+    spill = List.filled_by(reach, _ => Region(first + targets + rng.below(others)))
+    _ = network.add_transmitter(Regions.of(spill).union(Regions.only(first + id % targets)))
+  }
+
+  span(first, targets)
+}
+
+data Area { targets: Regions, regions: Regions }
+
+// Fills the regions from `first` to `end` with areas, which take from one step to about a thousand.
+fn add_easy_areas(edit network: Network, edit rng: random.Rng, first: Int, end: Int) -> List<Area> {
+  var areas = List<Area>(), next = first
+  while end - next >= 5 {
+    size = 5 + rng.below(end - next - 4)
+    targets = if rng.below(3) == 0 {
+      add_chain(edit network, min((size - 1) / 4, 9), next)
+    } else {
+      count = 1 + rng.below(size / 3)
+      add_tangle(edit network, edit rng, next, count, size - count, 5 * count, reach: 3)
+    }
+
+    areas.push(Area { targets, regions: span(next, size) })
+    next += size
+  }
+
+  for region in first..end { network.set_population(region, 1_000 + rng.below(200)) }
+  areas
+}
+
+// The hard area comes before the easy ones or after them, and is larger than each of them or not.
+test "an area that takes at most 1,000 steps alone gets its best plan beside a hard one" {
+  set_time_limit(120s)
+  (seed, is_first, is_large) = (each(0..3), each(false, true), each(false, true))
+  var rng = random.new(seed), network = Network.new()
+  hard_size = if is_large { 81 } else { 64 }
+  (hard_first, easy_first) = if is_first { (0, hard_size) } else { (128 - hard_size, 0) }
+  var targets = if is_large {
+    add_chain(edit network, 20, hard_first)
+  } else {
+    add_tangle(edit network, edit rng, hard_first, 30, 34, 400, reach: 6)
+  }
+
+  areas = add_easy_areas(edit network, edit rng, easy_first, easy_first + 128 - hard_size)
+  for area in areas { targets = targets.union(area.targets) }
+  heard = Regions.of(List.filled_by(4, _ => Region(easy_first + rng.below(128 - hard_size))))
+
+  plan = network.choose(targets)
+  update = network.update(targets, [], heard)
+  expect plan.was_cut_short and update.plan.was_cut_short
+  for area in areas {
+    best = network.choose(area.targets, max_steps: 1_000)
+    expect not best.was_cut_short
+    expect cost(network, plan.outside.intersection(area.regions)) == cost(network, best.outside)
+
+    best_update = network.update(area.targets, [], heard, max_steps: 1_000)
+    expect not best_update.plan.was_cut_short
+    expect cost(network, update.newly_woken.intersection(area.regions))
+      == cost(network, best_update.newly_woken)
+  }
+}
+
+// People come first, and regions break a tie.
+fn cost(network: Network, woken: Regions) -> (Int, Int) {
+  (woken.list().sum(region => network.populations[region]), woken.count())
 }

@@ -22,6 +22,7 @@
 16. After a transmitter's regions are changed, no plan, comparison or update depends on what it used to reach.
 17. I'm told of every region that such a change leaves dark, and of no other. A region goes dark if a working transmitter reached it before the change, and none does after it, whether or not it's a target.
 18. A separate program can make any of the package's calls, and be released, even if it says `must not panic`.
+19. At the default limit, an area that needs at most 1,000 steps alone wakes no more people for being planned beside others. In an update, it newly wakes no more. An area is a group of targets whose transmitters share no outside region with those of the other targets.
 
 For an update, rules 13 and 14 replace 5 and 7. Rules 5 and 13 are waived only for a plan that says it was cut short, which never happens with `max_steps: none`.
 

@@ -43,7 +43,7 @@ fn Network.additions(
   }
 
   claim every search.Search.offer(searcher, offered) returned _ {
-    if searcher.is_whole { @is_no_worse(result.newly_woken, offered) }
+    if searcher.area is some(area) { @is_no_worse(result.newly_woken.intersection(area), offered) }
   }
 
   // The search is blind to the regions that have already heard, so they can't link targets that it
@@ -64,6 +64,13 @@ fn Network.additions(
   newly_woken = outside.difference(already_heard)
   proof cover.wakes_within(@coverage, transmitters, targets, spill, outside)
   proof more_weighs_more(weights, found.spill, newly_woken)
+  prove every area: Regions {
+    weight_of(weights, newly_woken.intersection(area))
+      <= weight_of(weights, found.spill.intersection(area))
+  } by {
+    more_weighs_more(weights, found.spill.intersection(area), newly_woken.intersection(area))
+  }
+
   prove every rival: List<Transmitter> {
     if not found.was_cut_short
         and cover.all_exist(@coverage, rival)
@@ -87,7 +94,7 @@ fn Network.additions(
     prove if outside.has_all(woken) { spill.has_all(woken) and woken.has_all(outside) }
   }
 
-  Additions { transmitters, newly_woken, was_cut_short: found.was_cut_short }
+  Additions { transmitters, newly_woken, was_cut_short: found.was_cut_short or max_steps == 0 }
 }
 
 // The claims are written in terms of these definitions.

@@ -242,13 +242,9 @@ pub fn Network.choose(self, targets: Regions, max_steps: Size? = default_max_ste
     max_steps is some(limit) and search.Search.prune.calls.size == limit
   }
 
-  // Even then, the plan is as good as any answer for all the targets that the search came across.
+  // Even then, the plan is as good in each area as any answer for it that the search came across.
   claim every search.Search.offer(searcher, offered) returned _ {
-    if searcher.is_whole {
-      @total_population(offered) > result.outside_people
-        or (@total_population(offered) == result.outside_people
-          and offered.count() >= result.outside.count())
-    }
+    if searcher.area is some(area) { @is_no_worse(result.outside.intersection(area), offered) }
   }
 
   // Whatever the limit, no region is woken for nothing. Any list that reaches those targets and

@@ -136,9 +136,10 @@ fn unavoidable(needs: [Need]) -> Regions {
 
   var forced = Regions {}
   for need in needs {
-    var common = Regions { mask: u128.max_value }
+    var common = Regions.all()
     for way in need.ways { common = common.intersection(way) }
     prove every region: Region { common.has(region) == depends_on(need, region) }
+    prove need.ways[0].has_all(common)
     forced = forced.union(common)
   }
 

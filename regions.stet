@@ -25,6 +25,12 @@ pub fn Regions.of(regions: [Region]) -> Regions {
   set
 }
 
+internal fn Regions.all() -> Regions {
+  claim every region: Region { result.has(region) }
+
+  Regions { mask: u128.max_value }
+}
+
 pub fn Regions.only(region: Region) -> Regions {
   claim every other: Region { result.has(other) == (other == region) }
 

@@ -2,9 +2,10 @@
 //
 // This is red-blue set cover, which is NP-hard, and it's solved by branch and bound. Each step
 // takes an outside region, and tries both waking it and sparing it. So the search is at most 128
-// levels deep, however many transmitters there are. Where the targets fall into groups that share
-// no outside region, each group is searched alone, so that their steps add up and don't multiply.
-part needs, bound, groups
+// levels deep, however many transmitters there are. Areas that share no outside region are
+// searched alone, so that their steps add up and don't multiply. So are the groups that an area
+// falls into as its regions are spared.
+part needs, bound, groups, areas
 
 import u128
 import ./cover { is_enough, is_reachable, is_reachable_within }
@@ -20,8 +21,9 @@ type Levels = Int where 0 <= it <= max_regions
 type Search {
   // What every answer has to meet.
   goal: List<Need>,
-  // Whether that's all of the targets, and not just a group of them. Only claims read this.
-  pub readonly is_whole: Bool,
+  // The area that this is the whole search of, or none if it's for a group within an area. Only
+  // claims read this.
+  pub readonly area: Regions?,
   weights: Weights,
   best: Regions,
   best_weight: TotalWeight,
@@ -34,7 +36,7 @@ type Search {
 
 // Every target that can be reached has a transmitter that stays within `spill` and the free
 // regions. No part of `spill` would do. Unless the search was cut short, nor would any lighter set.
-pub data Found { spill: Regions, was_cut_short: Bool }
+pub data Found { spill: Regions, was_cut_short: Bool, steps_left: Size? }
 
 // It costs nothing to reach the regions in `free`, which should include the targets.
 pub fn lightest_spill(
@@ -60,23 +62,32 @@ pub fn lightest_spill(
   }
 
   claim if max_steps is some(limit) { Search.prune.calls.size <= limit }
-  claim if result.was_cut_short {
-    max_steps is some(limit) and Search.prune.calls.size == limit
-  }
+  claim are_left(result.steps_left, max_steps, Search.prune.calls.size)
+  claim (result.steps_left is none) == (max_steps is none)
+  claim if result.was_cut_short { result.steps_left == 0 }
 
   claim every Search.offer(searcher, offered) returned _ {
-    if searcher.is_whole {
-      weight_of(weights, result.spill) <= weight_of(weights, offered)
+    if searcher.area is some(area) {
+      weight_of(weights, result.spill.intersection(area)) <= weight_of(weights, offered)
     }
   }
 
-  needs = needs_of(coverage, targets, free)
-  var search = Search.new(needs, weights, max_steps, is_whole: true)
-  search.explore(needs, Regions {}, levels_left: max_regions)
+  // The limit doesn't change the order of the steps, so a higher one is never worse.
+  var progress = Progress.new(needs_of(coverage, targets, free), weights)
+  var steps_left = progress.take_turns(max_steps, share: first_turn_steps)
+  spec earlier = progress
+  steps_left = progress.take_turns(steps_left, share: none)
+  proof progress.carries_on(earlier, earlier)
+  prove steps_left == 0 or progress.unfinished.is_empty()
+  prove every rival: Regions {
+    if progress.unfinished.is_empty() and meets_all(rival, progress.needs) {
+      weight_of(weights, progress.best) <= weight_of(weights, rival)
+    }
+  } by {
+    is_lightest(progress.needs, weights, progress.unfinished, progress.best, rival)
+  }
 
-  // The search starts with nothing woken, which weighs nothing.
-  prove weight_of(weights, Regions {}) == 0
-  Found { spill: search.best, was_cut_short: search.was_cut_short }
+  Found { spill: progress.best, was_cut_short: not progress.unfinished.is_empty(), steps_left }
 }
 
 // Spares each region of `spill` that the targets can do without, starting with the heaviest.
@@ -109,18 +120,21 @@ pub fn trimmed_spill(
   trimmed(spill, needs, weights)
 }
 
+// The first answer is what the goal needs of `start`.
 fn Search.new(
   take goal: List<Need>,
+  area: Regions?,
+  start: Regions,
   weights: Weights,
   steps_left: Size?,
-  is_whole: Bool,
 ) -> Search {
-  proved require are_open(goal)
-  claim result.goal == old goal and result.is_whole == is_whole and result.weights == weights
+  proved require meets_all(start, goal)
+  claim result.goal == old goal and result.area == area and result.weights == weights
   claim result.steps_left == steps_left and not result.was_cut_short
+  claim start.has_all(result.best)
 
-  best = trimmed(Regions { mask: u128.max_value }, goal, weights)
-  Search { goal, is_whole, weights, best, best_weight: weigh(weights, best), steps_left }
+  best = trimmed(start, goal, weights)
+  Search { goal, area, weights, best, best_weight: weigh(weights, best), steps_left }
 }
 
 // Looks for a way to meet the needs that weighs less, along with `woken`, than the best so far.
@@ -138,7 +152,7 @@ fn Search.explore(
   proved require leads_to(@goal, needs, woken)
   decreases 2 * levels_left
 
-  claim @goal == old @goal and @is_whole == old @is_whole and @weights == old @weights
+  claim @goal == old @goal and @area == old @area and @weights == old @weights
   claim @best_weight <= old @best_weight
   claim if old @was_cut_short { @was_cut_short }
   claim (@steps_left is none) == (old @steps_left is none)
@@ -148,7 +162,9 @@ fn Search.explore(
   }
 
   claim every Search.offer(searcher, offered) returned _ {
-    if searcher.is_whole { @is_whole and @best_weight <= weight_of(@weights, offered) }
+    if searcher.area is not none {
+      searcher.area == @area and @best_weight <= weight_of(@weights, offered)
+    }
   }
 
   // Nothing lighter was passed over.
@@ -209,7 +225,7 @@ fn Search.settle(edit self, group: List<Need>, levels_left: Levels) -> Regions {
   proved require are_open(group) and undecided_count(group) <= levels_left and not @was_cut_short
   decreases 2 * levels_left + 1
 
-  claim @goal == old @goal and @is_whole == old @is_whole and @weights == old @weights
+  claim @goal == old @goal and @area == old @area and @weights == old @weights
   claim @best_weight == old @best_weight
   claim (@steps_left is none) == (old @steps_left is none)
   claim if old @steps_left is some(before) { Search.prune.calls.size <= before }
@@ -218,7 +234,7 @@ fn Search.settle(edit self, group: List<Need>, levels_left: Levels) -> Regions {
   }
 
   claim if succeeds {
-    every Search.offer(searcher, _) returned _ { not searcher.is_whole }
+    every Search.offer(searcher, _) returned _ { searcher.area is none }
   }
 
   claim meets_all(result, group)
@@ -228,7 +244,9 @@ fn Search.settle(edit self, group: List<Need>, levels_left: Levels) -> Regions {
     }
   }
 
-  var search = Search.new(group, @weights, @steps_left, is_whole: false)
+  everything = Regions.all()
+  prove every need in group { everything.has_all(need.ways[0]) }
+  var search = Search.new(group, area: none, start: everything, @weights, @steps_left)
   search.explore(group, Regions {}, levels_left)
   prove weight_of(@weights, Regions {}) == 0
   (@steps_left, @was_cut_short) = (search.steps_left, search.was_cut_short)
@@ -239,11 +257,13 @@ fn Search.settle(edit self, group: List<Need>, levels_left: Levels) -> Regions {
 // far. Returns false if nothing can.
 fn Search.prune(edit self, edit needs: List<Need>, woken: Regions) -> Bool {
   proved require are_open(needs) and leads_to(@goal, needs, woken)
-  claim @goal == old @goal and @is_whole == old @is_whole and @weights == old @weights
+  claim @goal == old @goal and @area == old @area and @weights == old @weights
   claim @best_weight <= old @best_weight
   claim @steps_left == old @steps_left and @was_cut_short == old @was_cut_short
   claim every Search.offer(searcher, offered) returned _ {
-    if searcher.is_whole { @is_whole and @best_weight <= weight_of(@weights, offered) }
+    if searcher.area is not none {
+      searcher.area == @area and @best_weight <= weight_of(@weights, offered)
+    }
   }
 
   claim if result {

@@ -31,17 +31,20 @@ fn linked_rings(count: Int) -> (Network, Regions) {
   (network, targets)
 }
 
-// Searches a network that has no populations.
-fn search_by_hand(network: Network, targets: Regions, max_steps: Size) -> Search {
-  needs = needs_of(network.coverage, targets, free: targets)
-  var search = Search.new(needs, [1; max_regions], max_steps, is_whole: true)
-  search.explore(needs, Regions {}, levels_left: max_regions)
+// Searches one area of a network that has no populations.
+fn search_by_hand(needs: [Need], area: Regions, max_steps: Size) -> Search {
+  group = needs.filter(need => area.has_any(need.regions()))
+  var search = Search.new(group, area, start: area, [1; max_regions], max_steps)
+  search.explore(group, Regions {}, levels_left: max_regions)
   search
 }
 
 fn steps_to_finish(network: Network, targets: Regions) -> Size {
   plenty = 1_000_000
-  plenty - (search_by_hand(network, targets, plenty).steps_left else panic("it has a limit"))
+  needs = needs_of(network.coverage, targets, free: targets)
+  areas_of(needs).sum(area => {
+    plenty - (search_by_hand(needs, area, plenty).steps_left else panic("it has a limit"))
+  })
 }
 
 // The first step finds an answer of two regions, and rules out the third. That makes both of them
@@ -78,10 +81,16 @@ test "a plan that's cut short keeps what its first step found" {
   _ = network.add_transmitter(Regions.of([20, 100]))
   _ = network.add_transmitter(Regions.of([20, 101, 102, 103]))
   targets = ring_targets.union(Regions.only(20))
-  expect network.choose(targets, max_steps: 0).outside.count() == 10 + 3
+
+  // Every transmitter wakes region 127, which makes it all one area.
+  for id, reached in copy network.coverage {
+    _ = network.set_coverage(id, reached.union(Regions.only(127)))
+  }
+
+  expect network.choose(targets, max_steps: 0).outside.count() == 1 + 10 + 3
 
   plan = network.choose(targets, max_steps: each(1, 2, 10))
-  expect plan.was_cut_short and plan.outside.count() == 10 + 1
+  expect plan.was_cut_short and plan.outside.count() == 1 + 10 + 1
 }
 
 test "a plan that's cut short wakes the best set that any of its steps found" (seed: u32) {
@@ -92,9 +101,10 @@ test "a plan that's cut short wakes the best set that any of its steps found" (s
   }
 
   targets = Regions.of(List.filled_by(15, region => Region(region)))
+  needs = needs_of(network.coverage, targets, free: targets)
   var fewest = max_regions
   for max_steps in 0..=steps_to_finish(network, targets) {
-    best = search_by_hand(network, targets, max_steps).best
+    best = search_by_hand(needs, Regions { mask: u128.max_value }, max_steps).best
     expect best.count() <= fewest
     fewest = best.count()
     expect network.choose(targets, max_steps).outside == best

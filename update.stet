@@ -140,7 +140,9 @@ pub fn Network.update(
 
   claim if succeeds {
     every search.Search.offer(searcher, offered) returned _ {
-      if searcher.is_whole { @is_no_worse(result.newly_woken, offered) }
+      if searcher.area is some(area) {
+        @is_no_worse(result.newly_woken.intersection(area), offered)
+      }
     }
   }
 

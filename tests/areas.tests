@@ -113,7 +113,7 @@ test "an area that takes at most 1,000 steps alone gets its best plan beside a h
   var targets = if is_large {
     add_chain(edit network, 20, hard_first)
   } else {
-    add_tangle(edit network, edit rng, hard_first, 30, 34, 400, reach: 6)
+    add_tangle(edit network, edit rng, hard_first, 24, 40, 480, reach: 6)
   }
 
   areas = add_easy_areas(edit network, edit rng, easy_first, easy_first + 128 - hard_size)

@@ -1,0 +1,434 @@
+// Searches each area by itself, so that a hard one can't use up the steps that an easy one needs.
+//
+// Here an area is known by its outside regions. Each need's ways lie wholly inside it, or wholly
+// outside.
+part of search
+
+// An area has a target and an outside region, so there are at most 64, and the default limit has
+// room for a first turn for each.
+const first_turn_steps = 1_000
+
+type Progress {
+  needs: List<Need>,
+  areas: List<Regions>,
+  weights: Weights,
+  best: Regions,
+  // The regions of the areas that may still have a lighter answer.
+  unfinished: Regions,
+}
+  claim are_open(@needs) and are_disjoint(@areas)
+  claim every area in @areas { is_area(area, @needs) and is_apart(area, @unfinished) }
+  claim is_just_enough(@best, @needs)
+  claim is_lightest_beyond(@best, @unfinished, @needs, @weights)
+
+fn Progress.new(take needs: List<Need>, weights: Weights) -> Progress {
+  proved require are_open(needs)
+  claim result.needs == old needs and result.weights == weights
+  claim result.unfinished == union_of(result.areas)
+
+  areas = areas_of(needs)
+  unfinished = union_of(areas)
+  prove every need in needs { unfinished.has_all(need.ways[0]) }
+  best = trimmed(unfinished, needs, weights)
+  prove weight_of(weights, best.difference(unfinished)) == 0
+  Progress { needs, areas, weights, best, unfinished }
+}
+
+// Gives each unfinished area a turn of up to `share` steps, or with none, of all that are left.
+// Returns the steps that are left after that.
+fn Progress.take_turns(edit self, max_steps: Size?, share: Size?) -> Size? {
+  claim @follows(old self) and (result is none) == (max_steps is none)
+  claim if max_steps is some(limit) { Search.prune.calls.size <= limit }
+  claim are_left(result, max_steps, Search.prune.calls.size)
+  claim every Search.offer(searcher, offered) returned _ {
+    if searcher.area is some(searched) { @has_kept(searched, offered) }
+  }
+
+  claim share is not none or result == 0 or @are_finished(@areas)
+
+  areas = copy @areas
+  var steps_left = max_steps
+  for at, area in areas {
+    invariant @follows(old self) and (steps_left is none) == (max_steps is none)
+    invariant are_left(steps_left, max_steps, Search.prune.calls.size)
+    invariant every Search.offer(searcher, offered) returned _ {
+      if searcher.area is some(searched) { @has_kept(searched, offered) }
+    }
+
+    invariant share is not none or steps_left == 0 or @are_finished(areas[..at])
+
+    if not @unfinished.has_any(area) { continue }
+
+    // Each turn starts its search again, so the last unfinished area isn't held back.
+    allowed = if @unfinished == area { steps_left } else { lower_limit(steps_left, share) }
+    spec earlier = self
+    unused = @take_turn(area, allowed)
+    proof @carries_on(old self, earlier)
+    prove every Search.offer(searcher, offered) returned _ {
+      if searcher.area is some(searched) { @has_kept(searched, offered) }
+    }
+
+    steps_left = after_turn(steps_left, allowed, unused)
+  }
+
+  steps_left
+}
+
+fn lower_limit(limit: Size?, other: Size?) -> Size? {
+  if limit is some(most) and other is some(other_most) {
+    min(most, other_most)
+  } else {
+    limit else other
+  }
+}
+
+// The claims show that the clamp does nothing, but an importer's `must not panic` can't use them.
+fn after_turn(steps_left: Size?, allowed: Size?, unused: Size?) -> Size? {
+  before = try steps_left
+  (before - (try allowed) + (try unused)).clamp(0, before)
+}
+
+// Looks for a lighter answer in one area, knowing nothing of the others. Returns the unused steps.
+fn Progress.take_turn(edit self, area: Regions, max_steps: Size?) -> Size? {
+  proved require @areas.has(area) and @unfinished.has_all(area)
+  claim @follows(old self) and (result is none) == (max_steps is none)
+  claim if max_steps is some(limit) { Search.prune.calls.size <= limit }
+  claim are_left(result, max_steps, Search.prune.calls.size)
+  claim every Search.offer(searcher, offered) returned _ {
+    if searcher.area is some(searched) { @has_kept(searched, offered) }
+  }
+
+  claim result == 0 or not @unfinished.has_any(area)
+
+  group = needs_in(@needs, area)
+  proof meets_group(@needs, area, group, @best)
+  found = search_area(group, area, @best.intersection(area), @weights, max_steps)
+  best = @best.difference(area).union(found.spill)
+  proof stays_just_enough(@needs, area, group, @best, found.spill)
+  proof changes_one_area(@areas, @weights, area, @best, found.spill, best)
+  proof stays_lightest(@needs, @weights, @unfinished, area, @best, best)
+  proof stays_apart(@areas, area, @unfinished)
+  prove if not found.was_cut_short {
+    is_lightest_beyond(best, @unfinished.difference(area), @needs, @weights)
+  } by {
+    finishes(@needs, @weights, @unfinished, area, group, best)
+  }
+
+  unfinished = if found.was_cut_short { @unfinished } else { @unfinished.difference(area) }
+  (@best, @unfinished) = (best, unfinished)
+  found.steps_left
+}
+
+// Looks for a way to meet an area's needs that's lighter than `start`.
+fn search_area(
+  group: [Need],
+  area: Regions,
+  start: Regions,
+  weights: Weights,
+  max_steps: Size?,
+) -> Found {
+  proved require are_open(group) and meets_all(start, group)
+  claim is_just_enough(result.spill, group)
+  claim weight_of(weights, result.spill) <= weight_of(weights, start)
+  claim if not result.was_cut_short {
+    every spill: Regions {
+      if meets_all(spill, group) {
+        weight_of(weights, result.spill) <= weight_of(weights, spill)
+      }
+    }
+  }
+
+  claim if max_steps is some(limit) { Search.prune.calls.size <= limit }
+  claim are_left(result.steps_left, max_steps, Search.prune.calls.size)
+  claim (result.steps_left is none) == (max_steps is none)
+  claim if result.was_cut_short { result.steps_left == 0 }
+  claim if succeeds {
+    every Search.offer(searcher, offered) returned _ {
+      if searcher.area is some(searched) {
+        searched == area and weight_of(weights, result.spill) <= weight_of(weights, offered)
+      }
+    }
+  }
+
+  var search = Search.new(group, area, start, weights, max_steps)
+  proof more_weighs_more(weights, start, search.best)
+  search.explore(group, Regions {}, levels_left: max_regions)
+
+  // The search starts with nothing woken, which weighs nothing.
+  prove weight_of(weights, Regions {}) == 0
+  Found { spill: search.best, was_cut_short: search.was_cut_short, steps_left: search.steps_left }
+}
+
+// Returns the smallest areas that the needs fall into. Those with the fewest regions come first,
+// since they're the likeliest to finish.
+fn areas_of(needs: [Need]) -> List<Regions> {
+  claim are_disjoint(result) and every area in result { is_area(area, needs) }
+  claim every need in needs {
+    any area in result { area.has_all(need.regions()) }
+  }
+
+  var areas = List<Regions>()
+  for at, need in needs {
+    invariant are_disjoint(areas)
+    invariant every done in needs[..at] {
+      any area in areas { area.has_all(done.regions()) }
+    }
+
+    areas = joined(areas, need.regions())
+  }
+
+  areas.sorted_by(area => area.count())
+}
+
+// Makes one area of the set and all the areas that it touches.
+fn joined(areas: [Regions], set: Regions) -> List<Regions> {
+  proved require are_disjoint(areas)
+  claim are_disjoint(result) and any area in result { area.has_all(set) }
+  claim every part in areas {
+    any area in result { area.has_all(part) }
+  }
+
+  var others = areas.filter(area => not area.has_any(set))
+  linked = union_of(areas.filter(area => area.has_any(set))).union(set)
+  prove every other in others { not other.has_any(linked) }
+  prove are_disjoint(others)
+  others.push(linked)
+  others
+}
+
+fn needs_in(needs: [Need], area: Regions) -> List<Need> {
+  proved require are_open(needs) and is_area(area, needs)
+  claim are_open(result) and is_group(result, area, needs)
+
+  needs.filter(need => area.has_all(need.regions()))
+}
+
+// The claims are written in terms of these definitions.
+
+// Whether that's what remains of the limit once these steps are taken.
+pub spec fn are_left(steps_left: Size?, max_steps: Size?, taken: Int) -> Bool {
+  if max_steps is some(limit) {
+    steps_left is some(left) and left == limit - taken
+  } else {
+    steps_left is none
+  }
+}
+
+// Whether the set lies wholly inside the area, or wholly outside it.
+spec fn is_apart(set: Regions, area: Regions) -> Bool { area.has_all(set) or not area.has_any(set) }
+
+spec fn is_area(area: Regions, needs: [Need]) -> Bool {
+  opaque
+  every need in needs { is_apart(need.regions(), area) }
+}
+
+spec fn are_disjoint(areas: [Regions]) -> Bool {
+  every area in areas {
+    every other in areas { other == area or not other.has_any(area) }
+  }
+}
+
+// Whether the group has the needs that lie inside the area, and the rest lie outside it.
+spec fn is_group(group: [Need], area: Regions, needs: [Need]) -> Bool {
+  opaque
+  every need in group { needs.has(need) and area.has_all(need.regions()) }
+    and every need in needs { group.has(need) or not area.has_any(need.regions()) }
+}
+
+// Whether no answer weighs less than `best` in the areas that are finished.
+spec fn is_lightest_beyond(
+  best: Regions,
+  unfinished: Regions,
+  needs: [Need],
+  weights: Weights,
+) -> Bool {
+  opaque
+  every spill: Regions {
+    if meets_all(spill, needs) {
+      weight_of(weights, best.difference(unfinished))
+        <= weight_of(weights, spill.difference(unfinished))
+    }
+  }
+}
+
+// Whether it's the same problem, and no area has lost ground.
+spec fn Progress.follows(self, earlier: Progress) -> Bool {
+  identical(@needs, earlier.needs)
+    and identical(@areas, earlier.areas)
+    and identical(@weights, earlier.weights)
+    and earlier.unfinished.has_all(@unfinished)
+    and @is_no_heavier(earlier)
+}
+
+spec fn Progress.is_no_heavier(self, earlier: Progress) -> Bool {
+  opaque
+  every area in @areas { @weight_in(area) <= earlier.weight_in(area) }
+}
+
+// Whether the best so far is as good in the area as an answer that was offered for it.
+spec fn Progress.has_kept(self, area: Regions, offered: Regions) -> Bool {
+  opaque
+  @areas.has(area) and @weight_in(area) <= weight_of(@weights, offered)
+}
+
+spec fn Progress.are_finished(self, areas: [Regions]) -> Bool {
+  every area in areas { not @unfinished.has_any(area) }
+}
+
+spec fn Progress.weight_in(self, area: Regions) -> Int {
+  weight_of(@weights, @best.intersection(area))
+}
+
+proof fn Progress.carries_on(self, first: Progress, earlier: Progress) {
+  require earlier.follows(first) and @follows(earlier)
+  claim @follows(first)
+  claim every area: Regions, offered: Regions {
+    if earlier.has_kept(area, offered) { @has_kept(area, offered) }
+  }
+}
+
+// A group only cares about its own area.
+proof fn meets_group(needs: [Need], area: Regions, group: [Need], spill: Regions) {
+  require is_group(group, area, needs) and (meets_all(spill, needs) or meets_all(spill, group))
+  claim meets_all(spill.intersection(area), group)
+
+  prove every need in group { needs.has(need) and area.has_all(need.regions()) }
+}
+
+// Any answer for the group can stand in for another's part in the area.
+proof fn stands_in(needs: [Need], area: Regions, group: [Need], spill: Regions, found: Regions) {
+  require is_group(group, area, needs) and meets_all(spill, needs) and meets_all(found, group)
+  claim meets_all(spill.difference(area).union(found), needs)
+
+  prove every need in needs { group.has(need) or not area.has_any(need.regions()) }
+  prove every need in needs {
+    has_way(found, need.ways) or has_way(spill.difference(area), need.ways)
+  }
+}
+
+proof fn stays_just_enough(
+  needs: [Need],
+  area: Regions,
+  group: [Need],
+  before: Regions,
+  found: Regions,
+) {
+  require is_group(group, area, needs)
+  require is_just_enough(before, needs) and is_just_enough(found, group)
+
+  spec after = before.difference(area).union(found)
+  claim area.has_all(found) and is_just_enough(after, needs)
+
+  prove meets_all(before, needs) and meets_all(found, group)
+  meets_group(needs, area, group, found)
+  prove found.intersection(area).has_all(found)
+  stands_in(needs, area, group, before, found)
+  meets_group(needs, area, group, before)
+  prove every part: Regions {
+    if after.has_all(part) and meets_all(part, needs) { part.has_all(after) }
+  } by {
+    meets_group(needs, area, group, part)
+    prove found.has_all(part.intersection(area))
+    prove part.intersection(area).has_all(found)
+    stands_in(needs, area, group, part, before.intersection(area))
+    prove before.has_all(part.difference(area).union(before.intersection(area)))
+    prove part.difference(area).union(before.intersection(area)).has_all(before)
+  }
+}
+
+proof fn changes_one_area(
+  areas: [Regions],
+  weights: Weights,
+  area: Regions,
+  before: Regions,
+  found: Regions,
+  after: Regions,
+) {
+  require are_disjoint(areas) and areas.has(area) and area.has_all(found)
+  require after == before.difference(area).union(found)
+  require weight_of(weights, found) <= weight_of(weights, before.intersection(area))
+  claim after.intersection(area) == found and after.difference(area) == before.difference(area)
+  claim every other in areas {
+    weight_of(weights, after.intersection(other)) <= weight_of(weights, before.intersection(other))
+  }
+
+  regions.are_equal(after.intersection(area), found)
+  regions.are_equal(after.difference(area), before.difference(area))
+  prove every other in areas {
+    if other != area { after.intersection(other) == before.intersection(other) }
+  } by {
+    regions.are_equal(after.intersection(other), before.intersection(other))
+  }
+}
+
+proof fn stays_apart(areas: [Regions], area: Regions, unfinished: Regions) {
+  require are_disjoint(areas) and areas.has(area)
+  require every other in areas { is_apart(other, unfinished) }
+  claim every other in areas { is_apart(other, unfinished.difference(area)) }
+}
+
+proof fn stays_lightest(
+  needs: [Need],
+  weights: Weights,
+  unfinished: Regions,
+  area: Regions,
+  before: Regions,
+  after: Regions,
+) {
+  require is_lightest_beyond(before, unfinished, needs, weights) and unfinished.has_all(area)
+  require after.difference(area) == before.difference(area)
+  claim is_lightest_beyond(after, unfinished, needs, weights)
+
+  regions.are_equal(after.difference(unfinished), before.difference(unfinished))
+}
+
+// An area is finished once it has the lightest answer for its group.
+proof fn finishes(
+  needs: [Need],
+  weights: Weights,
+  unfinished: Regions,
+  area: Regions,
+  group: [Need],
+  best: Regions,
+) {
+  require is_lightest_beyond(best, unfinished, needs, weights) and unfinished.has_all(area)
+  require is_group(group, area, needs) and every spill: Regions {
+    if meets_all(spill, group) {
+      weight_of(weights, best.intersection(area)) <= weight_of(weights, spill)
+    }
+  }
+
+  spec rest = unfinished.difference(area)
+  claim is_lightest_beyond(best, rest, needs, weights)
+
+  moves_out(weights, best, unfinished, area)
+  prove every spill: Regions {
+    if meets_all(spill, needs) {
+      weight_of(weights, best.difference(rest)) <= weight_of(weights, spill.difference(rest))
+    }
+  } by {
+    meets_group(needs, area, group, spill)
+    moves_out(weights, spill, unfinished, area)
+  }
+}
+
+proof fn moves_out(weights: Weights, set: Regions, unfinished: Regions, area: Regions) {
+  require unfinished.has_all(area)
+  claim weight_of(weights, set.difference(unfinished.difference(area)))
+    == weight_of(weights, set.difference(unfinished)) + weight_of(weights, set.intersection(area))
+}
+
+proof fn is_lightest(
+  needs: [Need],
+  weights: Weights,
+  unfinished: Regions,
+  best: Regions,
+  rival: Regions,
+) {
+  require is_lightest_beyond(best, unfinished, needs, weights) and unfinished.is_empty()
+  require meets_all(rival, needs)
+  claim weight_of(weights, best) <= weight_of(weights, rival)
+
+  regions.are_equal(best.difference(unfinished), best)
+  regions.are_equal(rival.difference(unfinished), rival)
+}

@@ -139,3 +139,19 @@ test "an area that takes at most 1,000 steps alone gets its best plan beside a h
 fn cost(network: Network, woken: Regions) -> (Int, Int) {
   (woken.list().sum(region => network.populations[region]), woken.count())
 }
+
+test "a target that 300 transmitters reach gets the quietest" {
+  set_time_limit(120s)
+  var network = Network.new()
+  for region in 0..128 {
+    network.set_population(region, 9_000 + 37 * region * region % 2_000)
+  }
+
+  for id in 0..300 {
+    spill = List.filled_by(32, at => Region(1 + (id + at * (1 + id % 100)) % 127))
+    _ = network.add_transmitter(Regions.of(spill).union(Regions.only(0)))
+  }
+
+  plan = network.choose(Regions.only(0))
+  expect plan.transmitters == [291] and plan.outside_people == 311_171 and not plan.was_cut_short
+}

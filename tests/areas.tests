@@ -155,3 +155,26 @@ test "a target that 300 transmitters reach gets the quietest" {
   plan = network.choose(Regions.only(0))
   expect plan.transmitters == [291] and plan.outside_people == 311_171 and not plan.was_cut_short
 }
+
+// It takes no steps to pick that one, so neither the limit nor a hard area has any bearing on it.
+test "a target that's an area by itself gets its quietest transmitter" (seed: u32) {
+  var rng = random.new(seed), network = Network.new()
+  (count, reach) = (1 + rng.below(300), 1 + rng.below(32))
+  target = add_tangle(edit network, edit rng, 0, targets: 1, others: 63, count, reach)
+  for region in 0..64 { network.set_population(region, 9_000 + rng.below(2_000)) }
+  quietest = network.coverage.map(reached => cost(network, reached.difference(target))).min()
+  alone = network.choose(target, max_steps: 1)
+  expect cost(network, alone.outside) == quietest and not alone.was_cut_short
+
+  heard = Regions.of(List.filled_by(rng.below(64), _ => Region(rng.below(64))))
+  fewest_new = network.coverage
+    .map(reached => cost(network, reached.difference(target).difference(heard)))
+    .min()
+  targets = target.union(add_chain(edit network, 14, first: 64))
+  max_steps = rng.below(20)
+  plan = network.choose(targets, max_steps)
+  expect cost(network, plan.outside.intersection(span(0, 64))) == quietest
+
+  update = network.update(targets, [], heard, max_steps)
+  expect cost(network, update.newly_woken.intersection(span(0, 64))) == fewest_new
+}

@@ -23,6 +23,7 @@
 17. I'm told of every region that such a change leaves dark, and of no other. A region goes dark if a working transmitter reached it before the change, and none does after it, whether or not it's a target.
 18. A separate program can make any of the package's calls, and be released, even if it says `must not panic`.
 19. At the default limit, an area that needs at most 1,000 steps alone wakes no more people for being planned beside others. In an update, it newly wakes no more. An area is a group of targets whose transmitters share no outside region with those of the other targets.
+20. A target that's an area by itself gets its quietest transmitter, however many reach it, and whatever the limit.
 
 For an update, rules 13 and 14 replace 5 and 7. Rules 5 and 13 are waived only for a plan that says it was cut short, which never happens with `max_steps: none`.
 

@@ -150,6 +150,10 @@ fn search_area(
     }
   }
 
+  if lone_answer(group, weights) is some(spill) {
+    return Found { spill, was_cut_short: false, steps_left: max_steps }
+  }
+
   var search = Search.new(group, area, start, weights, max_steps)
   proof more_weighs_more(weights, start, search.best)
   search.explore(group, Regions {}, levels_left: max_regions)
@@ -157,6 +161,29 @@ fn search_area(
   // The search starts with nothing woken, which weighs nothing.
   prove weight_of(weights, Regions {}) == 0
   Found { spill: search.best, was_cut_short: search.was_cut_short, steps_left: search.steps_left }
+}
+
+// A single need is best met by its lightest way, which takes no steps to find.
+fn lone_answer(group: [Need], weights: Weights) -> Regions? {
+  claim if result is some(lightest) {
+    is_just_enough(lightest, group) and every spill: Regions {
+      if meets_all(spill, group) { weight_of(weights, lightest) <= weight_of(weights, spill) }
+    }
+  }
+
+  [need] = group else return none
+  way = try need.ways.min_by(each => weigh(weights, each))
+  lightest = trimmed(way, group, weights)
+  proof more_weighs_more(weights, way, lightest)
+  prove every spill: Regions {
+    if has_way(spill, need.ways) { weight_of(weights, way) <= weight_of(weights, spill) }
+  } by {
+    if need.ways.first_where(other => spill.has_all(other)) is some(other) {
+      more_weighs_more(weights, spill, other)
+    }
+  }
+
+  lightest
 }
 
 // Returns the smallest areas that the needs fall into. Those with the fewest regions come first,

@@ -241,7 +241,8 @@ test "a list has its own uncounted regions, whatever the verdict" {
 }
 
 test "a list can beat a plan that was cut short" {
-  comparison = network_of([[0, 8, 9], [0, 7]]).compare(Regions.of([0]), [1], max_steps: 0)
+  network = network_of([[0, 1, 8, 9], [0, 1, 7]])
+  comparison = network.compare(Regions.of([0, 1]), [1], max_steps: 0)
   expect comparison.plan.was_cut_short and comparison.verdict == :wakes_fewer
   expect comparison.plan.uncounted.list() == [8, 9] and comparison.uncounted.list() == [7]
 }

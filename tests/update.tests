@@ -1,5 +1,5 @@
 // Follows live warnings through failures and moves.
-import coverage { Network, Regions, UnknownTransmitter }
+import coverage { Network, Region, Regions, UnknownTransmitter }
 import ./networks { network_of }
 
 test "a failed transmitter is replaced by one that wakes few who haven't heard" {
@@ -112,4 +112,30 @@ test "a city that has already heard doesn't tie 31 valleys together" {
 
   update = network.update(targets, [], heard_earlier: Regions.only(city))
   expect not update.plan.was_cut_short and update.newly_woken_people == 31 * (21_000 + 22_000)
+}
+
+test "a replacement sounds the alert again for as few people as it can" {
+  towns = List.filled_by(9, at => Region(2 + at))
+  var network = network_of([[0, 1] + towns, [0, 1], [0] + towns], towns.map(town => (town, 99_000)))
+  network.set_population(1, 100_000)
+  network.set_in_service(0, false)
+  update = network.update(Regions.only(0), [0])
+  expect update.switch_on == [1] and update.switch_off == [0] and not update.plan.was_cut_short
+  expect update.plan.outside.list() == [1] and update.plan.outside_people == 100_000
+  expect update.newly_woken.is_empty()
+
+  network.set_population(1, 900_000)
+  expect network.update(Regions.only(0), [0]).switch_on == [2]
+}
+
+test "an update goes by who's newly woken, then by who hears again, and then by regions" {
+  heard = Regions.of([1, 2, 3])
+  network =
+    network_of([[0, 1, 9], [0, 2, 3, 9], [0, 8]], [(1, 100), (2, 60), (3, 60), (8, 6), (9, 5)])
+  update = network.update(Regions.only(0), [], heard)
+  expect update.switch_on == [0]
+  expect update.plan.outside.list() == [1, 9] and update.plan.outside_people == 105
+  expect update.newly_woken.list() == [9] and update.newly_woken_people == 5
+
+  expect network_of([[0, 1], [0, 2, 3]]).update(Regions.only(0), [], heard).switch_on == [0]
 }

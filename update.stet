@@ -122,6 +122,22 @@ pub fn Network.update(
     }
   }
 
+  // What's switched on reaches the fewest people outside the targets, and then the fewest regions,
+  // of any list that covers the waiting targets and newly wakes no other regions.
+  claim if succeeds and not result.plan.was_cut_short {
+    every rival: List<Transmitter> {
+      if cover.all_exist(@coverage, rival)
+          and @covers_waiting(targets, airing, rival)
+          and @wakes_only(
+            targets.union(@already_heard(airing, heard_earlier)),
+            rival,
+            result.newly_woken,
+          ) {
+        not @wakes_fewer(targets, rival, result.switch_on)
+      }
+    }
+  }
+
   // Whatever the limit, what's switched on reaches no outside region for nothing. Any list that
   // covers the waiting targets and reaches no other outside regions has to reach all of these.
   claim if succeeds {

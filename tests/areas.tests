@@ -176,5 +176,12 @@ test "a target that's an area by itself gets its quietest transmitter" (seed: u3
   expect cost(network, plan.outside.intersection(span(0, 64))) == quietest
 
   update = network.update(targets, [], heard, max_steps)
-  expect cost(network, update.newly_woken.intersection(span(0, 64))) == fewest_new
+  newly_woken = update.newly_woken.intersection(span(0, 64))
+  expect cost(network, newly_woken) == fewest_new
+
+  quietest_of_those = network.coverage
+    .filter(reached => reached.difference(heard) == newly_woken.union(target).difference(heard))
+    .map(reached => cost(network, reached.difference(target)))
+    .min()
+  expect cost(network, update.plan.outside.intersection(span(0, 64))) == quietest_of_those
 }

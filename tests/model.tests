@@ -361,6 +361,16 @@ fn World.what_waits(self, live: Live) -> World {
   World { ..self, coverage, targets: waiting }
 }
 
+// The least that could be switched on is the best plan for the waiting targets, by the transmitters
+// that newly wake no other regions, on a map without the other targets.
+fn World.least_switched_on(self, live: Live, newly_woken: [Region]) -> Cost {
+  waiting = @unwarned(live.airing)
+  coverage = @working(List.filled_by(@coverage.size, id => id))
+    .filter(id => @newly_woken(live, [id]).all(region => newly_woken.has(region)))
+    .map(id => @coverage[id].filter(region => waiting.has(region) or not @targets.has(region)))
+  World { coverage, targets: waiting, populations: @populations }.least_cost_by_regions()
+}
+
 // Drops the loudest spare transmitter, and looks again.
 fn World.after_spares_go(self, live: Live, added: [Int]) -> List<Int> {
   var on = Set.of(@working(live.airing) + added).keys().sorted()
@@ -426,6 +436,29 @@ test "an update is sound at any limit, and the best unless it says otherwise" (s
     world.expect_sound_update(live, update)
     expect update.plan.was_cut_short or world.cost(update.newly_woken.list()) == least
     if max_steps == 1 << 12 { expect not update.plan.was_cut_short }
+  }
+}
+
+test "unless it's cut short, an update reaches the fewest who have already heard" (seed: u32) {
+  var world = random_world(seed, targets: 8, others: 10, transmitters: 50)
+  drawn = random_live(seed, edit world, listed: 3)
+  var rng = random.new(seed)
+  earlier = List.filled_by(128, region => Region(region)).filter(_ => rng.below(3) > 0)
+  live = Live { ..drawn, earlier }
+  best = world.update(live, max_steps: none)
+  expect not best.plan.was_cut_short
+  expect world.cost(world.outside(best.switch_on))
+    == world.least_switched_on(live, best.newly_woken.list())
+
+  newly_waking = world.what_waits(live).network()
+  for max_steps in [0, 1, 2, 3, 5, 8, 13, 1 << 12] {
+    update = world.update(live, max_steps)
+    world.expect_sound_update(live, update)
+    expect update.plan.was_cut_short or update == best
+
+    // Who's newly woken has first call on the limit, so it's as if nothing else were asked.
+    waiting = Regions.of(world.unwarned(live.airing))
+    expect update.newly_woken == newly_waking.choose(waiting, max_steps).outside
   }
 }
 

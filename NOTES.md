@@ -24,8 +24,9 @@
 18. A separate program can make any of the package's calls, and be released, even if it says `must not panic`.
 19. At the default limit, an area that needs at most 1,000 steps alone wakes no more people for being planned beside others. In an update, it newly wakes no more. An area is a group of targets whose transmitters share no outside region with those of the other targets.
 20. A target that's an area by itself gets its quietest transmitter, however many reach it, and whatever the limit.
+21. No other update that newly wakes the same regions switches on transmitters that reach fewer people outside, or as many in fewer regions. Rule 13 has first call on the limit.
 
-For an update, rules 13 and 14 replace 5 and 7. Rules 5 and 13 are waived only for a plan that says it was cut short, which never happens with `max_steps: none`.
+For an update, rules 13, 14 and 21 replace 5 and 7. Rules 5, 13 and 21 are waived only for a plan that says it was cut short, which never happens with `max_steps: none`.
 
 ## Other rules
 - A plan has no transmitter to spare, but it needn't have the fewest transmitters.
@@ -37,5 +38,4 @@ For an update, rules 13 and 14 replace 5 and 7. Rules 5 and 13 are waived only f
 - The order of a proposed list doesn't matter, and nor do repeats. A spare transmitter only counts against it by whom it wakes.
 - A new transmitter is in service.
 - A transmitter that's out of service can be given new regions. It stays out, so nothing goes dark, and its new regions decide what's cut off and what a repair brings back.
-- An update tries to spare the most populous of the regions that have already heard first, but it needn't reach the fewest people among them.
 - A limit of 0 always marks a plan as cut short, even in an update that has no target waiting.

@@ -32,6 +32,15 @@ fn Network.additions(
   }
 
   claim every rival: List<Transmitter> {
+    if not result.was_cut_short
+        and cover.all_exist(@coverage, rival)
+        and cover.covers(@coverage, rival, unserved)
+        and @wakes_only(targets.union(already_heard), rival, result.newly_woken) {
+      not @wakes_fewer(targets, rival, result.transmitters)
+    }
+  }
+
+  claim every rival: List<Transmitter> {
     if cover.all_exist(@coverage, rival) and cover.covers(@coverage, rival, unserved) {
       not @wakes_just_part(targets, rival, result.transmitters)
     }
@@ -46,31 +55,18 @@ fn Network.additions(
     if searcher.area is some(area) { @is_no_worse(result.newly_woken.intersection(area), offered) }
   }
 
-  // The search is blind to the regions that have already heard, so they can't link targets that it
-  // could take one at a time. Those that aren't needed are spared afterward.
   weights = @weights()
-  free = targets.union(already_heard)
-  found = search.lightest_spill(@coverage, unserved, free, weights, max_steps)
-  prove targets.union(found.spill.union(already_heard)) == free.union(found.spill)
-  prove if already_heard.is_empty() { free == targets } by { regions.are_equal(free, targets) }
-  spill = if already_heard.is_empty() {
-    found.spill
-  } else {
-    search.trimmed_spill(@coverage, unserved, targets, found.spill.union(already_heard), weights)
-  }
-
-  transmitters = cover.build(@coverage, unserved, targets.union(spill))
+  found = search.quietest_spill(@coverage, unserved, targets, already_heard, weights, max_steps)
+  transmitters = cover.build(@coverage, unserved, targets.union(found.spill))
   outside = cover.reach(@coverage, transmitters).difference(targets)
   newly_woken = outside.difference(already_heard)
-  proof cover.wakes_within(@coverage, transmitters, targets, spill, outside)
-  proof more_weighs_more(weights, found.spill, newly_woken)
-  prove every area: Regions {
-    weight_of(weights, newly_woken.intersection(area))
-      <= weight_of(weights, found.spill.intersection(area))
-  } by {
-    more_weighs_more(weights, found.spill.intersection(area), newly_woken.intersection(area))
-  }
 
+  // No part of the spill would do, so they wake all of it.
+  proof cover.wakes_within(@coverage, transmitters, targets, found.spill, outside)
+  proof cover.reach_is_enough(@coverage, unserved, transmitters, targets.union(outside))
+  proof regions.are_equal(outside, found.spill)
+
+  spec free = targets.union(already_heard)
   prove every rival: List<Transmitter> {
     if not found.was_cut_short
         and cover.all_exist(@coverage, rival)
@@ -85,15 +81,31 @@ fn Network.additions(
   }
 
   prove every rival: List<Transmitter> {
+    if not found.was_cut_short
+        and cover.all_exist(@coverage, rival)
+        and cover.covers(@coverage, rival, unserved)
+        and @wakes_only(free, rival, newly_woken) {
+      not @wakes_fewer(targets, rival, transmitters)
+    }
+  } by {
+    woken = cover.reach(@coverage, rival).difference(targets)
+    cover.reach_is_enough(@coverage, unserved, rival, targets.union(woken))
+    prove found.spill.union(already_heard).has_all(woken)
+    @counts_the_woken(targets, rival, woken)
+    @counts_the_woken(targets, transmitters, outside)
+  }
+
+  prove every rival: List<Transmitter> {
     if cover.all_exist(@coverage, rival) and cover.covers(@coverage, rival, unserved) {
       not @wakes_just_part(targets, rival, transmitters)
     }
   } by {
     woken = cover.reach(@coverage, rival).difference(targets)
     cover.reach_is_enough(@coverage, unserved, rival, targets.union(woken))
-    prove if outside.has_all(woken) { spill.has_all(woken) and woken.has_all(outside) }
+    prove if outside.has_all(woken) { woken.has_all(outside) }
   }
 
+  // A limit of 0 always counts as reached, even if there was nothing to search.
   Additions { transmitters, newly_woken, was_cut_short: found.was_cut_short or max_steps == 0 }
 }
 

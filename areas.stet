@@ -24,7 +24,7 @@ type Progress {
 fn Progress.new(take needs: List<Need>, weights: Weights) -> Progress {
   proved require are_open(needs)
   claim result.needs == old needs and result.weights == weights
-  claim result.unfinished == union_of(result.areas)
+  claim result.unfinished == union_of(result.areas) and are_undecided(result.areas, result.needs)
 
   areas = areas_of(needs)
   unfinished = union_of(areas)
@@ -190,13 +190,14 @@ fn lone_answer(group: [Need], weights: Weights) -> Regions? {
 // since they're the likeliest to finish.
 fn areas_of(needs: [Need]) -> List<Regions> {
   claim are_disjoint(result) and every area in result { is_area(area, needs) }
+  claim are_undecided(result, needs)
   claim every need in needs {
     any area in result { area.has_all(need.regions()) }
   }
 
   var areas = List<Regions>()
   for at, need in needs {
-    invariant are_disjoint(areas)
+    invariant are_disjoint(areas) and are_undecided(areas, needs)
     invariant every done in needs[..at] {
       any area in areas { area.has_all(done.regions()) }
     }
@@ -213,6 +214,14 @@ fn joined(areas: [Regions], set: Regions) -> List<Regions> {
   claim are_disjoint(result) and any area in result { area.has_all(set) }
   claim every part in areas {
     any area in result { area.has_all(part) }
+  }
+
+  claim every area in result {
+    every region: Region {
+      if area.has(region) {
+        set.has(region) or any part in areas { part.has(region) }
+      }
+    }
   }
 
   var others = areas.filter(area => not area.has_any(set))
@@ -252,6 +261,12 @@ spec fn is_area(area: Regions, needs: [Need]) -> Bool {
 spec fn are_disjoint(areas: [Regions]) -> Bool {
   every area in areas {
     every other in areas { other == area or not other.has_any(area) }
+  }
+}
+
+spec fn are_undecided(areas: [Regions], needs: [Need]) -> Bool {
+  every area in areas {
+    every region: Region { is_undecided(needs, region) or not area.has(region) }
   }
 }
 
@@ -458,4 +473,9 @@ proof fn is_lightest(
 
   regions.are_equal(best.difference(unfinished), best)
   regions.are_equal(rival.difference(unfinished), rival)
+}
+
+proof fn leave_out(areas: [Regions], needs: [Need], free: Regions) {
+  require are_undecided(areas, needs) and is_decided(needs, free)
+  claim every area in areas { not area.has_any(free) }
 }

@@ -338,6 +338,12 @@ pub proof fn reach_is_enough(
   claim is_enough(coverage, targets, allowed)
 }
 
+pub proof fn stays_enough(coverage: [Regions], targets: Regions, allowed: Regions, other: Regions) {
+  require is_enough(coverage, targets, allowed)
+  require every reached in coverage { other.has_all(reached) or not allowed.has_all(reached) }
+  claim is_enough(coverage, targets, other)
+}
+
 pub proof fn only_usable_matter(
   coverage: [Regions],
   usable: [Regions],

@@ -12,7 +12,7 @@ must not panic
 import ./cover { hears, is_needed, is_reachable }
 import ./regions { max_regions }
 import ./search
-import ./weights { Weights, more_weighs_more, weigh, weight_of }
+import ./weights { Weights, weigh, weight_of }
 
 pub type Region = regions.Region
 pub type Regions = regions.Regions

@@ -7,7 +7,7 @@ type Need { ways: List<Regions> }
 
 // Leaves out the targets that can't be reached, and those that can be reached within `free`.
 fn needs_of(coverage: [Regions], targets: Regions, free: Regions) -> List<Need> {
-  claim are_open(result)
+  claim are_open(result) and is_decided(result, free)
   claim every spill: Regions {
     meets_all(spill, result) == is_enough(coverage, targets, free.union(spill))
   }
@@ -15,6 +15,7 @@ fn needs_of(coverage: [Regions], targets: Regions, free: Regions) -> List<Need> 
   var needs = List<Need>()
   listed = targets.list()
   for at, target in listed {
+    invariant is_decided(needs, free)
     invariant every spill: Regions {
       meets_all(spill, needs) == every done in listed[..at] {
         if is_reachable(coverage, done) { is_reachable_within(coverage, free.union(spill), done) }
@@ -32,6 +33,7 @@ fn needs_of(coverage: [Regions], targets: Regions, free: Regions) -> List<Need> 
 
 fn ways_to(coverage: [Regions], free: Regions, target: Region) -> List<Regions> {
   claim result.is_empty() == not is_reachable(coverage, target)
+  claim every way in result { not way.has_any(free) }
   claim every spill: Regions {
     has_way(spill, result) == is_reachable_within(coverage, free.union(spill), target)
   }

@@ -5,7 +5,7 @@
 // levels deep, however many transmitters there are. Areas that share no outside region are
 // searched alone, so that their steps add up and don't multiply. So are the groups that an area
 // falls into as its regions are spared.
-part needs, bound, groups, areas
+part needs, bound, groups, areas, heard
 
 import u128
 import ./cover { is_enough, is_reachable, is_reachable_within }
@@ -35,24 +35,18 @@ type Search {
   claim if @was_cut_short { @steps_left == 0 }
 
 // Every target that can be reached has a transmitter that stays within `spill` and the free
-// regions. No part of `spill` would do. Unless the search was cut short, nor would any lighter set.
+// regions. No part of `spill` would do. Unless the search was cut short, nor would any better set.
 pub data Found { spill: Regions, was_cut_short: Bool, steps_left: Size? }
 
 // It costs nothing to reach the regions in `free`, which should include the targets.
-pub fn lightest_spill(
+fn lightest_spill(
   coverage: [Regions],
   targets: Regions,
   free: Regions,
   weights: Weights,
   max_steps: Size?,
 ) -> Found {
-  claim is_enough(coverage, targets, free.union(result.spill))
-  claim every part: Regions {
-    if result.spill.has_all(part) and is_enough(coverage, targets, free.union(part)) {
-      part.has_all(result.spill)
-    }
-  }
-
+  claim is_least(coverage, targets, free, result.spill)
   claim if not result.was_cut_short {
     every rival: Regions {
       if is_enough(coverage, targets, free.union(rival)) {
@@ -72,12 +66,25 @@ pub fn lightest_spill(
     }
   }
 
+  claim if succeeds {
+    every Search.offer(searcher, _) returned _ {
+      if searcher.area is some(area) { not area.has_any(free) }
+    }
+  }
+
   // The limit doesn't change the order of the steps, so a higher one is never worse.
   var progress = Progress.new(needs_of(coverage, targets, free), weights)
+  proof leave_out(progress.areas, progress.needs, free)
   var steps_left = progress.take_turns(max_steps, share: first_turn_steps)
   spec earlier = progress
   steps_left = progress.take_turns(steps_left, share: none)
   proof progress.carries_on(earlier, earlier)
+  prove is_least(coverage, targets, free, progress.best)
+  prove every area in progress.areas { not area.has_any(free) }
+  prove every Search.offer(searcher, offered) returned _ {
+    if searcher.area is some(area) { progress.has_kept(area, offered) }
+  }
+
   prove steps_left == 0 or progress.unfinished.is_empty()
   prove every rival: Regions {
     if progress.unfinished.is_empty() and meets_all(rival, progress.needs) {
@@ -90,34 +97,14 @@ pub fn lightest_spill(
   Found { spill: progress.best, was_cut_short: not progress.unfinished.is_empty(), steps_left }
 }
 
-// Spares each region of `spill` that the targets can do without, starting with the heaviest.
-pub fn trimmed_spill(
-  coverage: [Regions],
-  targets: Regions,
-  free: Regions,
-  spill: Regions,
-  weights: Weights,
-) -> Regions {
-  proved require is_enough(coverage, targets, free.union(spill))
-  claim spill.has_all(result) and is_enough(coverage, targets, free.union(result))
-  claim every part: Regions {
-    if result.has_all(part) and is_enough(coverage, targets, free.union(part)) {
-      part.has_all(result)
+// Whether the targets can be reached within `spill` and the free regions, and no part of `spill`
+// would do.
+pub spec fn is_least(coverage: [Regions], targets: Regions, free: Regions, spill: Regions) -> Bool {
+  is_enough(coverage, targets, free.union(spill)) and every part: Regions {
+    if spill.has_all(part) and is_enough(coverage, targets, free.union(part)) {
+      part.has_all(spill)
     }
   }
-
-  // The other transmitters can't help, and `needs_of` is slow with many.
-  usable = coverage.filter(reached => free.union(spill).has_all(reached))
-  needs = needs_of(usable, targets, free)
-  prove every part: Regions {
-    if spill.has_all(part) {
-      meets_all(part, needs) == is_enough(coverage, targets, free.union(part))
-    }
-  } by {
-    cover.only_usable_matter(coverage, usable, targets, free.union(spill), free.union(part))
-  }
-
-  trimmed(spill, needs, weights)
 }
 
 // The first answer is what the goal needs of `start`.

@@ -118,12 +118,13 @@ test "a free region costs nothing, though it isn't a target" {
   expect found.spill.is_empty()
 }
 
-test "trimming spares the heaviest region that it can" {
-  coverage = [Regions.of([0, 7]), Regions.of([0, 8]), Regions.of([0, 9])]
-  targets = Regions.of([0])
+test "with no steps, the heaviest of the allowed regions is spared" {
+  coverage = [Regions.of([0, 1, 7]), Regions.of([0, 1, 8]), Regions.of([0, 1, 9])]
+  targets = Regions.of([0, 1])
   (heavy, light) = each((7, 8), (8, 7))
   var weights: Weights = [1; max_regions]
   weights[heavy] = 2
-  spill = trimmed_spill(coverage, targets, free: targets, Regions.of([6, 7, 8]), weights)
-  expect spill.list() == [light]
+  allowed = Regions.of([0, 1, 6, 7, 8])
+  found = lightest_spill_within(coverage, targets, free: targets, allowed, weights, max_steps: 0)
+  expect found.spill.list() == [light] and found.was_cut_short
 }

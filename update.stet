@@ -20,8 +20,8 @@ pub data Update {
 // Plans for the targets as they are now, given the transmitters that have been airing the warning.
 // Their order and repeats don't matter. The working ones stay on unless they end up spare, and
 // others are only switched on for the targets that they miss, so as to newly wake as few people as
-// possible. `heard_earlier` is the last update's `heard_so_far`, and `max_steps` is as for
-// `choose`.
+// possible, and then to reach as few as possible of those who have already heard. `heard_earlier`
+// is the last update's `heard_so_far`, and `max_steps` is as for `choose`.
 pub fn Network.update(
   self,
   targets: Regions,

@@ -1,0 +1,210 @@
+// Puts the regions that haven't heard the warning before those that have.
+part of search
+
+// Finds the outside regions to reach, so that the `unserved` targets hear the warning. Those that
+// haven't `heard` weigh as little as they can, and the others then do too.
+pub fn quietest_spill(
+  coverage: [Regions],
+  unserved: Regions,
+  targets: Regions,
+  heard: Regions,
+  weights: Weights,
+  max_steps: Size?,
+) -> Found {
+  claim is_least(coverage, unserved, targets, result.spill)
+  claim if not result.was_cut_short {
+    every rival: Regions {
+      if is_enough(coverage, unserved, targets.union(heard).union(rival)) {
+        weight_of(weights, result.spill.difference(heard)) <= weight_of(weights, rival)
+      }
+    }
+  }
+
+  claim if not result.was_cut_short {
+    every rival: Regions {
+      if is_enough(coverage, unserved, targets.union(rival))
+          and result.spill.union(heard).has_all(rival) {
+        weight_of(weights, result.spill) <= weight_of(weights, rival)
+      }
+    }
+  }
+
+  claim if max_steps is none { not result.was_cut_short }
+  claim if max_steps is some(limit) { Search.prune.calls.size <= limit }
+  claim if result.was_cut_short {
+    max_steps is some(limit) and Search.prune.calls.size == limit
+  }
+
+  claim every Search.offer(searcher, offered) returned _ {
+    if searcher.area is some(area) {
+      weight_of(weights, result.spill.difference(heard).intersection(area))
+        <= weight_of(weights, offered)
+    }
+  }
+
+  // The regions that have heard are free to the first search, so they can't link its areas. The
+  // second spares what it can of them, with the steps that are left.
+  newly = lightest_spill(coverage, unserved, targets.union(heard), weights, max_steps)
+  allowed = targets.union(heard).union(newly.spill)
+  again = lightest_spill_within(
+    coverage,
+    unserved,
+    targets.union(newly.spill),
+    allowed,
+    weights,
+    newly.steps_left,
+  )
+
+  spill = newly.spill.union(again.spill)
+  proof is_least_of_both(coverage, unserved, targets, heard, newly.spill, again.spill)
+  prove every rival: Regions {
+    if not again.was_cut_short
+        and is_enough(coverage, unserved, targets.union(rival))
+        and spill.union(heard).has_all(rival) {
+      weight_of(weights, spill) <= weight_of(weights, rival)
+    }
+  } by {
+    wakes_them_all(coverage, unserved, targets, heard, newly.spill, rival)
+    rest = rival.difference(newly.spill)
+    prove newly.spill.union(heard).has_all(rival)
+    prove allowed.has_all(rest)
+    prove weight_of(weights, again.spill) <= weight_of(weights, rest)
+    splits(weights, rival, newly.spill)
+    joins(weights, newly.spill, again.spill)
+  }
+
+  // The second search's areas have none of the newly woken regions.
+  prove every area: Regions {
+    if not area.has_any(targets.union(newly.spill)) {
+      weight_of(weights, newly.spill.intersection(area)) == 0
+    }
+  }
+
+  Found {
+    spill,
+    was_cut_short: newly.was_cut_short or again.was_cut_short,
+    steps_left: again.steps_left,
+  }
+}
+
+// Works as `lightest_spill` does, but only with the transmitters that stay within `allowed`.
+fn lightest_spill_within(
+  coverage: [Regions],
+  targets: Regions,
+  free: Regions,
+  allowed: Regions,
+  weights: Weights,
+  max_steps: Size?,
+) -> Found {
+  proved require is_enough(coverage, targets, allowed) and allowed.has_all(free)
+  claim allowed.has_all(result.spill) and is_least(coverage, targets, free, result.spill)
+  claim if not result.was_cut_short {
+    every rival: Regions {
+      if allowed.has_all(rival) and is_enough(coverage, targets, free.union(rival)) {
+        weight_of(weights, result.spill) <= weight_of(weights, rival)
+      }
+    }
+  }
+
+  claim if max_steps is some(limit) { Search.prune.calls.size <= limit }
+  claim are_left(result.steps_left, max_steps, Search.prune.calls.size)
+  claim (result.steps_left is none) == (max_steps is none)
+  claim if result.was_cut_short { result.steps_left == 0 }
+  claim if succeeds {
+    every Search.offer(searcher, _) returned _ {
+      if searcher.area is some(area) { not area.has_any(free) }
+    }
+  }
+
+  if free.has_all(allowed) {
+    prove weight_of(weights, Regions {}) == 0
+    proof regions.are_equal(free.union(Regions {}), allowed)
+    return Found { spill: Regions {}, was_cut_short: false, steps_left: max_steps }
+  }
+
+  usable = coverage.filter(reached => allowed.has_all(reached))
+  found = lightest_spill(usable, targets, free, weights, max_steps)
+  prove every part: Regions {
+    if allowed.has_all(part) {
+      is_enough(usable, targets, free.union(part)) == is_enough(coverage, targets, free.union(part))
+    }
+  } by {
+    cover.only_usable_matter(coverage, usable, targets, allowed, free.union(part))
+  }
+
+  proof keeps_within(usable, targets, free, allowed, found.spill)
+  found
+}
+
+// A spill with nothing to spare has no region that's free, or that no transmitter reaches.
+proof fn keeps_within(
+  coverage: [Regions],
+  targets: Regions,
+  free: Regions,
+  allowed: Regions,
+  spill: Regions,
+) {
+  require is_least(coverage, targets, free, spill)
+  require every reached in coverage { allowed.has_all(reached) }
+
+  spec part = spill.intersection(allowed).difference(free)
+  claim allowed.has_all(spill) and not free.has_any(spill)
+
+  cover.stays_enough(coverage, targets, free.union(spill), free.union(part))
+  prove spill.has_all(part) and part.has_all(spill)
+}
+
+// An answer that newly wakes no other regions than `newly` has to wake them all, so the rest of it
+// is an answer for the second search.
+proof fn wakes_them_all(
+  coverage: [Regions],
+  unserved: Regions,
+  targets: Regions,
+  heard: Regions,
+  newly: Regions,
+  woken: Regions,
+) {
+  require is_least(coverage, unserved, targets.union(heard), newly)
+  require is_enough(coverage, unserved, targets.union(woken)) and newly.union(heard).has_all(woken)
+
+  spec rest = targets.union(newly).union(woken.difference(newly))
+  claim woken.has_all(newly) and is_enough(coverage, unserved, rest)
+  claim targets.union(heard).union(newly).has_all(woken.difference(newly))
+
+  spec part = woken.intersection(newly)
+  cover.stays_enough(coverage, unserved, targets.union(woken), targets.union(heard).union(part))
+  prove newly.has_all(part) and part.has_all(newly)
+  cover.stays_enough(coverage, unserved, targets.union(woken), rest)
+}
+
+proof fn is_least_of_both(
+  coverage: [Regions],
+  unserved: Regions,
+  targets: Regions,
+  heard: Regions,
+  newly: Regions,
+  again: Regions,
+) {
+  require is_least(coverage, unserved, targets.union(heard), newly)
+  require is_least(coverage, unserved, targets.union(newly), again)
+  require targets.union(heard).union(newly).has_all(again)
+
+  spec spill = newly.union(again)
+  claim is_least(coverage, unserved, targets, spill)
+  claim spill.difference(heard) == newly and newly.union(heard) == spill.union(heard)
+
+  keeps_within(coverage, unserved, targets.union(heard), Regions.all(), newly)
+  keeps_within(coverage, unserved, targets.union(newly), Regions.all(), again)
+  regions.are_equal(spill.difference(heard), newly)
+  regions.are_equal(newly.union(heard), spill.union(heard))
+  regions.are_equal(targets.union(newly).union(again), targets.union(spill))
+  prove every part: Regions {
+    if spill.has_all(part) and is_enough(coverage, unserved, targets.union(part)) {
+      part.has_all(spill)
+    }
+  } by {
+    wakes_them_all(coverage, unserved, targets, heard, newly, part)
+    prove again.has_all(part.difference(newly))
+    prove part.difference(newly).has_all(again)
+  }
+}

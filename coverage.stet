@@ -6,7 +6,7 @@ pub module
 part update, additions, spares
 
 // This covers the other modules too. An importer's own such line can't use most of our claims, so
-// rule a guard out by a type or a plain `require`. test/importers.sh checks that it's enough.
+// rule a guard out by a type or a plain `require`. test/never_panics.sh checks that.
 must not panic
 
 import ./cover { hears, is_needed, is_reachable }

@@ -1,8 +1,5 @@
 # Notes
 
-## Open question
-- If a transmitter is given new regions while it's out of service, and an update then lists it, should those regions count as having already heard? They do, since a listed transmitter counts by its new regions, and counts even if it has failed. But it never aired there, so the update may wake them without calling them newly woken. Targets are covered either way.
-
 ## Rules that must always hold
 1. Every target that some working transmitter can reach hears the alert.
 2. I'm told of every target that no working transmitter can reach, and of no other.
@@ -38,4 +35,5 @@ For an update, rules 13, 14 and 21 replace 5 and 7. Rules 5, 13 and 21 are waive
 - The order of a proposed list doesn't matter, and nor do repeats. A spare transmitter only counts against it by whom it wakes.
 - A new transmitter is in service.
 - A transmitter that's out of service can be given new regions. It stays out, so nothing goes dark, and its new regions decide what's cut off and what a repair brings back.
+- Rule 19 goes by the area as it stands in the whole call. So it leaves out a target that one transmitter reaches along with another area's targets and no outside region, since that target costs nothing there.
 - A limit of 0 always marks a plan as cut short, even in an update that has no target waiting.

@@ -1,7 +1,7 @@
 # coverage
 A Stet package that picks the transmitters for a warning: they reach every target region, and wake as few people outside it as possible. It also keeps a warning on the air when a transmitter fails, its reach changes or the targets move. It holds up to 128 regions, numbered 0 to 127, and any number of transmitters.
 
-Add it to your project with `stet add PATH/TO/THIS/FOLDER alerts/coverage`.
+Add it to your project with `stet add PATH/TO/THIS/FOLDER alerts/coverage`. A program that says `must not panic` can make every call.
 
 ```stet
 import alerts/coverage { Network, Regions }
@@ -83,6 +83,7 @@ fn main() {
 
 A target is **waiting** if a working transmitter reaches it, but no listed working one does. A region has **already heard** if it's in `heard_earlier`, which you can leave out, or a listed transmitter reaches it, even one that has since failed.
 - Transmitters are only switched on for waiting targets. They wake the fewest people in outside regions that haven't already heard, and then the fewest such regions.
+- Among the choices that newly wake those same regions, what's switched on reaches the fewest people outside the targets, and then the fewest regions. That choice gets the steps that the first one leaves, and if the limit stops either, the plan says that it was cut short.
 - A listed working transmitter stays on, even if there's a quieter one, unless it's then spare. Spare ones go one at a time: first the one that reaches the most people outside the targets, then the most outside regions, then the higher number.
 - A target that has already heard is still covered, or reported as unreachable.
 
@@ -97,6 +98,8 @@ A target is **waiting** if a working transmitter reaches it, but no listed worki
 `set_coverage` gives a transmitter the regions that it reaches from now on, which may be more, fewer, others or none. It keeps its number. The call returns the regions that **went dark**: a plan could reach them before the change, and none can after it, whether or not they're targets.
 
 **The network keeps no history.** An update takes a listed transmitter's new regions as having already heard, and not its old ones. To have the old ones counted, pass them in `heard_earlier`. An earlier update's `heard_so_far` already has what its transmitters reached at that time.
+- **If a transmitter was changed while out of service, leave it off the list,** and pass its old regions in `heard_earlier`. Otherwise its new regions count as having heard, though it never aired there. It then won't be in `switch_off`, so switch it off yourself.
+- **No update reports the regions that a transmitter on the air gains as newly woken.** They only show in the plan's `outside` and `outside_people`, so check those after a change.
 
 ```stet
 import alerts/coverage { Network, Regions }
@@ -143,7 +146,12 @@ bench/main.stet times networks of 128 regions, with no limit. These are the wors
 | A storm, or a strip of coast | under 1 ms | under 1 ms |
 | A third of the regions, scattered over the map | 4 ms | 2 s (the median is 0.05 s) |
 
-Targets that share no outside region are partly searched separately, but they share one limit. So a hard area can use it up, and leave an easy one with a worse plan than it would get alone. An update only searches for the waiting targets, and a region that has already heard doesn't tie them together. But a hard network needn't be large: a chain of 24 targets, each sharing outside regions with the next, can take millions of steps.
+An **area** is a group of targets whose transmitters share no outside region with those of the other targets. Each is searched by itself, and one limit bounds the whole call.
+- A target that's an area by itself gets its quietest transmitter, which takes no steps.
+- Every other area first gets up to 1,000 steps, which the default limit always has room for. So one that needs no more than that gets its best plan, whatever the others hold.
+- The unfinished areas then get what's left, one after another, starting with the one that has the fewest outside regions. So a hard area can still hold back another that needs over 1,000 steps.
+
+An update only searches for the waiting targets, and a region that has already heard doesn't tie them together while it settles who's newly woken. Sparing those who have already heard comes after that, in every area, and can be as hard as a plan from scratch. A hard network needn't be large: a chain of 24 targets, each sharing outside regions with the next, can take millions of steps.
 
 **The limit counts steps, not seconds.** It doesn't bound how long a step takes, or the work before the first step and after the last. On a network that's made to be hard, 100,000 steps took 0.4 s and didn't finish. Where each transmitter reaches 40 random regions, they took 5 s with 1,000 transmitters, and a minute with 100,000. A step takes longer with more transmitters, and so does the sorting before the first step, which at worst is quadratic: it took 0.1 s with 10,000 transmitters, and 6 s with 100,000.
 
@@ -157,7 +165,7 @@ Of every plan, whether it's from `choose`, `compare` or `update`:
 - `unreachable` has exactly the other targets, and `cut_off` has exactly those of them that a repair would bring back.
 - No chosen transmitter can be removed without uncovering a target. Each one exists, is in service and is listed once.
 - `outside` has exactly the regions that hear the alert and aren't targets. `outside_people` is their total, and `uncounted` has exactly those that were never given a population.
-- The search takes at most `max_steps` steps, or 100,000 if you leave that out. A plan is only cut short if the search used them all, and then it's still as good as the best complete answer that was found.
+- The search takes at most `max_steps` steps, or 100,000 if you leave that out. A plan is only cut short if the search used them all, and then each area still wakes no more than the best answer that was found for it. In an update, that goes by who's newly woken.
 
 Of `choose`:
 - Unless the plan was cut short, no other way to cover the reachable targets wakes fewer people outside, or as many in fewer regions.
@@ -176,6 +184,7 @@ Of `update`:
 - A transmitter is only switched on if a waiting target needs it. Of two working ones with the same coverage, it's never the later.
 - A listed working transmitter only goes off if it's spare, and spare ones go in the order given under Updating a live warning.
 - Unless the plan was cut short, no other way to cover the reachable targets newly wakes fewer people, or as many in fewer regions.
+- Unless the plan was cut short, no other way to cover the waiting targets that newly wakes the same regions reaches fewer people outside than what's switched on, or as many in fewer regions.
 - Even if it was cut short, what's switched on reaches no outside region that could be spared without reaching another.
 - `newly_woken`, `newly_woken_people`, `newly_uncounted` and `heard_so_far` are exact, going by what counts as having already heard (see Where the proofs stop).
 - With nothing listed and nothing heard earlier, its plan is the one that `choose` makes.
@@ -206,6 +215,9 @@ Of the whole package:
 - That a target's own population doesn't change which of two equally good plans you get, or a plan that's cut short.
 - That setting a missing population to 0 changes nothing in a plan but `uncounted`.
 - That a higher limit never gives a worse plan, or an update that newly wakes more.
+- That an area that needs at most 1,000 steps gets its best plan beside a hard one, and a target that's an area by itself its quietest transmitter.
+- That in an update, who's newly woken has first call on the limit.
+- That a separate program can make each call and be released, with or without `must not panic`. test/readme.sh and test/never_panics.sh release a few, and slow/each_call.sh, which is run by hand, releases one for each call.
 - That many small areas are planned within the default limit, if they share no outside region, or in an update only ones that have already heard.
 - That an outage gives the very plan of a network that's rebuilt without that transmitter, and that a repair gives the first plan again.
 - That a run of changes and outages gives the very answers of a network that's built afresh.

@@ -95,6 +95,16 @@ fn expect_untouched(take network: Network) {
   expect network.add_transmitter(Regions {}) == 3
 }
 
+test "a transmitter that was changed while it was out can be left off the list, to spare a city" {
+  var network = network_of([[0], [0, 6], [0, 5]], [(5, 900_000), (6, 10)])
+  heard = network.full_coverage[0]
+  network.set_in_service(0, false)
+  _ = network.set_coverage(0, Regions.of([0, 5]))
+  update = network.update(Regions.only(0), [], heard_earlier: heard)
+  expect update.switch_on == [1] and update.switch_off.is_empty()
+  expect update.newly_woken.list() == [6]
+}
+
 test "changing a transmitter that doesn't exist is refused, and changes nothing" {
   var network = valley()
   number = each(3, -1, Int.min_value(), Int.max_value())

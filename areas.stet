@@ -225,8 +225,13 @@ fn joined(areas: [Regions], set: Regions) -> List<Regions> {
   }
 
   var others = areas.filter(area => not area.has_any(set))
-  linked = union_of(areas.filter(area => area.has_any(set))).union(set)
-  prove every other in others { not other.has_any(linked) }
+  touched = areas.filter(area => area.has_any(set))
+  linked = union_of(touched).union(set)
+
+  // These steps keep an importer's proof short.
+  prove every part in touched { linked.has_all(part) and areas.has(part) }
+  prove every part in areas { others.has(part) or linked.has_all(part) }
+  prove every other in others { areas.has(other) and not other.has_any(linked) }
   prove are_disjoint(others)
   others.push(linked)
   others

@@ -49,12 +49,12 @@ fn Progress.take_turns(edit self, max_steps: Size?, share: Size?) -> Size? {
   areas = copy @areas
   var steps_left = max_steps
   for at, area in areas {
-    invariant @follows(old self) and (steps_left is none) == (max_steps is none)
     invariant are_left(steps_left, max_steps, Search.prune.calls.size)
-    invariant every Search.offer(searcher, offered) returned _ {
-      if searcher.area is some(searched) { @has_kept(searched, offered) }
-    }
 
+    // No turn undoes another's work.
+    invariant @follows(old self) and (steps_left is none) == (max_steps is none)
+
+    // With no share, an area is only left unfinished once the steps have run out.
     invariant share is not none or steps_left == 0 or @are_finished(areas[..at])
 
     if not @unfinished.has_any(area) { continue }
@@ -64,10 +64,6 @@ fn Progress.take_turns(edit self, max_steps: Size?, share: Size?) -> Size? {
     spec earlier = self
     unused = @take_turn(area, allowed)
     proof @carries_on(old self, earlier)
-    prove every Search.offer(searcher, offered) returned _ {
-      if searcher.area is some(searched) { @has_kept(searched, offered) }
-    }
-
     steps_left = after_turn(steps_left, allowed, unused)
   }
 
@@ -107,7 +103,6 @@ fn Progress.take_turn(edit self, area: Regions, max_steps: Size?) -> Size? {
   proof stays_just_enough(@needs, area, group, @best, found.spill)
   proof changes_one_area(@areas, @weights, area, @best, found.spill, best)
   proof stays_lightest(@needs, @weights, @unfinished, area, @best, best)
-  proof stays_apart(@areas, area, @unfinished)
   prove if not found.was_cut_short {
     is_lightest_beyond(best, @unfinished.difference(area), @needs, @weights)
   } by {
@@ -175,14 +170,6 @@ fn lone_answer(group: [Need], weights: Weights) -> Regions? {
   way = try need.ways.min_by(each => weigh(weights, each))
   lightest = trimmed(way, group, weights)
   proof more_weighs_more(weights, way, lightest)
-  prove every spill: Regions {
-    if has_way(spill, need.ways) { weight_of(weights, way) <= weight_of(weights, spill) }
-  } by {
-    if need.ways.first_where(other => spill.has_all(other)) is some(other) {
-      more_weighs_more(weights, spill, other)
-    }
-  }
-
   lightest
 }
 
@@ -232,7 +219,6 @@ fn joined(areas: [Regions], set: Regions) -> List<Regions> {
   prove every part in touched { linked.has_all(part) and areas.has(part) }
   prove every part in areas { others.has(part) or linked.has_all(part) }
   prove every other in others { areas.has(other) and not other.has_any(linked) }
-  prove are_disjoint(others)
   others.push(linked)
   others
 }
@@ -347,7 +333,6 @@ proof fn stands_in(needs: [Need], area: Regions, group: [Need], spill: Regions, 
   require is_group(group, area, needs) and meets_all(spill, needs) and meets_all(found, group)
   claim meets_all(spill.difference(area).union(found), needs)
 
-  prove every need in needs { group.has(need) or not area.has_any(need.regions()) }
   prove every need in needs {
     has_way(found, need.ways) or has_way(spill.difference(area), need.ways)
   }
@@ -366,20 +351,14 @@ proof fn stays_just_enough(
   spec after = before.difference(area).union(found)
   claim area.has_all(found) and is_just_enough(after, needs)
 
-  prove meets_all(before, needs) and meets_all(found, group)
   meets_group(needs, area, group, found)
   prove found.intersection(area).has_all(found)
   stands_in(needs, area, group, before, found)
-  meets_group(needs, area, group, before)
   prove every part: Regions {
     if after.has_all(part) and meets_all(part, needs) { part.has_all(after) }
   } by {
-    meets_group(needs, area, group, part)
     prove found.has_all(part.intersection(area))
-    prove part.intersection(area).has_all(found)
-    stands_in(needs, area, group, part, before.intersection(area))
     prove before.has_all(part.difference(area).union(before.intersection(area)))
-    prove part.difference(area).union(before.intersection(area)).has_all(before)
   }
 }
 
@@ -401,17 +380,6 @@ proof fn changes_one_area(
 
   regions.are_equal(after.intersection(area), found)
   regions.are_equal(after.difference(area), before.difference(area))
-  prove every other in areas {
-    if other != area { after.intersection(other) == before.intersection(other) }
-  } by {
-    regions.are_equal(after.intersection(other), before.intersection(other))
-  }
-}
-
-proof fn stays_apart(areas: [Regions], area: Regions, unfinished: Regions) {
-  require are_disjoint(areas) and areas.has(area)
-  require every other in areas { is_apart(other, unfinished) }
-  claim every other in areas { is_apart(other, unfinished.difference(area)) }
 }
 
 proof fn stays_lightest(
@@ -477,7 +445,6 @@ proof fn is_lightest(
   claim weight_of(weights, best) <= weight_of(weights, rival)
 
   regions.are_equal(best.difference(unfinished), best)
-  regions.are_equal(rival.difference(unfinished), rival)
 }
 
 proof fn leave_out(areas: [Regions], needs: [Need], free: Regions) {

@@ -264,7 +264,6 @@ pub fn Network.choose(self, targets: Regions, max_steps: Size? = default_max_ste
 
   // Nothing after this takes a step.
   prove if max_steps is some(limit) { search.Search.prune.calls.size <= limit }
-  prove targets.union(Regions {}) == targets
   proof regions.are_equal(
     cover.reach(@coverage, added.transmitters).difference(targets),
     added.newly_woken,

@@ -66,8 +66,6 @@ pub fn quietest_spill(
   } by {
     wakes_them_all(coverage, unserved, targets, heard, newly.spill, rival)
     rest = rival.difference(newly.spill)
-    prove newly.spill.union(heard).has_all(rival)
-    prove allowed.has_all(rest)
     prove weight_of(weights, again.spill) <= weight_of(weights, rest)
     splits(weights, rival, newly.spill)
     joins(weights, newly.spill, again.spill)
@@ -117,8 +115,6 @@ fn lightest_spill_within(
   }
 
   if free.has_all(allowed) {
-    prove weight_of(weights, Regions {}) == 0
-    proof regions.are_equal(free.union(Regions {}), allowed)
     return Found { spill: Regions {}, was_cut_short: false, steps_left: max_steps }
   }
 
@@ -151,6 +147,8 @@ proof fn keeps_within(
   claim allowed.has_all(spill) and not free.has_any(spill)
 
   cover.stays_enough(coverage, targets, free.union(spill), free.union(part))
+
+  // That part would do, so it's all of the spill.
   prove spill.has_all(part) and part.has_all(spill)
 }
 
@@ -173,7 +171,6 @@ proof fn wakes_them_all(
 
   spec part = woken.intersection(newly)
   cover.stays_enough(coverage, unserved, targets.union(woken), targets.union(heard).union(part))
-  prove newly.has_all(part) and part.has_all(newly)
   cover.stays_enough(coverage, unserved, targets.union(woken), rest)
 }
 
@@ -204,7 +201,5 @@ proof fn is_least_of_both(
     }
   } by {
     wakes_them_all(coverage, unserved, targets, heard, newly, part)
-    prove again.has_all(part.difference(newly))
-    prove part.difference(newly).has_all(again)
   }
 }

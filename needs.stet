@@ -163,9 +163,6 @@ fn most_wanted(needs: [Need], weights: Weights) -> Region? {
 
     for done, way in need.ways {
       invariant done == 0 or not wanted.is_empty()
-      invariant every region: Region {
-        if wanted.has(region) { is_undecided(needs, region) }
-      }
 
       share = 1.0 / (F64(need.ways.size) * F64(way.count()))
       way.each(region => { demand[region] += share * F64(weights[region]) })
@@ -176,7 +173,6 @@ fn most_wanted(needs: [Need], weights: Weights) -> Region? {
   var most = try wanted.pop_first()
   while wanted.pop_first() is some(region) {
     decreases wanted.count()
-    invariant is_undecided(needs, most)
     invariant every other: Region {
       if wanted.has(other) { is_undecided(needs, other) }
     }

@@ -79,13 +79,10 @@ fn lightest_spill(
   spec earlier = progress
   steps_left = progress.take_turns(steps_left, share: none)
   proof progress.carries_on(earlier, earlier)
-  prove is_least(coverage, targets, free, progress.best)
-  prove every area in progress.areas { not area.has_any(free) }
   prove every Search.offer(searcher, offered) returned _ {
     if searcher.area is some(area) { progress.has_kept(area, offered) }
   }
 
-  prove steps_left == 0 or progress.unfinished.is_empty()
   prove every rival: Regions {
     if progress.unfinished.is_empty() and meets_all(rival, progress.needs) {
       weight_of(weights, progress.best) <= weight_of(weights, rival)

@@ -1,8 +1,4 @@
-fn network_of(coverage: [List<Region>]) -> Network {
-  var network = Network.new()
-  for reached in coverage { _ = network.add_transmitter(Regions.of(reached)) }
-  network
-}
+import ./test/support/networks { chain, network_of, valleys }
 
 test "a plan has the transmitters, the outside regions and the unreachable targets" {
   plan = network_of([[0, 1, 64], [5], [2, 127]]).choose(Regions.of([0, 1, 2, 3]))
@@ -95,33 +91,10 @@ test "one more step doesn't make the plan worse" {
   expect network.choose(Regions.of([0, 1, 2]), max_steps: each(3, 4)).outside_people == 13_000
 }
 
-// Each valley has one target, and three transmitters that each wake two of its three towns.
 test "32 valleys that have nothing to do with each other are planned within the usual limit" {
-  var network = Network.new(), targets = Regions {}
-  for target in 0..128 by 4 {
-    targets = targets.union(Regions.only(target))
-    for town in 1..=3 {
-      network.set_population(target + town, 20_000 + 1_000 * town)
-      _ = network.add_transmitter(Regions.of([target, target + town, target + town % 3 + 1]))
-    }
-  }
-
+  (network, targets) = valleys(32)
   plan = network.choose(targets, max_steps: 100_000)
   expect not plan.was_cut_short and plan.outside_people == 32 * (21_000 + 22_000)
-}
-
-// Each target shares an outside region with the next, so the search can't take them one at a time.
-fn chain(length: Int) -> (Network, Regions) {
-  var network = Network.new(), targets = Regions {}
-  for target in 0..length {
-    targets = targets.union(Regions.only(target))
-    first = length + 3 * target
-    for (one, other) in [(0, 1), (1, 2), (0, 2), (2, 3)] {
-      _ = network.add_transmitter(Regions.of([target, first + one, first + other]))
-    }
-  }
-
-  (network, targets)
 }
 
 test "a chain of 20 is cut short, unless the caller asks for no limit" {

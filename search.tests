@@ -1,6 +1,7 @@
 // Tests the limit on steps, by setting `choose` and `compare` beside a search that's run by hand.
 import random
 import ./coverage { Network }
+import ./test/support/networks { span }
 
 // Each ring has three targets, and each of those can be reached by waking either of two of the
 // ring's three outside regions. The bound is 1 for each ring and the answer is 2, so one step can't
@@ -100,7 +101,7 @@ test "a plan that's cut short wakes the best set that any of its steps found" (s
     _ = network.add_transmitter(reached)
   }
 
-  targets = Regions.of(List.filled_by(15, region => Region(region)))
+  targets = span(0, 15)
   needs = needs_of(network.coverage, targets, free: targets)
   var fewest = max_regions
   for max_steps in 0..=steps_to_finish(network, targets) {

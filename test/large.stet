@@ -1,6 +1,7 @@
 // Runs the calls on large and hard networks in a real build, where they have to be quick.
 import coverage { Network, Region, Regions, Transmitter }
 import random
+import ./support/networks { add_tangle, chain, span }
 
 const transmitters = 100_000
 
@@ -14,8 +15,6 @@ fn check_time(start: MonotonicTime, what: Str) {
   check(time < 10s, "{what} takes under 10 s")
 }
 
-fn regions_below(end: Region) -> Regions { Regions.of(List.filled_by(end, at => Region(at))) }
-
 fn reaches_all(network: Network, ids: [Transmitter], targets: Regions) -> Bool {
   targets.list().all(region => ids.any(id => network.coverage[id].has(region)))
 }
@@ -24,18 +23,14 @@ fn reaches_all(network: Network, ids: [Transmitter], targets: Regions) -> Bool {
 fn large_network() -> Network {
   var rng = random.new(0)
   var network = Network.new()
-  for id in 0..transmitters {
-    spill = List.filled_by(4, _ => Region(64 + rng.below(64)))
-    _ = network.add_transmitter(Regions.of(spill).union(Regions.only(id % 64)))
-  }
-
+  _ = add_tangle(edit network, edit rng, 0, targets: 64, others: 64, transmitters, reach: 4)
   for region in 0..128 { network.set_population(region, 1_000 + rng.below(1_000_000)) }
   network
 }
 
 fn list_every_transmitter() {
   var network = large_network()
-  targets = regions_below(64)
+  targets = span(0, 64)
   everything = List.filled_by(transmitters, id => id)
 
   start = Clock.monotonic()
@@ -85,16 +80,9 @@ fn change_every_transmitter() {
 }
 
 fn update_a_chain() {
-  var network = Network.new()
-  for target in 0..30 {
-    a = 30 + 3 * target
-    for (near, far) in [(a, a + 1), (a + 1, a + 2), (a, a + 2), (a + 2, a + 3)] {
-      _ = network.add_transmitter(Regions.of([Region(target), Region(near), Region(far)]))
-    }
-  }
-
+  (network, targets) = chain(30)
   start = Clock.monotonic()
-  update = network.update(regions_below(30), [])
+  update = network.update(targets, [])
   check(update.plan.was_cut_short, "the chain is cut short")
   check(update.newly_woken.count() == 45, "45 regions are newly woken")
   check_time(start, "updating a chain of 30")

@@ -1,23 +1,7 @@
 // Plans easy areas beside hard ones that share no outside region with them.
 import coverage { Network, Population, Region, Regions }
 import random
-
-// Adds a chain in the regions from `first` on, and returns its targets. Each target shares an
-// outside region with the next, so a chain of 20 takes more than the default limit.
-fn add_chain(edit network: Network, length: Int, first: Region = 0) -> Regions {
-  for at in 0..length {
-    near = first + length + 3 * at
-    for (one, other) in [(0, 1), (1, 2), (0, 2), (2, 3)] {
-      _ = network.add_transmitter(Regions.of([first + at, near + one, near + other]))
-    }
-  }
-
-  span(first, length)
-}
-
-fn span(first: Region, count: Size) -> Regions {
-  Regions.of(List.filled_by(count, at => Region(first + at)))
-}
+import ../test/support/networks { add_chain, add_tangle, span }
 
 // The chain has transmitters 0 to 95, and regions 0 to 96.
 fn beside_a_chain(
@@ -60,25 +44,6 @@ test "two chains that each take about 10,000 steps aren't cut short together" {
   east = add_chain(edit network, 14, first: 64)
   plan = network.choose(west.union(east))
   expect plan.outside.count() == 42 and not plan.was_cut_short
-}
-
-// Adds targets from `first` on, followed by their outside regions, and returns the targets. Each
-// transmitter reaches one target and up to `reach` of those regions.
-fn add_tangle(
-  edit network: Network,
-  edit rng: random.Rng,
-  first: Region,
-  targets: Size,
-  others: Size,
-  transmitters: Size,
-  reach: Size,
-) -> Regions {
-  for id in 0..transmitters {
-    spill = List.filled_by(reach, _ => Region(first + targets + rng.below(others)))
-    _ = network.add_transmitter(Regions.of(spill).union(Regions.only(first + id % targets)))
-  }
-
-  span(first, targets)
 }
 
 data Area { targets: Regions, regions: Regions }

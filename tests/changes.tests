@@ -1,6 +1,6 @@
 // Changes the regions that transmitters reach, and plans again.
 import coverage { Network, Region, Regions, Transmitter, UnknownTransmitter }
-import ./networks { network_of }
+import ../test/support/networks { network_of }
 
 // Returns the regions that went dark.
 fn change(edit network: Network, id: Transmitter, reached: [Region]) -> List<Region> {

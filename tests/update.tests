@@ -1,6 +1,6 @@
 // Follows live warnings through failures and moves.
 import coverage { Network, Region, Regions, UnknownTransmitter }
-import ./networks { network_of }
+import ../test/support/networks { network_of, valleys }
 
 test "a failed transmitter is replaced by one that wakes few who haven't heard" {
   var network = network_of(
@@ -94,23 +94,10 @@ test "a target that has already heard is still reported as cut off" {
   expect update.plan.unreachable.list() == [3] and update.plan.cut_off.list() == [3]
 }
 
-// Each valley has one target, and three transmitters that each wake two of its three towns. One of
-// them reaches the city too.
 test "a city that has already heard doesn't tie 31 valleys together" {
-  city = 127
-  var network = Network.new(), targets = Regions {}
-  for target in 0..124 by 4 {
-    targets = targets.union(Regions.only(target))
-    for town in 1..=3 {
-      network.set_population(target + town, 20_000 + 1_000 * town)
-      reached = Regions.of([target, target + town, target + town % 3 + 1])
-      _ = network.add_transmitter(
-        if town == 1 { reached.union(Regions.only(city)) } else { reached }
-      )
-    }
-  }
-
-  update = network.update(targets, [], heard_earlier: Regions.only(city))
+  city = Regions.only(127)
+  (network, targets) = valleys(31, beyond: city)
+  update = network.update(targets, [], heard_earlier: city)
   expect not update.plan.was_cut_short and update.newly_woken_people == 31 * (21_000 + 22_000)
 }
 

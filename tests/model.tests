@@ -1,6 +1,7 @@
 // Compares the package with a plain model, which is written from the spec and uses no masks.
 import coverage { Network, Plan, Population, Region, Regions, Update }
 import random
+import ../test/support/networks { span }
 
 data World {
   coverage: List<List<Region>>,
@@ -17,6 +18,8 @@ fn World.network(self) -> Network {
   for id in 0..@coverage.size { network.set_in_service(id, not @failed.has(id)) }
   network
 }
+
+fn World.all_transmitters(self) -> List<Int> { List.filled_by(@coverage.size, id => id) }
 
 fn World.working(self, ids: [Int]) -> List<Int> { ids.filter(id => not @failed.has(id)) }
 
@@ -37,7 +40,7 @@ fn World.unwarned(self, ids: [Int]) -> List<Region> {
   Set.of(@targets).keys().filter(target => not heard.has(target)).sorted()
 }
 
-fn World.unreachable(self) -> List<Region> { @unwarned(List.filled_by(@coverage.size, id => id)) }
+fn World.unreachable(self) -> List<Region> { @unwarned(@all_transmitters()) }
 
 fn World.cut_off(self) -> List<Region> {
   @unreachable().filter(target => @coverage.any(reached => reached.has(target)))
@@ -62,7 +65,7 @@ fn subset<T: Plain>(items: [T], pick: Int) -> List<T> {
 
 // Tries every list of transmitters.
 fn World.least_cost(self) -> Cost {
-  everyone = List.filled_by(@coverage.size, id => id)
+  everyone = @all_transmitters()
   unreachable = @unreachable()
   var least = @cost(@outside(everyone))
   for pick in 0..(1 << everyone.size) {
@@ -75,7 +78,7 @@ fn World.least_cost(self) -> Cost {
 
 // Tries every set of outside regions, and so can take many more transmitters than `least_cost`.
 fn World.least_cost_by_regions(self) -> Cost {
-  everyone = List.filled_by(@coverage.size, id => id)
+  everyone = @all_transmitters()
   unreachable = @unreachable()
   others = @outside(everyone)
   spills = everyone.map(id => @outside([id]))
@@ -114,9 +117,7 @@ fn World.expect_covers(self, plan: Plan) {
 // No outside region of `ids` can be spared without reaching another, while `kept` stays on.
 fn World.expect_no_needless_region(self, ids: [Int], kept: [Int]) {
   outside = @outside(ids)
-  within = List
-    .filled_by(@coverage.size, id => id)
-    .filter(id => @outside([id]).all(region => outside.has(region)))
+  within = @all_transmitters().filter(id => @outside([id]).all(region => outside.has(region)))
   for spared in outside {
     expect @unwarned(within.filter(id => not @coverage[id].has(spared)) + kept) != @unreachable()
   }
@@ -125,7 +126,7 @@ fn World.expect_no_needless_region(self, ids: [Int], kept: [Int]) {
 // The regions are drawn from all 128, so that they fall in both halves of a mask.
 fn random_world(seed: u32, targets: Int, others: Int, transmitters: Int) -> World {
   var rng = random.new(seed)
-  var shuffled = List.filled_by(128, region => Region(region))
+  var shuffled = span(0, 128).list()
   rng.shuffle(edit shuffled)
 
   var coverage = List<List<Region>>()
@@ -148,7 +149,7 @@ fn random_world(seed: u32, targets: Int, others: Int, transmitters: Int) -> Worl
 
 test "no list of transmitters does better, in any world" (drawn: World) {
   world = World { ..drawn, coverage: copy drawn.coverage.first_items(7) }
-  plan = world.network().choose(Regions.of(world.targets), max_steps: none)
+  plan = world.choose(max_steps: none)
   world.expect_sound(plan)
   expect not plan.was_cut_short
   expect world.cost(plan.outside.list()) == world.least_cost()
@@ -156,7 +157,7 @@ test "no list of transmitters does better, in any world" (drawn: World) {
 
 test "no list of transmitters does better, where they overlap a lot" (seed: u32) {
   world = random_world(seed, targets: 4, others: 9, transmitters: 8)
-  plan = world.network().choose(Regions.of(world.targets), max_steps: none)
+  plan = world.choose(max_steps: none)
   world.expect_sound(plan)
   expect not plan.was_cut_short
   expect world.cost(plan.outside.list()) == world.least_cost()
@@ -165,7 +166,7 @@ test "no list of transmitters does better, where they overlap a lot" (seed: u32)
 // These are large enough that the bound seldom settles them, and the search has to branch.
 test "no set of outside regions does better, with many transmitters" (seed: u32) {
   world = random_world(seed, targets: 14, others: 11, transmitters: 60)
-  plan = world.network().choose(Regions.of(world.targets), max_steps: none)
+  plan = world.choose(max_steps: none)
   world.expect_sound(plan)
   expect not plan.was_cut_short
   expect world.cost(plan.outside.list()) == world.least_cost_by_regions()
@@ -175,7 +176,7 @@ test "with a limit, a plan is sound, and is the best unless it says otherwise" (
   world = random_world(seed, targets: 14, others: 11, transmitters: 60)
   least = world.least_cost_by_regions()
   for max_steps in [0, 1, 2, 3, 5, 8, 13, 1 << 12] {
-    plan = world.network().choose(Regions.of(world.targets), max_steps)
+    plan = world.choose(max_steps)
     world.expect_sound(plan)
     expect plan.was_cut_short or world.cost(plan.outside.list()) == least
 
@@ -198,22 +199,22 @@ test "a limit ends the search of a network that's too tangled to finish" {
   // Uneven populations would make it easy.
   drawn = random_world(1, targets: 64, others: 64, transmitters: 1_000)
   world = World { ..drawn, populations: Map() }
-  plan = world.network().choose(Regions.of(world.targets), max_steps: 100)
+  plan = world.choose(max_steps: 100)
   expect plan.was_cut_short
   world.expect_sound(plan)
 }
 
 test "an outage gives the plan of a network that's rebuilt without it" (seed: u32, pick: u16) {
   drawn = random_world(seed, targets: 6, others: 9, transmitters: 16)
-  everyone = List.filled_by(16, id => id)
+  everyone = drawn.all_transmitters()
   world = World { ..drawn, failed: subset(everyone, pick) }
   working = world.working(everyone)
   rebuilt = World { ..drawn, coverage: working.map(id => drawn.coverage[id]) }
   for max_steps in [0, 1, 1 << 12] {
-    plan = world.network().choose(Regions.of(world.targets), max_steps)
+    plan = world.choose(max_steps)
     world.expect_sound(plan)
 
-    renumbered = rebuilt.network().choose(Regions.of(world.targets), max_steps)
+    renumbered = rebuilt.choose(max_steps)
     transmitters = renumbered.transmitters.map(id => working[id])
     expect plan == Plan { ..renumbered, transmitters, cut_off: plan.cut_off }
   }
@@ -221,8 +222,8 @@ test "an outage gives the plan of a network that's rebuilt without it" (seed: u3
 
 test "a comparison agrees with the model" (seed: u32, pick: u8, outages: u8) {
   drawn = random_world(seed, targets: 3, others: 4, transmitters: 8)
-  world = World { ..drawn, failed: subset(List.filled_by(8, id => id), each(0, Int(outages))) }
-  proposed = subset(List.filled_by(8, id => id), pick)
+  world = World { ..drawn, failed: subset(drawn.all_transmitters(), each(0, Int(outages))) }
+  proposed = subset(drawn.all_transmitters(), pick)
   comparison = world.network().compare(Regions.of(world.targets), proposed.reversed() + proposed)
   expect comparison.plan == world.network().choose(Regions.of(world.targets))
 
@@ -285,7 +286,7 @@ test "areas that are apart are planned within the usual limit" (seed: u32, has_c
     waking_city = plus(waking_city, area.least_cost())
   }
 
-  plan = world.network().choose(Regions.of(world.targets), max_steps: 100_000)
+  plan = world.choose(max_steps: 100_000)
   world.expect_sound(plan)
   expect not plan.was_cut_short
   expect world.cost(plan.outside.list()) == min(sparing_city, waking_city)
@@ -303,8 +304,8 @@ test "at full size, the cost doesn't depend on how things are numbered" (seed: u
     populations: Map.of_pairs(world.populations.map((region, people) => (mirror(region), people))),
   }
 
-  plan = world.network().choose(Regions.of(world.targets), max_steps: none)
-  mirrored_plan = mirrored.network().choose(Regions.of(mirrored.targets), max_steps: none)
+  plan = world.choose(max_steps: none)
+  mirrored_plan = mirrored.choose(max_steps: none)
   world.expect_sound(plan)
   mirrored.expect_sound(mirrored_plan)
   expect world.cost(plan.outside.list()) == mirrored.cost(mirrored_plan.outside.list())
@@ -365,7 +366,7 @@ fn World.what_waits(self, live: Live) -> World {
 // that newly wake no other regions, on a map without the other targets.
 fn World.least_switched_on(self, live: Live, newly_woken: [Region]) -> Cost {
   waiting = @unwarned(live.airing)
-  coverage = @working(List.filled_by(@coverage.size, id => id))
+  coverage = @working(@all_transmitters())
     .filter(id => @newly_woken(live, [id]).all(region => newly_woken.has(region)))
     .map(id => @coverage[id].filter(region => waiting.has(region) or not @targets.has(region)))
   World { coverage, targets: waiting, populations: @populations }.least_cost_by_regions()
@@ -382,6 +383,10 @@ fn World.after_spares_go(self, live: Live, added: [Int]) -> List<Int> {
     loudest = spares.max_by(id => (@cost(@outside([id])), id)) else return on
     on = on.filter(id => id != loudest)
   }
+}
+
+fn World.choose(self, max_steps: Size?) -> Plan {
+  @network().choose(Regions.of(@targets), max_steps)
 }
 
 fn World.update(self, live: Live, max_steps: Size?) -> Update {
@@ -419,11 +424,11 @@ fn World.expect_sound_update(self, live: Live, update: Update) {
 // About one transmitter in five is out, and one outside region in four heard the warning earlier.
 fn random_live(seed: u32, edit world: World, listed: Int) -> Live {
   var rng = random.new(Int(seed) + 1)
-  everyone = List.filled_by(world.coverage.size, id => id)
+  everyone = world.all_transmitters()
   world.failed = everyone.filter(_ => rng.below(5) == 0)
   Live {
     airing: List.filled_by(rng.below(listed + 1), _ => rng.below(everyone.size)),
-    earlier: List.filled_by(128, region => Region(region)).filter(_ => rng.below(4) == 0),
+    earlier: span(0, 128).list().filter(_ => rng.below(4) == 0),
   }
 }
 
@@ -443,7 +448,7 @@ test "unless it's cut short, an update reaches the fewest who have already heard
   var world = random_world(seed, targets: 8, others: 10, transmitters: 50)
   drawn = random_live(seed, edit world, listed: 3)
   var rng = random.new(seed)
-  earlier = List.filled_by(128, region => Region(region)).filter(_ => rng.below(3) > 0)
+  earlier = span(0, 128).list().filter(_ => rng.below(3) > 0)
   live = Live { ..drawn, earlier }
   best = world.update(live, max_steps: none)
   expect not best.plan.was_cut_short
@@ -493,7 +498,7 @@ test "with nothing listed or heard, an update gives the ordinary plan" (seed: u3
   var world = random_world(seed, targets: 14, others: 11, transmitters: 60)
   _ = random_live(seed, edit world, listed: 0)
   for max_steps in [0, 1, 2, 1 << 12] {
-    plan = world.network().choose(Regions.of(world.targets), max_steps)
+    plan = world.choose(max_steps)
     expect world.update(Live { airing: [], earlier: [] }, max_steps).plan == plan
   }
 }
@@ -502,7 +507,7 @@ test "a warning is followed through failures, repairs and moves" (seed: u32) {
   var rng = random.new(seed)
   var world = random_world(seed, targets: 5, others: 6, transmitters: 7)
   var network = world.network(), live = Live { airing: [], earlier: [] }
-  everyone = List.filled_by(7, id => id)
+  everyone = world.all_transmitters()
   map = world.heard(everyone).keys()
   for _ in 0..6 {
     (marked, is_working) = (rng.below(7), rng.below(2) == 0)
@@ -527,7 +532,7 @@ test "a warning is followed through failures, repairs and moves" (seed: u32) {
 
 // Gives a transmitter new regions, and returns those that went dark.
 fn World.change(edit self, id: Int, take reached: List<Region>) -> List<Region> {
-  everyone = List.filled_by(@coverage.size, other => other)
+  everyone = @all_transmitters()
   before = @heard(everyone)
   @coverage[id] = reached
   before.difference(@heard(everyone)).keys().sorted()

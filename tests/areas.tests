@@ -1,7 +1,7 @@
 // Plans easy areas beside hard ones that share no outside region with them.
 import coverage { Network, Population, Region, Regions }
 import random
-import ../test/support/networks { add_chain, add_tangle, span }
+import ../test/support/networks { add_chain, add_tangle, span, valleys }
 
 // The chain has transmitters 0 to 95, and regions 0 to 96.
 fn beside_a_chain(
@@ -161,4 +161,17 @@ test "a higher limit never gives a worse plan, where hard areas take turns" {
   plans = limits.map(max_steps => network.choose(west.union(east), max_steps))
   expect plans.all(plan => plan.was_cut_short)
   expect plans.map(plan => plan.outside.count()).reversed().is_sorted()
+}
+
+test "32 valleys that have nothing to do with each other are planned within the usual limit" {
+  (network, targets) = valleys(32)
+  plan = network.choose(targets, max_steps: 100_000)
+  expect not plan.was_cut_short and plan.outside_people == 32 * (21_000 + 22_000)
+}
+
+test "a city that has already heard doesn't tie 31 valleys together" {
+  city = Regions.only(127)
+  (network, targets) = valleys(31, beyond: city)
+  update = network.update(targets, [], heard_earlier: city)
+  expect not update.plan.was_cut_short and update.newly_woken_people == 31 * (21_000 + 22_000)
 }

@@ -1,6 +1,6 @@
 // Follows live warnings through failures and moves.
 import coverage { Network, Region, Regions, UnknownTransmitter }
-import ../test/support/networks { network_of, valleys }
+import ../test/support/networks { network_of }
 
 test "a failed transmitter is replaced by one that wakes few who haven't heard" {
   var network = network_of(
@@ -92,13 +92,6 @@ test "a target that has already heard is still reported as cut off" {
   expect update.switch_on.is_empty() and update.switch_off == [2]
   expect update.plan.transmitters == [1] and update.heard_so_far.has(3)
   expect update.plan.unreachable.list() == [3] and update.plan.cut_off.list() == [3]
-}
-
-test "a city that has already heard doesn't tie 31 valleys together" {
-  city = Regions.only(127)
-  (network, targets) = valleys(31, beyond: city)
-  update = network.update(targets, [], heard_earlier: city)
-  expect not update.plan.was_cut_short and update.newly_woken_people == 31 * (21_000 + 22_000)
 }
 
 test "a replacement sounds the alert again for as few people as it can" {

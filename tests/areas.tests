@@ -2,6 +2,8 @@
 import coverage { Network, Population, Region, Regions }
 import random
 import ../test/support/networks { add_chain, add_tangle, span, valleys }
+import ./model { Cost, World }
+import ./worlds { random_area }
 
 // The chain has transmitters 0 to 95, and regions 0 to 96.
 fn beside_a_chain(
@@ -175,3 +177,35 @@ test "a city that has already heard doesn't tie 31 valleys together" {
   update = network.update(targets, [], heard_earlier: city)
   expect not update.plan.was_cut_short and update.newly_woken_people == 31 * (21_000 + 22_000)
 }
+
+// The model can search one area at a time, so this knows the answer for a whole map. If there's a
+// city, then every area has a transmitter that wakes it, and they only come apart once it's
+// decided.
+test "areas that are apart are planned within the usual limit" (seed: u32, has_city: Bool) {
+  city = 127
+  var rng = random.new(seed)
+  var world = World { coverage: [], targets: [], populations: Map() }
+  world.populations[city] = rng.below(800)
+  var sparing_city: Cost = (0, 0), waking_city = world.cost([city])
+  for first in 0..126 by 7 {
+    var area = random_area(first, edit rng)
+    world.coverage.extend(area.coverage)
+    world.targets.extend(area.targets)
+    for region, people in area.populations { world.populations[region] = people }
+    sparing_city = plus(sparing_city, area.least_cost())
+
+    if has_city {
+      world.coverage.push([first, city])
+      area.coverage.push([first])
+    }
+
+    waking_city = plus(waking_city, area.least_cost())
+  }
+
+  plan = world.choose(max_steps: 100_000)
+  world.expect_sound(plan)
+  expect not plan.was_cut_short
+  expect world.cost(plan.outside.list()) == min(sparing_city, waking_city)
+}
+
+fn plus(cost: Cost, more: Cost) -> Cost { (cost.0 + more.0, cost.1 + more.1) }

@@ -1,6 +1,9 @@
 // Changes the regions that transmitters reach, and plans again.
 import coverage { Network, Region, Regions, Transmitter, UnknownTransmitter }
+import random
 import ../test/support/networks { network_of }
+import ./model { Live }
+import ./worlds { random_world }
 
 // Returns the regions that went dark.
 fn change(edit network: Network, id: Transmitter, reached: [Region]) -> List<Region> {
@@ -138,4 +141,40 @@ test "a region goes dark if its only other transmitter is out of service" {
   network.set_in_service(1, false)
   expect change(edit network, 0, [0, 5]) == [1]
   expect network.choose(flood).cut_off.list() == [1]
+}
+
+// The model's network is built afresh each time, so it can't know what anything used to reach.
+test "after changes and outages, the answers are those of a rebuilt network" (seed: u32) {
+  var rng = random.new(seed)
+  var world = random_world(seed, targets: 5, others: 6, transmitters: 7)
+  var network = world.network(), live = Live { airing: [], earlier: [] }
+  targets = Regions.of(world.targets)
+  map = Set.of(world.coverage.flat_map(reached => reached) + [0, 63, 64, 127]).keys()
+  for _ in 0..8 {
+    (marked, is_working) = (rng.below(7), rng.below(2) == 0)
+    network.set_in_service(marked, is_working)
+    world.failed = world.failed.filter(id => id != marked)
+    if not is_working { world.failed.push(marked) }
+
+    // The new regions are none, some transmitter's, or any at all.
+    changed = rng.below(7)
+    reached: List<Region> = match rng.below(4) {
+      0 => []
+      1 => world.coverage[rng.below(7)]
+      else => map.filter(_ => rng.below(4) == 0)
+    }
+
+    dark = network.set_coverage(changed, Regions.of(reached))
+    expect dark.list() == world.change(changed, reached)
+
+    rebuilt = world.network()
+    expect network == rebuilt
+    expect network.compare(targets, live.airing) == rebuilt.compare(targets, live.airing)
+    world.expect_sound(network.choose(targets))
+
+    update = network.update(targets, live.airing, Regions.of(live.earlier))
+    expect update == rebuilt.update(targets, live.airing, Regions.of(live.earlier))
+    world.expect_sound_update(live, update)
+    live = Live { airing: update.plan.transmitters, earlier: update.heard_so_far.list() }
+  }
 }

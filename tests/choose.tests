@@ -1,6 +1,8 @@
 // Plans warnings from scratch.
 import coverage { Network, Region, Regions }
 import ../test/support/networks { network_of }
+import ./model { World }
+import ./worlds { random_world }
 
 test "a plan has the transmitters, the outside regions and the unreachable targets" {
   plan = network_of([[0, 1, 64], [5], [2, 127]]).choose(Regions.of([0, 1, 2, 3]))
@@ -77,3 +79,47 @@ test "the largest populations don't overflow" {
   expect network.choose(Regions.of([0])).outside_people == 127 * largest
   expect network.choose(Regions {}).outside_people == 0
 }
+
+test "no list of transmitters does better, in any world" (drawn: World) {
+  world = World { ..drawn, coverage: copy drawn.coverage.first_items(7) }
+  plan = world.choose(max_steps: none)
+  world.expect_sound(plan)
+  expect not plan.was_cut_short
+  expect world.cost(plan.outside.list()) == world.least_cost()
+}
+
+test "no list of transmitters does better, where they overlap a lot" (seed: u32) {
+  world = random_world(seed, targets: 4, others: 9, transmitters: 8)
+  plan = world.choose(max_steps: none)
+  world.expect_sound(plan)
+  expect not plan.was_cut_short
+  expect world.cost(plan.outside.list()) == world.least_cost()
+}
+
+// These are large enough that the bound seldom settles them, and the search has to branch.
+test "no set of outside regions does better, with many transmitters" (seed: u32) {
+  world = random_world(seed, targets: 14, others: 11, transmitters: 60)
+  plan = world.choose(max_steps: none)
+  world.expect_sound(plan)
+  expect not plan.was_cut_short
+  expect world.cost(plan.outside.list()) == world.least_cost_by_regions()
+}
+
+// No model can search 128 regions. But renumbering sends the search down other paths, so a wrong
+// cut would be likely to show up as a different cost.
+test "at full size, the cost doesn't depend on how things are numbered" (seed: u32) {
+  world = random_world(seed, targets: 30, others: 98, transmitters: 90)
+  mirrored = World {
+    coverage: world.coverage.reversed().map(reached => reached.map(mirror)),
+    targets: world.targets.map(mirror),
+    populations: Map.of_pairs(world.populations.map((region, people) => (mirror(region), people))),
+  }
+
+  plan = world.choose(max_steps: none)
+  mirrored_plan = mirrored.choose(max_steps: none)
+  world.expect_sound(plan)
+  mirrored.expect_sound(mirrored_plan)
+  expect world.cost(plan.outside.list()) == mirrored.cost(mirrored_plan.outside.list())
+}
+
+fn mirror(region: Region) -> Region { 127 - region }

@@ -1,6 +1,8 @@
 // Sets a caller's list beside the plan.
 import coverage { Comparison, Regions, Transmitter, UnknownTransmitter }
 import ../test/support/networks { network_of }
+import ./model { World, subset }
+import ./worlds { random_world }
 
 // For regions 0, 1 and 2, the plan is transmitter 2, and region 2 is unreachable.
 fn compare_with(proposed: [Transmitter]) -> Comparison {
@@ -64,3 +66,31 @@ test "a transmitter that doesn't exist is refused" {
 }
 
 expect "{UnknownTransmitter { number: 5 }}" == "the network has no transmitter 5"
+
+test "a comparison agrees with the model" (seed: u32, pick: u8, outages: u8) {
+  drawn = random_world(seed, targets: 3, others: 4, transmitters: 8)
+  world = World { ..drawn, failed: subset(drawn.all_transmitters(), each(0, Int(outages))) }
+  proposed = subset(drawn.all_transmitters(), pick)
+  comparison = world.network().compare(Regions.of(world.targets), proposed.reversed() + proposed)
+  expect comparison.plan == world.network().choose(Regions.of(world.targets))
+
+  missed = world.unwarned(proposed).filter(target => not world.unreachable().has(target))
+  cost = world.cost(world.outside(proposed))
+  expect comparison.missed.list() == missed
+  expect comparison.outside.list() == world.outside(proposed)
+  expect comparison.outside_people == cost.0
+  expect comparison.uncounted.list() == world.uncounted(proposed)
+  expect comparison.out_of_service == proposed.filter(id => world.failed.has(id))
+
+  if not missed.is_empty() {
+    expect comparison.verdict == :misses_targets
+  } else if cost == world.least_cost() {
+    expect comparison.verdict == :wakes_as_many
+  } else {
+    expect comparison.verdict == :wakes_more
+  }
+
+  chosen = comparison.plan.transmitters
+  expect comparison.to_add == chosen.filter(id => not proposed.has(id))
+  expect comparison.to_drop == proposed.filter(id => not chosen.has(id))
+}

@@ -1,6 +1,8 @@
 // Stops the search at its limit on steps.
 import coverage { Network, Regions }
 import ../test/support/networks { chain, network_of }
+import ./model { World }
+import ./worlds { random_live, random_world }
 
 test "even with no steps, a city isn't woken if its transmitter can just be swapped" {
   var network = network_of([[0, 1], [0]])
@@ -53,4 +55,58 @@ test "a chain of 30 is cut short in the first update, and left alone in the seco
   second = network.update(targets, first.plan.transmitters)
   expect second.switch_on.is_empty() and second.switch_off.is_empty()
   expect not second.plan.was_cut_short
+}
+
+test "with a limit, a plan is sound, and is the best unless it says otherwise" (seed: u32) {
+  world = random_world(seed, targets: 14, others: 11, transmitters: 60)
+  least = world.least_cost_by_regions()
+  for max_steps in [0, 1, 2, 3, 5, 8, 13, 1 << 12] {
+    plan = world.choose(max_steps)
+    world.expect_sound(plan)
+    expect plan.was_cut_short or world.cost(plan.outside.list()) == least
+
+    // A whole search of 11 regions has fewer than 2^12 steps.
+    if max_steps == 1 << 12 { expect not plan.was_cut_short }
+  }
+}
+
+test "a higher limit never gives a worse plan" (seed: u32) {
+  world = random_world(seed, targets: 14, others: 20, transmitters: 40)
+  network = world.network()
+  costs = List.filled_by(30, max_steps => {
+    world.cost(network.choose(Regions.of(world.targets), max_steps).outside.list())
+  })
+
+  expect costs.reversed().is_sorted()
+}
+
+test "a limit ends the search of a network that's too tangled to finish" {
+  // Uneven populations would make it easy.
+  drawn = random_world(1, targets: 64, others: 64, transmitters: 1_000)
+  world = World { ..drawn, populations: Map() }
+  plan = world.choose(max_steps: 100)
+  expect plan.was_cut_short
+  world.expect_sound(plan)
+}
+
+test "an update is sound at any limit, and the best unless it says otherwise" (seed: u32) {
+  var world = random_world(seed, targets: 14, others: 11, transmitters: 60)
+  live = random_live(seed, edit world, listed: 4)
+  least = world.what_waits(live).least_cost_by_regions()
+  for max_steps in [0, 1, 2, 3, 5, 1 << 12] {
+    update = world.update(live, max_steps)
+    world.expect_sound_update(live, update)
+    expect update.plan.was_cut_short or world.cost(update.newly_woken.list()) == least
+    if max_steps == 1 << 12 { expect not update.plan.was_cut_short }
+  }
+}
+
+test "a higher limit never gives a worse update" (seed: u32) {
+  var world = random_world(seed, targets: 14, others: 24, transmitters: 50)
+  live = random_live(seed, edit world, listed: 2)
+  costs = List.filled_by(30, max_steps => {
+    world.cost(world.update(live, max_steps).newly_woken.list())
+  })
+
+  expect costs.reversed().is_sorted()
 }

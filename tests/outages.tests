@@ -1,6 +1,8 @@
 // Takes transmitters out of service, and puts them back.
-import coverage { Network, Regions, Transmitter, UnknownTransmitter }
+import coverage { Network, Plan, Regions, Transmitter, UnknownTransmitter }
 import ../test/support/networks { network_of }
+import ./model { World, subset }
+import ./worlds { random_world }
 
 // Transmitters 0 and 1 are alike. Of the targets 0 to 3, only transmitter 4 reaches region 2, and
 // none reaches region 3.
@@ -74,4 +76,20 @@ test "a transmitter that never reached anyone is still listed as out of service"
   var network = network_of([[], []])
   network.set_in_service(1, false)
   expect network.compare(Regions {}, [0, 1]).out_of_service == [1]
+}
+
+test "an outage gives the plan of a network that's rebuilt without it" (seed: u32, pick: u16) {
+  drawn = random_world(seed, targets: 6, others: 9, transmitters: 16)
+  everyone = drawn.all_transmitters()
+  world = World { ..drawn, failed: subset(everyone, pick) }
+  working = world.working(everyone)
+  rebuilt = World { ..drawn, coverage: working.map(id => drawn.coverage[id]) }
+  for max_steps in [0, 1, 1 << 12] {
+    plan = world.choose(max_steps)
+    world.expect_sound(plan)
+
+    renumbered = rebuilt.choose(max_steps)
+    transmitters = renumbered.transmitters.map(id => working[id])
+    expect plan == Plan { ..renumbered, transmitters, cut_off: plan.cut_off }
+  }
 }

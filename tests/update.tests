@@ -1,6 +1,9 @@
 // Follows live warnings through failures and moves.
 import coverage { Network, Region, Regions, UnknownTransmitter }
-import ../test/support/networks { network_of }
+import random
+import ../test/support/networks { network_of, span }
+import ./model { Live, subset }
+import ./worlds { random_live, random_world }
 
 test "a failed transmitter is replaced by one that wakes few who haven't heard" {
   var network = network_of(
@@ -118,4 +121,80 @@ test "an update goes by who's newly woken, then by who hears again, and then by 
   expect update.newly_woken.list() == [9] and update.newly_woken_people == 5
 
   expect network_of([[0, 1], [0, 2, 3]]).update(Regions.only(0), [], heard).switch_on == [0]
+}
+
+test "unless it's cut short, an update reaches the fewest who have already heard" (seed: u32) {
+  var world = random_world(seed, targets: 8, others: 10, transmitters: 50)
+  drawn = random_live(seed, edit world, listed: 3)
+  var rng = random.new(seed)
+  earlier = span(0, 128).list().filter(_ => rng.below(3) > 0)
+  live = Live { ..drawn, earlier }
+  best = world.update(live, max_steps: none)
+  expect not best.plan.was_cut_short
+  expect world.cost(world.outside(best.switch_on))
+    == world.least_switched_on(live, best.newly_woken.list())
+
+  newly_waking = world.what_waits(live).network()
+  for max_steps in [0, 1, 2, 3, 5, 8, 13, 1 << 12] {
+    update = world.update(live, max_steps)
+    world.expect_sound_update(live, update)
+    expect update.plan.was_cut_short or update == best
+
+    // Who's newly woken has first call on the limit, so it's as if nothing else were asked.
+    waiting = Regions.of(world.unwarned(live.airing))
+    expect update.newly_woken == newly_waking.choose(waiting, max_steps).outside
+  }
+}
+
+test "spares go in order, where most of a long list is spare" (seed: u32) {
+  var world = random_world(seed, targets: 6, others: 5, transmitters: 20)
+  live = random_live(seed, edit world, listed: 25)
+  world.expect_sound_update(live, world.update(live, max_steps: none))
+}
+
+test "the order of an update's list and its repeats change nothing" (seed: u32) {
+  var world = random_world(seed, targets: 14, others: 11, transmitters: 60)
+  live = random_live(seed, edit world, listed: 12)
+  var airing = live.airing + live.airing
+  var rng = random.new(seed)
+  rng.shuffle(edit airing)
+  for max_steps in [0, 2, 1 << 12] {
+    expect world.update(Live { ..live, airing }, max_steps) == world.update(live, max_steps)
+  }
+}
+
+test "with nothing listed or heard, an update gives the ordinary plan" (seed: u32) {
+  var world = random_world(seed, targets: 14, others: 11, transmitters: 60)
+  _ = random_live(seed, edit world, listed: 0)
+  for max_steps in [0, 1, 2, 1 << 12] {
+    plan = world.choose(max_steps)
+    expect world.update(Live { airing: [], earlier: [] }, max_steps).plan == plan
+  }
+}
+
+test "a warning is followed through failures, repairs and moves" (seed: u32) {
+  var rng = random.new(seed)
+  var world = random_world(seed, targets: 5, others: 6, transmitters: 7)
+  var network = world.network(), live = Live { airing: [], earlier: [] }
+  everyone = world.all_transmitters()
+  map = world.heard(everyone).keys()
+  for _ in 0..6 {
+    (marked, is_working) = (rng.below(7), rng.below(2) == 0)
+    network.set_in_service(marked, is_working)
+    world.failed = world.failed.filter(id => id != marked)
+    if not is_working { world.failed.push(marked) }
+    if rng.below(2) == 0 { world.targets = map.filter(_ => rng.below(3) == 0) }
+
+    update = network.update(Regions.of(world.targets), live.airing, Regions.of(live.earlier))
+    world.expect_sound_update(live, update)
+
+    // No list at all that covers the targets newly wakes fewer.
+    for pick in 0..(1 << 7) {
+      rival = subset(everyone, pick)
+      if world.unwarned(rival) != update.plan.unreachable.list() { continue }
+      expect world.cost(update.newly_woken.list()) <= world.cost(world.newly_woken(live, rival))
+    }
+
+    live = Live { airing: update.plan.transmitters, earlier: update.heard_so_far.list() }
+  }
 }

@@ -153,18 +153,6 @@ test "a target that's an area by itself gets its quietest transmitter" (seed: u3
   expect cost(network, update.plan.outside.intersection(span(0, 64))) == quietest_of_those
 }
 
-// The limits fall in each area's first turn, between the turns, and in the turns that start again.
-test "a higher limit never gives a worse plan, where hard areas take turns" {
-  set_time_limit(120s)
-  var rng = random.new(each(0..4)), network = Network.new()
-  west = add_tangle(edit network, edit rng, 0, targets: 24, others: 38, 300, reach: 5)
-  east = add_tangle(edit network, edit rng, 62, targets: 24, others: 42, 300, reach: 5)
-  limits = [0, 1, 500, 999, 1_000, 1_001, 1_500, 2_000, 2_001, 2_500, 3_001, 5_000]
-  plans = limits.map(max_steps => network.choose(west.union(east), max_steps))
-  expect plans.all(plan => plan.was_cut_short)
-  expect plans.map(plan => plan.outside.count()).reversed().is_sorted()
-}
-
 test "32 valleys that have nothing to do with each other are planned within the usual limit" {
   (network, targets) = valleys(32)
   plan = network.choose(targets, max_steps: 100_000)

@@ -14,6 +14,29 @@ test "even with no steps, a city isn't woken if its transmitter can just be swap
   expect network.choose(Regions.of([0]), max_steps: 0).transmitters == [1]
 }
 
+test "a limit of 0 marks a plan as cut short, even if there's nothing to search" {
+  network = network_of([[0, 1], [0, 2]], [(1, 50), (2, 7)])
+  max_steps = each(0, 1)
+  plan = network.choose(Regions.only(0), max_steps)
+  expect plan.transmitters == [1] and plan.outside_people == 7
+  expect plan.was_cut_short == (max_steps == 0)
+
+  update = network.update(Regions.only(0), [0], max_steps: max_steps)
+  expect update.switch_on.is_empty() and update.switch_off.is_empty()
+  expect update.plan.was_cut_short == (max_steps == 0)
+}
+
+test "an update is cut short if the limit only stops the choice of who hears again" {
+  (network, targets) = chain(10)
+  heard = span(10, 31)
+  stopped = network.update(targets, [], heard, max_steps: 100)
+  expect stopped.newly_woken.is_empty() and stopped.plan.was_cut_short
+
+  finished = network.update(targets, [], heard)
+  expect finished.newly_woken.is_empty() and not finished.plan.was_cut_short
+  expect finished.plan.outside.count() == 15
+}
+
 test "one more step doesn't make the plan worse" {
   var network = network_of([[0, 3, 7], [1, 5], [2, 5], [0, 4, 6]])
   for (region, people) in [(3, 7_000), (4, 2_000), (5, 4_000), (6, 7_000), (7, 7_000)] {

@@ -1,7 +1,7 @@
 // Plans easy areas beside hard ones that share no outside region with them.
 import coverage { Network, Population, Region, Regions }
 import random
-import ../test/support/networks { add_chain, add_tangle, span, valleys }
+import ../test/support/networks { add_chain, add_tangle, add_web, span, valleys }
 import ./model { Cost, World }
 import ./worlds { random_area }
 
@@ -46,6 +46,41 @@ test "two chains that each take about 10,000 steps aren't cut short together" {
   east = add_chain(edit network, 14, first: 64)
   plan = network.choose(west.union(east))
   expect plan.outside.count() == 42 and not plan.was_cut_short
+}
+
+// It has 41 outside regions, all below 64, and the default limit can't finish it.
+fn add_hard_web(edit network: Network) -> Regions {
+  add_web(edit network, 0, targets: 20, others: 41, transmitters: 300, reach: 4)
+}
+
+fn count_above_63(woken: Regions) -> Int { woken.intersection(span(64, 64)).count() }
+
+// This one has more outside regions than the hard one, so its first turn is all that it gets.
+test "an area that takes 985 steps is finished in its first turn" {
+  set_time_limit(120s)
+  var network = Network.new()
+  hard = add_hard_web(edit network)
+  easy = add_web(edit network, 64, targets: 8, others: 43, transmitters: 100, reach: 3)
+  expect network.choose(easy, max_steps: 984).was_cut_short
+  alone = network.choose(easy, max_steps: 985)
+  expect not alone.was_cut_short and alone.outside.count() == 9
+
+  plan = network.choose(hard.union(easy))
+  expect plan.was_cut_short and count_above_63(plan.outside) == 9
+  expect count_above_63(network.update(hard.union(easy), [], Regions.only(127)).newly_woken) == 9
+}
+
+test "an area that takes 1,644 steps is finished ahead of a hard one with more outside regions" {
+  set_time_limit(120s)
+  var network = Network.new()
+  hard = add_hard_web(edit network)
+  smaller = add_web(edit network, 64, targets: 10, others: 39, transmitters: 180, reach: 4)
+  expect network.choose(smaller, max_steps: 1_643).was_cut_short
+  alone = network.choose(smaller, max_steps: 1_644)
+  expect not alone.was_cut_short and alone.outside.count() == 10
+
+  plan = network.choose(hard.union(smaller))
+  expect plan.was_cut_short and count_above_63(plan.outside) == 10
 }
 
 data Area { targets: Regions, regions: Regions }

@@ -93,6 +93,26 @@ test "a listed transmitter's new regions have already heard, even if it's out of
   expect update.heard_so_far.list() == [0, 1, 5]
 }
 
+test "a listed transmitter that's changed to reach nothing is replaced" {
+  var network = network_of([[0, 5], [0, 6]], [(5, 10), (6, 900)])
+  expect change(edit network, 0, []) == [5]
+
+  update = network.update(Regions.only(0), [0])
+  expect update.switch_on == [1] and update.switch_off == [0]
+  expect update.newly_woken.list() == [6] and update.newly_woken_people == 900
+  expect update.heard_so_far.list() == [0, 6]
+}
+
+test "a city that a transmitter on the air gains is outside, but isn't newly woken" {
+  var network = network_of([[0], [0, 6]], [(5, 900_000), (6, 10)])
+  expect change(edit network, 0, [0, 5]) == []
+
+  update = network.update(Regions.only(0), [0], heard_earlier: Regions.only(0))
+  expect update.switch_on.is_empty() and update.switch_off.is_empty()
+  expect update.newly_woken.is_empty()
+  expect update.plan.outside.list() == [5] and update.plan.outside_people == 900_000
+}
+
 fn expect_untouched(take network: Network) {
   expect network == valley() and network.choose(flood).transmitters == [0, 2]
   expect network.add_transmitter(Regions {}) == 3

@@ -65,6 +65,12 @@ test "a transmitter that doesn't exist is refused" {
   expect compare_with([0, unknown]) fails UnknownTransmitter { number: unknown }
 }
 
+test "of several transmitters that don't exist, the first in the list is named" {
+  network = network_of([[0], [1]])
+  expect network.compare(Regions.only(0), [1, 7, -1]) fails UnknownTransmitter { number: 7 }
+  expect network.update(Regions.only(0), [-1, 7]) fails UnknownTransmitter { number: -1 }
+}
+
 expect "{UnknownTransmitter { number: 5 }}" == "the network has no transmitter 5"
 
 test "a comparison agrees with the model" (seed: u32, pick: u8, outages: u8) {

@@ -78,6 +78,20 @@ test "a transmitter that never reached anyone is still listed as out of service"
   expect network.compare(Regions {}, [0, 1]).out_of_service == [1]
 }
 
+test "a repaired transmitter doesn't take over a live warning, unless it's listed" {
+  var network = network_of([[0, 5], [0, 6]], [(5, 10), (6, 900)])
+  target = Regions.only(0)
+  network.set_in_service(0, false)
+  replaced = network.update(target, [0], heard_earlier: Regions.only(127))
+  expect replaced.switch_on == [1] and replaced.switch_off == [0]
+  expect replaced.heard_so_far.list() == [0, 5, 6, 127]
+
+  network.set_in_service(0, true)
+  left_alone = network.update(target, [1])
+  expect left_alone.switch_on.is_empty() and left_alone.switch_off.is_empty()
+  expect network.update(target, [0, 1]).switch_off == [1]
+}
+
 test "an outage gives the plan of a network that's rebuilt without it" (seed: u32, pick: u16) {
   drawn = random_world(seed, targets: 6, others: 9, transmitters: 16)
   everyone = drawn.all_transmitters()

@@ -53,6 +53,24 @@ pub fn add_tangle(
   span(first, targets)
 }
 
+// Adds a tangle whose regions come from a formula, so that the steps that it takes are known.
+pub fn add_web(
+  edit network: Network,
+  first: Region,
+  targets: Size,
+  others: Size,
+  transmitters: Size,
+  reach: Size,
+) -> Regions {
+  for id in 0..transmitters {
+    offsets = List.filled_by(reach, at => (id.pow(3) + at * (1 + id % 37)) % others)
+    spill = Regions.of(offsets.map(offset => Region(first + targets + offset)))
+    _ = network.add_transmitter(spill.union(Regions.only(first + id % targets)))
+  }
+
+  span(first, targets)
+}
+
 // Each valley has one target, and three transmitters that each wake two of its three towns. The
 // first of them reaches `beyond` too. At best, a valley wakes 21,000 + 22,000 people.
 pub fn valleys(count: Int, beyond: Regions = Regions {}) -> (Network, Regions) {

@@ -1,177 +1,8 @@
-// Searches each area by itself, so that a hard one can't use up the steps that an easy one needs.
+// Finds the areas that the needs fall into, so that each can be searched alone.
 //
 // Here an area is known by its outside regions. Each need's ways lie wholly inside it, or wholly
 // outside.
 part of search
-
-// An area has a target and an outside region, so there are at most 64, and the default limit has
-// room for a first turn for each.
-const first_turn_steps = 1_000
-
-type Progress {
-  needs: List<Need>,
-  areas: List<Regions>,
-  weights: Weights,
-  best: Regions,
-  // The regions of the areas that may still have a lighter answer.
-  unfinished: Regions,
-}
-  claim are_open(@needs) and are_disjoint(@areas)
-  claim every area in @areas { is_area(area, @needs) and is_apart(area, @unfinished) }
-  claim is_just_enough(@best, @needs)
-  claim is_lightest_beyond(@best, @unfinished, @needs, @weights)
-
-fn Progress.new(take needs: List<Need>, weights: Weights) -> Progress {
-  proved require are_open(needs)
-  claim result.needs == old needs and result.weights == weights
-  claim result.unfinished == union_of(result.areas) and are_undecided(result.areas, result.needs)
-
-  areas = areas_of(needs)
-  unfinished = union_of(areas)
-  prove every need in needs { unfinished.has_all(need.ways[0]) }
-  best = trimmed(unfinished, needs, weights)
-  prove weight_of(weights, best.difference(unfinished)) == 0
-  Progress { needs, areas, weights, best, unfinished }
-}
-
-// Gives each unfinished area a turn of up to `share` steps, or with none, of all that are left.
-// Returns the steps that are left after that.
-fn Progress.take_turns(edit self, max_steps: Size?, share: Size?) -> Size? {
-  claim @follows(old self) and (result is none) == (max_steps is none)
-  claim if max_steps is some(limit) { Search.prune.calls.size <= limit }
-  claim are_left(result, max_steps, Search.prune.calls.size)
-  claim every Search.offer(searcher, offered) returned _ {
-    if searcher.area is some(searched) { @has_kept(searched, offered) }
-  }
-
-  claim share is not none or result == 0 or @are_finished(@areas)
-
-  areas = copy @areas
-  var steps_left = max_steps
-  for at, area in areas {
-    invariant are_left(steps_left, max_steps, Search.prune.calls.size)
-
-    // No turn undoes another's work.
-    invariant @follows(old self) and (steps_left is none) == (max_steps is none)
-
-    // With no share, an area is only left unfinished once the steps have run out.
-    invariant share is not none or steps_left == 0 or @are_finished(areas[..at])
-
-    if not @unfinished.has_any(area) { continue }
-
-    // Each turn starts its search again, so the last unfinished area isn't held back.
-    allowed = if @unfinished == area { steps_left } else { lower_limit(steps_left, share) }
-    spec earlier = self
-    unused = @take_turn(area, allowed)
-    proof @carries_on(old self, earlier)
-    steps_left = after_turn(steps_left, allowed, unused)
-  }
-
-  steps_left
-}
-
-fn lower_limit(limit: Size?, other: Size?) -> Size? {
-  if limit is some(most) and other is some(other_most) {
-    min(most, other_most)
-  } else {
-    limit else other
-  }
-}
-
-// The claims show that the clamp does nothing, but an importer's `must not panic` can't use them.
-fn after_turn(steps_left: Size?, allowed: Size?, unused: Size?) -> Size? {
-  before = try steps_left
-  (before - (try allowed) + (try unused)).clamp(0, before)
-}
-
-// Looks for a lighter answer in one area, knowing nothing of the others. Returns the unused steps.
-fn Progress.take_turn(edit self, area: Regions, max_steps: Size?) -> Size? {
-  proved require @areas.has(area) and @unfinished.has_all(area)
-  claim @follows(old self) and (result is none) == (max_steps is none)
-  claim if max_steps is some(limit) { Search.prune.calls.size <= limit }
-  claim are_left(result, max_steps, Search.prune.calls.size)
-  claim every Search.offer(searcher, offered) returned _ {
-    if searcher.area is some(searched) { @has_kept(searched, offered) }
-  }
-
-  claim result == 0 or not @unfinished.has_any(area)
-
-  group = needs_in(@needs, area)
-  proof meets_group(@needs, area, group, @best)
-  found = search_area(group, area, @best.intersection(area), @weights, max_steps)
-  best = @best.difference(area).union(found.spill)
-  proof stays_just_enough(@needs, area, group, @best, found.spill)
-  proof changes_one_area(@areas, @weights, area, @best, found.spill, best)
-  proof stays_lightest(@needs, @weights, @unfinished, area, @best, best)
-  prove if not found.was_cut_short {
-    is_lightest_beyond(best, @unfinished.difference(area), @needs, @weights)
-  } by {
-    finishes(@needs, @weights, @unfinished, area, group, best)
-  }
-
-  unfinished = if found.was_cut_short { @unfinished } else { @unfinished.difference(area) }
-  (@best, @unfinished) = (best, unfinished)
-  found.steps_left
-}
-
-// Looks for a way to meet an area's needs that's lighter than `start`.
-fn search_area(
-  group: [Need],
-  area: Regions,
-  start: Regions,
-  weights: Weights,
-  max_steps: Size?,
-) -> Found {
-  proved require are_open(group) and meets_all(start, group)
-  claim is_just_enough(result.spill, group)
-  claim weight_of(weights, result.spill) <= weight_of(weights, start)
-  claim if not result.was_cut_short {
-    every spill: Regions {
-      if meets_all(spill, group) {
-        weight_of(weights, result.spill) <= weight_of(weights, spill)
-      }
-    }
-  }
-
-  claim if max_steps is some(limit) { Search.prune.calls.size <= limit }
-  claim are_left(result.steps_left, max_steps, Search.prune.calls.size)
-  claim (result.steps_left is none) == (max_steps is none)
-  claim if result.was_cut_short { result.steps_left == 0 }
-  claim if succeeds {
-    every Search.offer(searcher, offered) returned _ {
-      if searcher.area is some(searched) {
-        searched == area and weight_of(weights, result.spill) <= weight_of(weights, offered)
-      }
-    }
-  }
-
-  if lone_answer(group, weights) is some(spill) {
-    return Found { spill, was_cut_short: false, steps_left: max_steps }
-  }
-
-  var search = Search.new(group, area, start, weights, max_steps)
-  proof more_weighs_more(weights, start, search.best)
-  search.explore(group, Regions {}, levels_left: max_regions)
-
-  // The search starts with nothing woken, which weighs nothing.
-  prove weight_of(weights, Regions {}) == 0
-  Found { spill: search.best, was_cut_short: search.was_cut_short, steps_left: search.steps_left }
-}
-
-// A single need is best met by its lightest way, which takes no steps to find.
-fn lone_answer(group: [Need], weights: Weights) -> Regions? {
-  claim if result is some(lightest) {
-    is_just_enough(lightest, group) and every spill: Regions {
-      if meets_all(spill, group) { weight_of(weights, lightest) <= weight_of(weights, spill) }
-    }
-  }
-
-  [need] = group else return none
-  way = try need.ways.min_by(each => weigh(weights, each))
-  lightest = trimmed(way, group, weights)
-  proof more_weighs_more(weights, way, lightest)
-  lightest
-}
 
 // Returns the smallest areas that the needs fall into. Those with the fewest regions come first,
 // since they're the likeliest to finish.
@@ -230,16 +61,96 @@ fn needs_in(needs: [Need], area: Regions) -> List<Need> {
   needs.filter(need => area.has_all(need.regions()))
 }
 
-// The claims are written in terms of these definitions.
+// The ways of `group` only wake regions in `area`, and those of `rest` only wake others.
+type Split { area: Regions, group: List<Need>, rest: List<Need> }
 
-// Whether that's what remains of the limit once these steps are taken.
-pub spec fn are_left(steps_left: Size?, max_steps: Size?, taken: Int) -> Bool {
-  if max_steps is some(limit) {
-    steps_left is some(left) and left == limit - taken
-  } else {
-    steps_left is none
+// Returns none if the needs are all linked.
+fn split(needs: [Need]) -> Split? {
+  proved require are_open(needs) and not needs.is_empty()
+  claim if result is some(parts) {
+    are_open(parts.group)
+      and are_open(parts.rest)
+      and undecided_count(parts.group) < undecided_count(needs)
+      and undecided_count(parts.rest) < undecided_count(needs)
   }
+
+  // No answer is gained, and each answer falls into one for each side.
+  claim if result is some(parts) {
+    every spill: Regions {
+      if meets_all(spill, parts.group) and meets_all(spill, parts.rest) { meets_all(spill, needs) }
+    }
+  }
+
+  claim if result is some(parts) {
+    every spill: Regions {
+      if meets_all(spill, needs) {
+        meets_all(spill.intersection(parts.area), parts.group)
+          and meets_all(spill.difference(parts.area), parts.rest)
+      }
+    }
+  }
+
+  area = try separate_area(needs.map(need => need.regions()))
+  group = needs.filter(need => area.has_all(need.regions()))
+  rest = needs.filter(need => not area.has_all(need.regions()))
+  spec beyond = Regions { mask: u128.max_value }.difference(area)
+  prove every region: Region { beyond.has(region) == not area.has(region) }
+  prove every need in needs {
+    area.has_all(need.regions()) or not area.has_any(need.regions())
+  }
+
+  prove every need in rest { beyond.has_all(need.regions()) }
+  proof keeps_to(needs, group, area, beyond)
+  proof keeps_to(needs, rest, beyond, area)
+  prove every spill: Regions { spill.intersection(beyond) == spill.difference(area) }
+  Split { area, group, rest }
 }
+
+// Returns an area that holds some of the sets and doesn't touch the others. It's the smaller side,
+// since a group is searched to its end, even where the rest would turn out to be hopeless.
+fn separate_area(sets: [Regions]) -> Regions? {
+  proved require not sets.is_empty() and every set in sets { not set.is_empty() }
+  claim if result is some(area) {
+    every set in sets { area.has_all(set) != (not area.has_any(set)) }
+      and any set in sets { area.has_all(set) }
+      and any set in sets { not area.has_all(set) }
+  }
+
+  var linked = try sets.first()
+  while sets.first_where(set => linked.has_any(set) and not linked.has_all(set)) is some(set) {
+    decreases max_regions - linked.count()
+    invariant linked.has_all(sets[0])
+
+    proof has_fewer(linked, linked.union(set))
+    linked = linked.union(set)
+  }
+
+  others = union_of(sets).difference(linked)
+  if others.is_empty() { return none }
+  if linked.count() <= others.count() { linked } else { others }
+}
+
+// Returns the regions that any of the ways would wake.
+fn Need.regions(self) -> Regions {
+  claim every region: Region {
+    result.has(region) == any way in @ways { way.has(region) }
+  }
+
+  union_of(@ways)
+}
+
+fn union_of(sets: [Regions]) -> Regions {
+  claim every region: Region {
+    result.has(region) == any set in sets { set.has(region) }
+  }
+
+  var all = Regions {}
+  for set in sets { all = all.union(set) }
+
+  all
+}
+
+// The claims are written in terms of these definitions.
 
 // Whether the set lies wholly inside the area, or wholly outside it.
 spec fn is_apart(set: Regions, area: Regions) -> Bool { area.has_all(set) or not area.has_any(set) }
@@ -268,56 +179,19 @@ spec fn is_group(group: [Need], area: Regions, needs: [Need]) -> Bool {
     and every need in needs { group.has(need) or not area.has_any(need.regions()) }
 }
 
-// Whether no answer weighs less than `best` in the areas that are finished.
-spec fn is_lightest_beyond(
-  best: Regions,
-  unfinished: Regions,
-  needs: [Need],
-  weights: Weights,
-) -> Bool {
-  opaque
-  every spill: Regions {
-    if meets_all(spill, needs) {
-      weight_of(weights, best.difference(unfinished))
-        <= weight_of(weights, spill.difference(unfinished))
-    }
+// One side of a split is smaller than the whole, and only cares about its own area.
+proof fn keeps_to(needs: [Need], side: [Need], area: Regions, beyond: Regions) {
+  require are_open(needs) and not area.has_any(beyond)
+  require every need in side { needs.has(need) and area.has_all(need.regions()) }
+  require any need in needs { beyond.has_all(need.regions()) }
+  claim are_open(side) and undecided_count(side) < undecided_count(needs)
+  claim every spill: Regions {
+    if meets_all(spill, needs) { meets_all(spill.intersection(area), side) }
   }
-}
 
-// Whether it's the same problem, and no area has lost ground.
-spec fn Progress.follows(self, earlier: Progress) -> Bool {
-  identical(@needs, earlier.needs)
-    and identical(@areas, earlier.areas)
-    and identical(@weights, earlier.weights)
-    and earlier.unfinished.has_all(@unfinished)
-    and @is_no_heavier(earlier)
-}
+  prove is_within(side, needs)
 
-spec fn Progress.is_no_heavier(self, earlier: Progress) -> Bool {
-  opaque
-  every area in @areas { @weight_in(area) <= earlier.weight_in(area) }
-}
-
-// Whether the best so far is as good in the area as an answer that was offered for it.
-spec fn Progress.has_kept(self, area: Regions, offered: Regions) -> Bool {
-  opaque
-  @areas.has(area) and @weight_in(area) <= weight_of(@weights, offered)
-}
-
-spec fn Progress.are_finished(self, areas: [Regions]) -> Bool {
-  every area in areas { not @unfinished.has_any(area) }
-}
-
-spec fn Progress.weight_in(self, area: Regions) -> Int {
-  weight_of(@weights, @best.intersection(area))
-}
-
-proof fn Progress.carries_on(self, first: Progress, earlier: Progress) {
-  require earlier.follows(first) and @follows(earlier)
-  claim @follows(first)
-  claim every area: Regions, offered: Regions {
-    if earlier.has_kept(area, offered) { @has_kept(area, offered) }
-  }
+  narrows(needs, side, beyond)
 }
 
 // A group only cares about its own area.
@@ -360,91 +234,6 @@ proof fn stays_just_enough(
     prove found.has_all(part.intersection(area))
     prove before.has_all(part.difference(area).union(before.intersection(area)))
   }
-}
-
-proof fn changes_one_area(
-  areas: [Regions],
-  weights: Weights,
-  area: Regions,
-  before: Regions,
-  found: Regions,
-  after: Regions,
-) {
-  require are_disjoint(areas) and areas.has(area) and area.has_all(found)
-  require after == before.difference(area).union(found)
-  require weight_of(weights, found) <= weight_of(weights, before.intersection(area))
-  claim after.intersection(area) == found and after.difference(area) == before.difference(area)
-  claim every other in areas {
-    weight_of(weights, after.intersection(other)) <= weight_of(weights, before.intersection(other))
-  }
-
-  regions.are_equal(after.intersection(area), found)
-  regions.are_equal(after.difference(area), before.difference(area))
-}
-
-proof fn stays_lightest(
-  needs: [Need],
-  weights: Weights,
-  unfinished: Regions,
-  area: Regions,
-  before: Regions,
-  after: Regions,
-) {
-  require is_lightest_beyond(before, unfinished, needs, weights) and unfinished.has_all(area)
-  require after.difference(area) == before.difference(area)
-  claim is_lightest_beyond(after, unfinished, needs, weights)
-
-  regions.are_equal(after.difference(unfinished), before.difference(unfinished))
-}
-
-// An area is finished once it has the lightest answer for its group.
-proof fn finishes(
-  needs: [Need],
-  weights: Weights,
-  unfinished: Regions,
-  area: Regions,
-  group: [Need],
-  best: Regions,
-) {
-  require is_lightest_beyond(best, unfinished, needs, weights) and unfinished.has_all(area)
-  require is_group(group, area, needs) and every spill: Regions {
-    if meets_all(spill, group) {
-      weight_of(weights, best.intersection(area)) <= weight_of(weights, spill)
-    }
-  }
-
-  spec rest = unfinished.difference(area)
-  claim is_lightest_beyond(best, rest, needs, weights)
-
-  moves_out(weights, best, unfinished, area)
-  prove every spill: Regions {
-    if meets_all(spill, needs) {
-      weight_of(weights, best.difference(rest)) <= weight_of(weights, spill.difference(rest))
-    }
-  } by {
-    meets_group(needs, area, group, spill)
-    moves_out(weights, spill, unfinished, area)
-  }
-}
-
-proof fn moves_out(weights: Weights, set: Regions, unfinished: Regions, area: Regions) {
-  require unfinished.has_all(area)
-  claim weight_of(weights, set.difference(unfinished.difference(area)))
-    == weight_of(weights, set.difference(unfinished)) + weight_of(weights, set.intersection(area))
-}
-
-proof fn is_lightest(
-  needs: [Need],
-  weights: Weights,
-  unfinished: Regions,
-  best: Regions,
-  rival: Regions,
-) {
-  require is_lightest_beyond(best, unfinished, needs, weights) and unfinished.is_empty()
-  require meets_all(rival, needs)
-  claim weight_of(weights, best) <= weight_of(weights, rival)
-
-  regions.are_equal(best.difference(unfinished), best)
 }
 
 proof fn leave_out(areas: [Regions], needs: [Need], free: Regions) {

@@ -5,7 +5,7 @@
 // levels deep, however many transmitters there are. Areas that share no outside region are
 // searched alone, so that their steps add up and don't multiply. So are the groups that an area
 // falls into as its regions are spared.
-part needs, bound, groups, areas, heard
+part needs, bound, areas, turns, heard
 
 import u128
 import ./cover { is_enough, is_reachable, is_reachable_within }

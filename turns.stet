@@ -1,0 +1,320 @@
+// Gives each area turns of its own, so that a hard one can't use up the steps that an easy one
+// needs.
+part of search
+
+// An area has a target and an outside region, so there are at most 64, and the default limit has
+// room for a first turn for each.
+const first_turn_steps = 1_000
+
+type Progress {
+  needs: List<Need>,
+  areas: List<Regions>,
+  weights: Weights,
+  best: Regions,
+  // The regions of the areas that may still have a lighter answer.
+  unfinished: Regions,
+}
+  claim are_open(@needs) and are_disjoint(@areas)
+  claim every area in @areas { is_area(area, @needs) and is_apart(area, @unfinished) }
+  claim is_just_enough(@best, @needs)
+  claim is_lightest_beyond(@best, @unfinished, @needs, @weights)
+
+fn Progress.new(take needs: List<Need>, weights: Weights) -> Progress {
+  proved require are_open(needs)
+  claim result.needs == old needs and result.weights == weights
+  claim result.unfinished == union_of(result.areas) and are_undecided(result.areas, result.needs)
+
+  areas = areas_of(needs)
+  unfinished = union_of(areas)
+  prove every need in needs { unfinished.has_all(need.ways[0]) }
+  best = trimmed(unfinished, needs, weights)
+  prove weight_of(weights, best.difference(unfinished)) == 0
+  Progress { needs, areas, weights, best, unfinished }
+}
+
+// Gives each unfinished area a turn of up to `share` steps, or with none, of all that are left.
+// Returns the steps that are left after that.
+fn Progress.take_turns(edit self, max_steps: Size?, share: Size?) -> Size? {
+  claim @follows(old self) and (result is none) == (max_steps is none)
+  claim if max_steps is some(limit) { Search.prune.calls.size <= limit }
+  claim are_left(result, max_steps, Search.prune.calls.size)
+  claim every Search.offer(searcher, offered) returned _ {
+    if searcher.area is some(searched) { @has_kept(searched, offered) }
+  }
+
+  claim share is not none or result == 0 or @are_finished(@areas)
+
+  areas = copy @areas
+  var steps_left = max_steps
+  for at, area in areas {
+    invariant are_left(steps_left, max_steps, Search.prune.calls.size)
+
+    // No turn undoes another's work.
+    invariant @follows(old self) and (steps_left is none) == (max_steps is none)
+
+    // With no share, an area is only left unfinished once the steps have run out.
+    invariant share is not none or steps_left == 0 or @are_finished(areas[..at])
+
+    if not @unfinished.has_any(area) { continue }
+
+    // Each turn starts its search again, so the last unfinished area isn't held back.
+    allowed = if @unfinished == area { steps_left } else { lower_limit(steps_left, share) }
+    spec earlier = self
+    unused = @take_turn(area, allowed)
+    proof @carries_on(old self, earlier)
+    steps_left = after_turn(steps_left, allowed, unused)
+  }
+
+  steps_left
+}
+
+fn lower_limit(limit: Size?, other: Size?) -> Size? {
+  if limit is some(most) and other is some(other_most) {
+    min(most, other_most)
+  } else {
+    limit else other
+  }
+}
+
+// The claims show that the clamp does nothing, but an importer's `must not panic` can't use them.
+fn after_turn(steps_left: Size?, allowed: Size?, unused: Size?) -> Size? {
+  before = try steps_left
+  (before - (try allowed) + (try unused)).clamp(0, before)
+}
+
+// Looks for a lighter answer in one area, knowing nothing of the others. Returns the unused steps.
+fn Progress.take_turn(edit self, area: Regions, max_steps: Size?) -> Size? {
+  proved require @areas.has(area) and @unfinished.has_all(area)
+  claim @follows(old self) and (result is none) == (max_steps is none)
+  claim if max_steps is some(limit) { Search.prune.calls.size <= limit }
+  claim are_left(result, max_steps, Search.prune.calls.size)
+  claim every Search.offer(searcher, offered) returned _ {
+    if searcher.area is some(searched) { @has_kept(searched, offered) }
+  }
+
+  claim result == 0 or not @unfinished.has_any(area)
+
+  group = needs_in(@needs, area)
+  proof meets_group(@needs, area, group, @best)
+  found = search_area(group, area, @best.intersection(area), @weights, max_steps)
+  best = @best.difference(area).union(found.spill)
+  proof stays_just_enough(@needs, area, group, @best, found.spill)
+  proof changes_one_area(@areas, @weights, area, @best, found.spill, best)
+  proof stays_lightest(@needs, @weights, @unfinished, area, @best, best)
+  prove if not found.was_cut_short {
+    is_lightest_beyond(best, @unfinished.difference(area), @needs, @weights)
+  } by {
+    finishes(@needs, @weights, @unfinished, area, group, best)
+  }
+
+  unfinished = if found.was_cut_short { @unfinished } else { @unfinished.difference(area) }
+  (@best, @unfinished) = (best, unfinished)
+  found.steps_left
+}
+
+// Looks for a way to meet an area's needs that's lighter than `start`.
+fn search_area(
+  group: [Need],
+  area: Regions,
+  start: Regions,
+  weights: Weights,
+  max_steps: Size?,
+) -> Found {
+  proved require are_open(group) and meets_all(start, group)
+  claim is_just_enough(result.spill, group)
+  claim weight_of(weights, result.spill) <= weight_of(weights, start)
+  claim if not result.was_cut_short {
+    every spill: Regions {
+      if meets_all(spill, group) {
+        weight_of(weights, result.spill) <= weight_of(weights, spill)
+      }
+    }
+  }
+
+  claim if max_steps is some(limit) { Search.prune.calls.size <= limit }
+  claim are_left(result.steps_left, max_steps, Search.prune.calls.size)
+  claim (result.steps_left is none) == (max_steps is none)
+  claim if result.was_cut_short { result.steps_left == 0 }
+  claim if succeeds {
+    every Search.offer(searcher, offered) returned _ {
+      if searcher.area is some(searched) {
+        searched == area and weight_of(weights, result.spill) <= weight_of(weights, offered)
+      }
+    }
+  }
+
+  if lone_answer(group, weights) is some(spill) {
+    return Found { spill, was_cut_short: false, steps_left: max_steps }
+  }
+
+  var search = Search.new(group, area, start, weights, max_steps)
+  proof more_weighs_more(weights, start, search.best)
+  search.explore(group, Regions {}, levels_left: max_regions)
+
+  // The search starts with nothing woken, which weighs nothing.
+  prove weight_of(weights, Regions {}) == 0
+  Found { spill: search.best, was_cut_short: search.was_cut_short, steps_left: search.steps_left }
+}
+
+// A single need is best met by its lightest way, which takes no steps to find.
+fn lone_answer(group: [Need], weights: Weights) -> Regions? {
+  claim if result is some(lightest) {
+    is_just_enough(lightest, group) and every spill: Regions {
+      if meets_all(spill, group) { weight_of(weights, lightest) <= weight_of(weights, spill) }
+    }
+  }
+
+  [need] = group else return none
+  way = try need.ways.min_by(each => weigh(weights, each))
+  lightest = trimmed(way, group, weights)
+  proof more_weighs_more(weights, way, lightest)
+  lightest
+}
+
+// The claims are written in terms of these definitions.
+
+// Whether that's what remains of the limit once these steps are taken.
+pub spec fn are_left(steps_left: Size?, max_steps: Size?, taken: Int) -> Bool {
+  if max_steps is some(limit) {
+    steps_left is some(left) and left == limit - taken
+  } else {
+    steps_left is none
+  }
+}
+
+// Whether no answer weighs less than `best` in the areas that are finished.
+spec fn is_lightest_beyond(
+  best: Regions,
+  unfinished: Regions,
+  needs: [Need],
+  weights: Weights,
+) -> Bool {
+  opaque
+  every spill: Regions {
+    if meets_all(spill, needs) {
+      weight_of(weights, best.difference(unfinished))
+        <= weight_of(weights, spill.difference(unfinished))
+    }
+  }
+}
+
+// Whether it's the same problem, and no area has lost ground.
+spec fn Progress.follows(self, earlier: Progress) -> Bool {
+  identical(@needs, earlier.needs)
+    and identical(@areas, earlier.areas)
+    and identical(@weights, earlier.weights)
+    and earlier.unfinished.has_all(@unfinished)
+    and @is_no_heavier(earlier)
+}
+
+spec fn Progress.is_no_heavier(self, earlier: Progress) -> Bool {
+  opaque
+  every area in @areas { @weight_in(area) <= earlier.weight_in(area) }
+}
+
+// Whether the best so far is as good in the area as an answer that was offered for it.
+spec fn Progress.has_kept(self, area: Regions, offered: Regions) -> Bool {
+  opaque
+  @areas.has(area) and @weight_in(area) <= weight_of(@weights, offered)
+}
+
+spec fn Progress.are_finished(self, areas: [Regions]) -> Bool {
+  every area in areas { not @unfinished.has_any(area) }
+}
+
+spec fn Progress.weight_in(self, area: Regions) -> Int {
+  weight_of(@weights, @best.intersection(area))
+}
+
+proof fn Progress.carries_on(self, first: Progress, earlier: Progress) {
+  require earlier.follows(first) and @follows(earlier)
+  claim @follows(first)
+  claim every area: Regions, offered: Regions {
+    if earlier.has_kept(area, offered) { @has_kept(area, offered) }
+  }
+}
+
+proof fn changes_one_area(
+  areas: [Regions],
+  weights: Weights,
+  area: Regions,
+  before: Regions,
+  found: Regions,
+  after: Regions,
+) {
+  require are_disjoint(areas) and areas.has(area) and area.has_all(found)
+  require after == before.difference(area).union(found)
+  require weight_of(weights, found) <= weight_of(weights, before.intersection(area))
+  claim after.intersection(area) == found and after.difference(area) == before.difference(area)
+  claim every other in areas {
+    weight_of(weights, after.intersection(other)) <= weight_of(weights, before.intersection(other))
+  }
+
+  regions.are_equal(after.intersection(area), found)
+  regions.are_equal(after.difference(area), before.difference(area))
+}
+
+proof fn stays_lightest(
+  needs: [Need],
+  weights: Weights,
+  unfinished: Regions,
+  area: Regions,
+  before: Regions,
+  after: Regions,
+) {
+  require is_lightest_beyond(before, unfinished, needs, weights) and unfinished.has_all(area)
+  require after.difference(area) == before.difference(area)
+  claim is_lightest_beyond(after, unfinished, needs, weights)
+
+  regions.are_equal(after.difference(unfinished), before.difference(unfinished))
+}
+
+// An area is finished once it has the lightest answer for its group.
+proof fn finishes(
+  needs: [Need],
+  weights: Weights,
+  unfinished: Regions,
+  area: Regions,
+  group: [Need],
+  best: Regions,
+) {
+  require is_lightest_beyond(best, unfinished, needs, weights) and unfinished.has_all(area)
+  require is_group(group, area, needs) and every spill: Regions {
+    if meets_all(spill, group) {
+      weight_of(weights, best.intersection(area)) <= weight_of(weights, spill)
+    }
+  }
+
+  spec rest = unfinished.difference(area)
+  claim is_lightest_beyond(best, rest, needs, weights)
+
+  moves_out(weights, best, unfinished, area)
+  prove every spill: Regions {
+    if meets_all(spill, needs) {
+      weight_of(weights, best.difference(rest)) <= weight_of(weights, spill.difference(rest))
+    }
+  } by {
+    meets_group(needs, area, group, spill)
+    moves_out(weights, spill, unfinished, area)
+  }
+}
+
+proof fn moves_out(weights: Weights, set: Regions, unfinished: Regions, area: Regions) {
+  require unfinished.has_all(area)
+  claim weight_of(weights, set.difference(unfinished.difference(area)))
+    == weight_of(weights, set.difference(unfinished)) + weight_of(weights, set.intersection(area))
+}
+
+proof fn is_lightest(
+  needs: [Need],
+  weights: Weights,
+  unfinished: Regions,
+  best: Regions,
+  rival: Regions,
+) {
+  require is_lightest_beyond(best, unfinished, needs, weights) and unfinished.is_empty()
+  require meets_all(rival, needs)
+  claim weight_of(weights, best) <= weight_of(weights, rival)
+
+  regions.are_equal(best.difference(unfinished), best)
+}

@@ -52,7 +52,9 @@ fn Network.additions(
   }
 
   claim every search.Search.offer(searcher, offered) returned _ {
-    if searcher.area is some(area) { @is_no_worse(result.newly_woken.intersection(area), offered) }
+    if searcher.turn_area is some(area) {
+      @is_no_worse(result.newly_woken.intersection(area), offered)
+    }
   }
 
   weights = @weights()

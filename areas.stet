@@ -1,114 +1,110 @@
 // Finds the areas that the needs fall into, so that each can be searched alone.
 //
 // Here an area is known by its outside regions. Each need's ways lie wholly inside it, or wholly
-// outside.
+// outside. As the search spares regions, an area can fall into smaller ones.
 part of search
 
 // Returns the smallest areas that the needs fall into. Those with the fewest regions come first,
-// since they're the likeliest to finish.
+// since they're the likeliest to finish. Areas of one size go in the order of their last needs.
 fn areas_of(needs: [Need]) -> List<Regions> {
+  proved require are_open(needs)
   claim are_disjoint(result) and every area in result { is_area(area, needs) }
   claim are_undecided(result, needs)
   claim every need in needs {
     any area in result { area.has_all(need.regions()) }
   }
 
+  sets = needs.map(need => need.regions())
   var areas = List<Regions>()
-  for at, need in needs {
+  for at, set in reverse sets {
     invariant are_disjoint(areas) and are_undecided(areas, needs)
-    invariant every done in needs[..at] {
-      any area in areas { area.has_all(done.regions()) }
+    invariant every area in areas { cuts_none(area, sets) }
+    invariant every done in sets[at..] {
+      any area in areas { area.has_all(done) }
     }
 
-    areas = joined(areas, need.regions())
+    if not areas.any(area => area.has_all(set)) { areas.push(area_around(set, sets)) }
   }
 
-  areas.sorted_by(area => area.count())
+  areas.reverse()
+  areas.sort_by(area => area.count())
+  areas
 }
 
-// Makes one area of the set and all the areas that it touches.
-fn joined(areas: [Regions], set: Regions) -> List<Regions> {
-  proved require are_disjoint(areas)
-  claim are_disjoint(result) and any area in result { area.has_all(set) }
-  claim every part in areas {
-    any area in result { area.has_all(part) }
+// Returns the smallest area that holds `start`. Each of the sets has one need's regions.
+fn area_around(start: Regions, sets: [Regions]) -> Regions {
+  claim result.has_all(start) and cuts_none(result, sets)
+  claim start.union(union_of(sets)).has_all(result)
+  claim every other: Regions {
+    if cuts_none(other, sets) and not other.has_any(start) { not other.has_any(result) }
   }
 
-  claim every area in result {
-    every region: Region {
-      if area.has(region) {
-        set.has(region) or any part in areas { part.has(region) }
-      }
+  var area = start
+  while sets.first_where(set => area.has_any(set) and not area.has_all(set)) is some(set) {
+    decreases max_regions - area.count()
+    invariant area.has_all(start) and start.union(union_of(sets)).has_all(area)
+    invariant every other: Regions {
+      if cuts_none(other, sets) and not other.has_any(start) { not other.has_any(area) }
     }
+
+    proof has_fewer(area, area.union(set))
+    area = area.union(set)
   }
 
-  var others = areas.filter(area => not area.has_any(set))
-  touched = areas.filter(area => area.has_any(set))
-  linked = union_of(touched).union(set)
-
-  // These steps keep an importer's proof short.
-  prove every part in touched { linked.has_all(part) and areas.has(part) }
-  prove every part in areas { others.has(part) or linked.has_all(part) }
-  prove every other in others { areas.has(other) and not other.has_any(linked) }
-  others.push(linked)
-  others
+  area
 }
 
 fn needs_in(needs: [Need], area: Regions) -> List<Need> {
   proved require are_open(needs) and is_area(area, needs)
-  claim are_open(result) and is_group(result, area, needs)
+  claim are_open(result) and are_needs_in(result, area, needs)
 
   needs.filter(need => area.has_all(need.regions()))
 }
 
-// The ways of `group` only wake regions in `area`, and those of `rest` only wake others.
-type Split { area: Regions, group: List<Need>, rest: List<Need> }
+type Split { area: Regions, area_needs: List<Need>, other_needs: List<Need> }
 
-// Returns none if the needs are all linked.
+// Sets one area's needs apart from the others, or returns none if they're all one area.
 fn split(needs: [Need]) -> Split? {
   proved require are_open(needs) and not needs.is_empty()
   claim if result is some(parts) {
-    are_open(parts.group)
-      and are_open(parts.rest)
-      and undecided_count(parts.group) < undecided_count(needs)
-      and undecided_count(parts.rest) < undecided_count(needs)
+    are_open(parts.area_needs)
+      and are_open(parts.other_needs)
+      and undecided_count(parts.area_needs) < undecided_count(needs)
+      and undecided_count(parts.other_needs) < undecided_count(needs)
   }
 
   // No answer is gained, and each answer falls into one for each side.
   claim if result is some(parts) {
     every spill: Regions {
-      if meets_all(spill, parts.group) and meets_all(spill, parts.rest) { meets_all(spill, needs) }
+      if meets_all(spill, parts.area_needs) and meets_all(spill, parts.other_needs) {
+        meets_all(spill, needs)
+      }
     }
   }
 
   claim if result is some(parts) {
     every spill: Regions {
       if meets_all(spill, needs) {
-        meets_all(spill.intersection(parts.area), parts.group)
-          and meets_all(spill.difference(parts.area), parts.rest)
+        meets_all(spill.intersection(parts.area), parts.area_needs)
+          and meets_all(spill.difference(parts.area), parts.other_needs)
       }
     }
   }
 
-  area = try separate_area(needs.map(need => need.regions()))
-  group = needs.filter(need => area.has_all(need.regions()))
-  rest = needs.filter(need => not area.has_all(need.regions()))
-  spec beyond = Regions { mask: u128.max_value }.difference(area)
-  prove every region: Region { beyond.has(region) == not area.has(region) }
-  prove every need in needs {
-    area.has_all(need.regions()) or not area.has_any(need.regions())
-  }
-
-  prove every need in rest { beyond.has_all(need.regions()) }
-  proof keeps_to(needs, group, area, beyond)
-  proof keeps_to(needs, rest, beyond, area)
+  area = try smaller_side(needs.map(need => need.regions()))
+  beyond = Regions.all().difference(area)
+  prove every need in needs { is_apart(need.regions(), area) }
+  area_needs = needs_in(needs, area)
+  other_needs = needs_in(needs, beyond)
+  proof keeps_to(needs, area_needs, area, beyond)
+  proof keeps_to(needs, other_needs, beyond, area)
   prove every spill: Regions { spill.intersection(beyond) == spill.difference(area) }
-  Split { area, group, rest }
+  Split { area, area_needs, other_needs }
 }
 
-// Returns an area that holds some of the sets and doesn't touch the others. It's the smaller side,
-// since a group is searched to its end, even where the rest would turn out to be hopeless.
-fn separate_area(sets: [Regions]) -> Regions? {
+// Returns the area around the first set, or all of the others if they have fewer regions. The side
+// that's split off is searched to its end, even where the other would turn out to be hopeless.
+fn smaller_side(sets: [Regions]) -> Regions? {
   proved require not sets.is_empty() and every set in sets { not set.is_empty() }
   claim if result is some(area) {
     every set in sets { area.has_all(set) != (not area.has_any(set)) }
@@ -116,18 +112,10 @@ fn separate_area(sets: [Regions]) -> Regions? {
       and any set in sets { not area.has_all(set) }
   }
 
-  var linked = try sets.first()
-  while sets.first_where(set => linked.has_any(set) and not linked.has_all(set)) is some(set) {
-    decreases max_regions - linked.count()
-    invariant linked.has_all(sets[0])
-
-    proof has_fewer(linked, linked.union(set))
-    linked = linked.union(set)
-  }
-
-  others = union_of(sets).difference(linked)
+  first = area_around(try sets.first(), sets)
+  others = union_of(sets).difference(first)
   if others.is_empty() { return none }
-  if linked.count() <= others.count() { linked } else { others }
+  if first.count() <= others.count() { first } else { others }
 }
 
 // Returns the regions that any of the ways would wake.
@@ -155,6 +143,10 @@ fn union_of(sets: [Regions]) -> Regions {
 // Whether the set lies wholly inside the area, or wholly outside it.
 spec fn is_apart(set: Regions, area: Regions) -> Bool { area.has_all(set) or not area.has_any(set) }
 
+spec fn cuts_none(area: Regions, sets: [Regions]) -> Bool {
+  every set in sets { is_apart(set, area) }
+}
+
 spec fn is_area(area: Regions, needs: [Need]) -> Bool {
   opaque
   every need in needs { is_apart(need.regions(), area) }
@@ -172,39 +164,49 @@ spec fn are_undecided(areas: [Regions], needs: [Need]) -> Bool {
   }
 }
 
-// Whether the group has the needs that lie inside the area, and the rest lie outside it.
-spec fn is_group(group: [Need], area: Regions, needs: [Need]) -> Bool {
+// Whether these are the needs that lie inside the area, and the others lie outside it.
+spec fn are_needs_in(area_needs: [Need], area: Regions, needs: [Need]) -> Bool {
   opaque
-  every need in group { needs.has(need) and area.has_all(need.regions()) }
-    and every need in needs { group.has(need) or not area.has_any(need.regions()) }
+  every need in area_needs { needs.has(need) and area.has_all(need.regions()) }
+    and every need in needs { area_needs.has(need) or not area.has_any(need.regions()) }
 }
 
 // One side of a split is smaller than the whole, and only cares about its own area.
 proof fn keeps_to(needs: [Need], side: [Need], area: Regions, beyond: Regions) {
   require are_open(needs) and not area.has_any(beyond)
-  require every need in side { needs.has(need) and area.has_all(need.regions()) }
+  require are_needs_in(side, area, needs)
   require any need in needs { beyond.has_all(need.regions()) }
   claim are_open(side) and undecided_count(side) < undecided_count(needs)
   claim every spill: Regions {
     if meets_all(spill, needs) { meets_all(spill.intersection(area), side) }
   }
 
+  prove every need in side { needs.has(need) and area.has_all(need.regions()) }
   prove is_within(side, needs)
 
   narrows(needs, side, beyond)
 }
 
-// A group only cares about its own area.
-proof fn meets_group(needs: [Need], area: Regions, group: [Need], spill: Regions) {
-  require is_group(group, area, needs) and (meets_all(spill, needs) or meets_all(spill, group))
-  claim meets_all(spill.intersection(area), group)
+// An area's needs only care about its own regions.
+proof fn only_its_area_matters(needs: [Need], area: Regions, area_needs: [Need], spill: Regions) {
+  require are_needs_in(area_needs, area, needs)
+    and (meets_all(spill, needs) or meets_all(spill, area_needs))
+  claim meets_all(spill.intersection(area), area_needs)
 
-  prove every need in group { needs.has(need) and area.has_all(need.regions()) }
+  prove every need in area_needs { needs.has(need) and area.has_all(need.regions()) }
 }
 
-// Any answer for the group can stand in for another's part in the area.
-proof fn stands_in(needs: [Need], area: Regions, group: [Need], spill: Regions, found: Regions) {
-  require is_group(group, area, needs) and meets_all(spill, needs) and meets_all(found, group)
+// Any answer for an area's needs can stand in for another's part in that area.
+proof fn stands_in(
+  needs: [Need],
+  area: Regions,
+  area_needs: [Need],
+  spill: Regions,
+  found: Regions,
+) {
+  require are_needs_in(area_needs, area, needs)
+    and meets_all(spill, needs)
+    and meets_all(found, area_needs)
   claim meets_all(spill.difference(area).union(found), needs)
 
   prove every need in needs {
@@ -215,19 +217,19 @@ proof fn stands_in(needs: [Need], area: Regions, group: [Need], spill: Regions, 
 proof fn stays_just_enough(
   needs: [Need],
   area: Regions,
-  group: [Need],
+  area_needs: [Need],
   before: Regions,
   found: Regions,
 ) {
-  require is_group(group, area, needs)
-  require is_just_enough(before, needs) and is_just_enough(found, group)
+  require are_needs_in(area_needs, area, needs)
+  require is_just_enough(before, needs) and is_just_enough(found, area_needs)
 
   spec after = before.difference(area).union(found)
   claim area.has_all(found) and is_just_enough(after, needs)
 
-  meets_group(needs, area, group, found)
+  only_its_area_matters(needs, area, area_needs, found)
   prove found.intersection(area).has_all(found)
-  stands_in(needs, area, group, before, found)
+  stands_in(needs, area, area_needs, before, found)
   prove every part: Regions {
     if after.has_all(part) and meets_all(part, needs) { part.has_all(after) }
   } by {

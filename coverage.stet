@@ -244,7 +244,7 @@ pub fn Network.choose(self, targets: Regions, max_steps: Size? = default_max_ste
 
   // Even then, the plan is as good in each area as any answer for it that the search came across.
   claim every search.Search.offer(searcher, offered) returned _ {
-    if searcher.area is some(area) { @is_no_worse(result.outside.intersection(area), offered) }
+    if searcher.turn_area is some(area) { @is_no_worse(result.outside.intersection(area), offered) }
   }
 
   // Whatever the limit, no region is woken for nothing. Any list that reaches those targets and

@@ -36,7 +36,7 @@ pub fn quietest_spill(
   }
 
   claim every Search.offer(searcher, offered) returned _ {
-    if searcher.area is some(area) {
+    if searcher.turn_area is some(area) {
       weight_of(weights, result.spill.difference(heard).intersection(area))
         <= weight_of(weights, offered)
     }
@@ -110,7 +110,7 @@ fn lightest_spill_within(
   claim if result.was_cut_short { result.steps_left == 0 }
   claim if succeeds {
     every Search.offer(searcher, _) returned _ {
-      if searcher.area is some(area) { not area.has_any(free) }
+      if searcher.turn_area is some(area) { not area.has_any(free) }
     }
   }
 

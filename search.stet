@@ -3,11 +3,10 @@
 // This is red-blue set cover, which is NP-hard, and it's solved by branch and bound. Each step
 // takes an outside region, and tries both waking it and sparing it. So the search is at most 128
 // levels deep, however many transmitters there are. Areas that share no outside region are
-// searched alone, so that their steps add up and don't multiply. So are the groups that an area
+// searched alone, so that their steps add up and don't multiply. So are the smaller areas that one
 // falls into as its regions are spared.
 part needs, bound, areas, turns, heard
 
-import u128
 import ./cover { is_enough, is_reachable, is_reachable_within }
 import ./regions { Region, Regions, counts_fewer, has_fewer, max_regions }
 import ./weights {
@@ -21,9 +20,9 @@ type Levels = Int where 0 <= it <= max_regions
 type Search {
   // What every answer has to meet.
   goal: List<Need>,
-  // The area that this is the whole search of, or none if it's for a group within an area. Only
+  // The area whose turn this is, or none if this is for a smaller one that was split off. Only
   // claims read this.
-  pub readonly area: Regions?,
+  pub readonly turn_area: Regions?,
   weights: Weights,
   best: Regions,
   best_weight: TotalWeight,
@@ -61,14 +60,14 @@ fn lightest_spill(
   claim if result.was_cut_short { result.steps_left == 0 }
 
   claim every Search.offer(searcher, offered) returned _ {
-    if searcher.area is some(area) {
+    if searcher.turn_area is some(area) {
       weight_of(weights, result.spill.intersection(area)) <= weight_of(weights, offered)
     }
   }
 
   claim if succeeds {
     every Search.offer(searcher, _) returned _ {
-      if searcher.area is some(area) { not area.has_any(free) }
+      if searcher.turn_area is some(area) { not area.has_any(free) }
     }
   }
 
@@ -80,7 +79,7 @@ fn lightest_spill(
   steps_left = progress.take_turns(steps_left, share: none)
   proof progress.carries_on(earlier, earlier)
   prove every Search.offer(searcher, offered) returned _ {
-    if searcher.area is some(area) { progress.has_kept(area, offered) }
+    if searcher.turn_area is some(area) { progress.has_kept(area, offered) }
   }
 
   prove every rival: Regions {
@@ -107,24 +106,24 @@ pub spec fn is_least(coverage: [Regions], targets: Regions, free: Regions, spill
 // The first answer is what the goal needs of `start`.
 fn Search.new(
   take goal: List<Need>,
-  area: Regions?,
+  turn_area: Regions?,
   start: Regions,
   weights: Weights,
   steps_left: Size?,
 ) -> Search {
   proved require meets_all(start, goal)
-  claim result.goal == old goal and result.area == area and result.weights == weights
+  claim result.goal == old goal and result.turn_area == turn_area and result.weights == weights
   claim result.steps_left == steps_left and not result.was_cut_short
   claim start.has_all(result.best)
 
   best = trimmed(start, goal, weights)
-  Search { goal, area, weights, best, best_weight: weigh(weights, best), steps_left }
+  Search { goal, turn_area, weights, best, best_weight: weigh(weights, best), steps_left }
 }
 
 // Looks for a way to meet the needs that weighs less, along with `woken`, than the best so far.
 //
-// A group's search gives the whole one nothing until it ends. So `may_split` is false after waking
-// a region, which lets a search that's soon cut short get down to a full answer first.
+// An area that's split off gives this search nothing until its own ends. So `may_split` is false
+// after waking a region, which lets a search that's soon cut short get down to a full answer first.
 fn Search.explore(
   edit self,
   take needs: List<Need>,
@@ -136,7 +135,7 @@ fn Search.explore(
   proved require leads_to(@goal, needs, woken)
   decreases 2 * levels_left
 
-  claim @goal == old @goal and @area == old @area and @weights == old @weights
+  claim @goal == old @goal and @turn_area == old @turn_area and @weights == old @weights
   claim @best_weight <= old @best_weight
   claim if old @was_cut_short { @was_cut_short }
   claim (@steps_left is none) == (old @steps_left is none)
@@ -146,8 +145,8 @@ fn Search.explore(
   }
 
   claim every Search.offer(searcher, offered) returned _ {
-    if searcher.area is not none {
-      searcher.area == @area and @best_weight <= weight_of(@weights, offered)
+    if searcher.turn_area is not none {
+      searcher.turn_area == @turn_area and @best_weight <= weight_of(@weights, offered)
     }
   }
 
@@ -165,10 +164,10 @@ fn Search.explore(
   proof has_undecided(needs)
   if levels_left == 0 { return }
 
-  if may_split and split(needs) is some(Split { area, group, rest }) {
-    settled = @settle(group, levels_left - 1)
-    proof leads_on(@goal, needs, woken, rest, settled)
-    @explore(rest, woken.union(settled), levels_left - 1, may_split: true)
+  if may_split and split(needs) is some(Split { area, area_needs, other_needs }) {
+    settled = @settle(area_needs, levels_left - 1)
+    proof leads_on(@goal, needs, woken, other_needs, settled)
+    @explore(other_needs, woken.union(settled), levels_left - 1, may_split: true)
     proof joins(@weights, woken, settled)
     prove every spill: Regions {
       if not @was_cut_short and meets_all(spill, needs) { @is_no_heavier(woken, spill) }
@@ -203,13 +202,15 @@ fn Search.explore(
   @explore(if_spared, woken, levels_left - 1, may_split: true)
 }
 
-// Returns the lightest regions that meet a group's needs, by a search of its own that uses up this
+// Returns the lightest regions that meet an area's needs, by a search of its own that uses up this
 // one's steps.
-fn Search.settle(edit self, group: List<Need>, levels_left: Levels) -> Regions {
-  proved require are_open(group) and undecided_count(group) <= levels_left and not @was_cut_short
+fn Search.settle(edit self, area_needs: List<Need>, levels_left: Levels) -> Regions {
+  proved require are_open(area_needs)
+    and undecided_count(area_needs) <= levels_left
+    and not @was_cut_short
   decreases 2 * levels_left + 1
 
-  claim @goal == old @goal and @area == old @area and @weights == old @weights
+  claim @goal == old @goal and @turn_area == old @turn_area and @weights == old @weights
   claim @best_weight == old @best_weight
   claim (@steps_left is none) == (old @steps_left is none)
   claim if old @steps_left is some(before) { Search.prune.calls.size <= before }
@@ -218,20 +219,20 @@ fn Search.settle(edit self, group: List<Need>, levels_left: Levels) -> Regions {
   }
 
   claim if succeeds {
-    every Search.offer(searcher, _) returned _ { searcher.area is none }
+    every Search.offer(searcher, _) returned _ { searcher.turn_area is none }
   }
 
-  claim meets_all(result, group)
+  claim meets_all(result, area_needs)
   claim if not @was_cut_short {
     every spill: Regions {
-      if meets_all(spill, group) { weight_of(@weights, result) <= weight_of(@weights, spill) }
+      if meets_all(spill, area_needs) { weight_of(@weights, result) <= weight_of(@weights, spill) }
     }
   }
 
   everything = Regions.all()
-  prove every need in group { everything.has_all(need.ways[0]) }
-  var search = Search.new(group, area: none, start: everything, @weights, @steps_left)
-  search.explore(group, Regions {}, levels_left)
+  prove every need in area_needs { everything.has_all(need.ways[0]) }
+  var search = Search.new(area_needs, turn_area: none, start: everything, @weights, @steps_left)
+  search.explore(area_needs, Regions {}, levels_left)
   prove weight_of(@weights, Regions {}) == 0
   (@steps_left, @was_cut_short) = (search.steps_left, search.was_cut_short)
   search.best
@@ -241,12 +242,12 @@ fn Search.settle(edit self, group: List<Need>, levels_left: Levels) -> Regions {
 // far. Returns false if nothing can.
 fn Search.prune(edit self, edit needs: List<Need>, woken: Regions) -> Bool {
   proved require are_open(needs) and leads_to(@goal, needs, woken)
-  claim @goal == old @goal and @area == old @area and @weights == old @weights
+  claim @goal == old @goal and @turn_area == old @turn_area and @weights == old @weights
   claim @best_weight <= old @best_weight
   claim @steps_left == old @steps_left and @was_cut_short == old @was_cut_short
   claim every Search.offer(searcher, offered) returned _ {
-    if searcher.area is not none {
-      searcher.area == @area and @best_weight <= weight_of(@weights, offered)
+    if searcher.turn_area is not none {
+      searcher.turn_area == @turn_area and @best_weight <= weight_of(@weights, offered)
     }
   }
 

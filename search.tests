@@ -3,9 +3,9 @@ import ./coverage { Network }
 
 // Searches one area of a network that has no populations.
 fn search_by_hand(needs: [Need], area: Regions, max_steps: Size) -> Search {
-  group = needs.filter(need => area.has_any(need.regions()))
-  var search = Search.new(group, area, start: area, [1; max_regions], max_steps)
-  search.explore(group, Regions {}, levels_left: max_regions)
+  area_needs = needs.filter(need => area.has_any(need.regions()))
+  var search = Search.new(area_needs, area, start: area, [1; max_regions], max_steps)
+  search.explore(area_needs, Regions {}, levels_left: max_regions)
   search
 }
 

@@ -39,7 +39,7 @@ fn Progress.take_turns(edit self, max_steps: Size?, share: Size?) -> Size? {
   claim if max_steps is some(limit) { Search.prune.calls.size <= limit }
   claim are_left(result, max_steps, Search.prune.calls.size)
   claim every Search.offer(searcher, offered) returned _ {
-    if searcher.area is some(searched) { @has_kept(searched, offered) }
+    if searcher.turn_area is some(searched) { @has_kept(searched, offered) }
   }
 
   claim share is not none or result == 0 or @are_finished(@areas)
@@ -89,22 +89,22 @@ fn Progress.take_turn(edit self, area: Regions, max_steps: Size?) -> Size? {
   claim if max_steps is some(limit) { Search.prune.calls.size <= limit }
   claim are_left(result, max_steps, Search.prune.calls.size)
   claim every Search.offer(searcher, offered) returned _ {
-    if searcher.area is some(searched) { @has_kept(searched, offered) }
+    if searcher.turn_area is some(searched) { @has_kept(searched, offered) }
   }
 
   claim result == 0 or not @unfinished.has_any(area)
 
-  group = needs_in(@needs, area)
-  proof meets_group(@needs, area, group, @best)
-  found = search_area(group, area, @best.intersection(area), @weights, max_steps)
+  area_needs = needs_in(@needs, area)
+  proof only_its_area_matters(@needs, area, area_needs, @best)
+  found = search_area(area_needs, area, @best.intersection(area), @weights, max_steps)
   best = @best.difference(area).union(found.spill)
-  proof stays_just_enough(@needs, area, group, @best, found.spill)
+  proof stays_just_enough(@needs, area, area_needs, @best, found.spill)
   proof changes_one_area(@areas, @weights, area, @best, found.spill, best)
   proof stays_lightest(@needs, @weights, @unfinished, area, @best, best)
   prove if not found.was_cut_short {
     is_lightest_beyond(best, @unfinished.difference(area), @needs, @weights)
   } by {
-    finishes(@needs, @weights, @unfinished, area, group, best)
+    finishes(@needs, @weights, @unfinished, area, area_needs, best)
   }
 
   unfinished = if found.was_cut_short { @unfinished } else { @unfinished.difference(area) }
@@ -114,18 +114,18 @@ fn Progress.take_turn(edit self, area: Regions, max_steps: Size?) -> Size? {
 
 // Looks for a way to meet an area's needs that's lighter than `start`.
 fn search_area(
-  group: [Need],
+  area_needs: [Need],
   area: Regions,
   start: Regions,
   weights: Weights,
   max_steps: Size?,
 ) -> Found {
-  proved require are_open(group) and meets_all(start, group)
-  claim is_just_enough(result.spill, group)
+  proved require are_open(area_needs) and meets_all(start, area_needs)
+  claim is_just_enough(result.spill, area_needs)
   claim weight_of(weights, result.spill) <= weight_of(weights, start)
   claim if not result.was_cut_short {
     every spill: Regions {
-      if meets_all(spill, group) {
+      if meets_all(spill, area_needs) {
         weight_of(weights, result.spill) <= weight_of(weights, spill)
       }
     }
@@ -137,19 +137,19 @@ fn search_area(
   claim if result.was_cut_short { result.steps_left == 0 }
   claim if succeeds {
     every Search.offer(searcher, offered) returned _ {
-      if searcher.area is some(searched) {
+      if searcher.turn_area is some(searched) {
         searched == area and weight_of(weights, result.spill) <= weight_of(weights, offered)
       }
     }
   }
 
-  if lone_answer(group, weights) is some(spill) {
+  if lone_answer(area_needs, weights) is some(spill) {
     return Found { spill, was_cut_short: false, steps_left: max_steps }
   }
 
-  var search = Search.new(group, area, start, weights, max_steps)
+  var search = Search.new(area_needs, area, start, weights, max_steps)
   proof more_weighs_more(weights, start, search.best)
-  search.explore(group, Regions {}, levels_left: max_regions)
+  search.explore(area_needs, Regions {}, levels_left: max_regions)
 
   // The search starts with nothing woken, which weighs nothing.
   prove weight_of(weights, Regions {}) == 0
@@ -157,16 +157,16 @@ fn search_area(
 }
 
 // A single need is best met by its lightest way, which takes no steps to find.
-fn lone_answer(group: [Need], weights: Weights) -> Regions? {
+fn lone_answer(area_needs: [Need], weights: Weights) -> Regions? {
   claim if result is some(lightest) {
-    is_just_enough(lightest, group) and every spill: Regions {
-      if meets_all(spill, group) { weight_of(weights, lightest) <= weight_of(weights, spill) }
+    is_just_enough(lightest, area_needs) and every spill: Regions {
+      if meets_all(spill, area_needs) { weight_of(weights, lightest) <= weight_of(weights, spill) }
     }
   }
 
-  [need] = group else return none
+  [need] = area_needs else return none
   way = try need.ways.min_by(each => weigh(weights, each))
-  lightest = trimmed(way, group, weights)
+  lightest = trimmed(way, area_needs, weights)
   proof more_weighs_more(weights, way, lightest)
   lightest
 }
@@ -269,18 +269,18 @@ proof fn stays_lightest(
   regions.are_equal(after.difference(unfinished), before.difference(unfinished))
 }
 
-// An area is finished once it has the lightest answer for its group.
+// An area is finished once it has the lightest answer for its needs.
 proof fn finishes(
   needs: [Need],
   weights: Weights,
   unfinished: Regions,
   area: Regions,
-  group: [Need],
+  area_needs: [Need],
   best: Regions,
 ) {
   require is_lightest_beyond(best, unfinished, needs, weights) and unfinished.has_all(area)
-  require is_group(group, area, needs) and every spill: Regions {
-    if meets_all(spill, group) {
+  require are_needs_in(area_needs, area, needs) and every spill: Regions {
+    if meets_all(spill, area_needs) {
       weight_of(weights, best.intersection(area)) <= weight_of(weights, spill)
     }
   }
@@ -294,7 +294,7 @@ proof fn finishes(
       weight_of(weights, best.difference(rest)) <= weight_of(weights, spill.difference(rest))
     }
   } by {
-    meets_group(needs, area, group, spill)
+    only_its_area_matters(needs, area, area_needs, spill)
     moves_out(weights, spill, unfinished, area)
   }
 }

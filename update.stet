@@ -156,7 +156,7 @@ pub fn Network.update(
 
   claim if succeeds {
     every search.Search.offer(searcher, offered) returned _ {
-      if searcher.area is some(area) {
+      if searcher.turn_area is some(area) {
         @is_no_worse(result.newly_woken.intersection(area), offered)
       }
     }

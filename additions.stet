@@ -58,19 +58,20 @@ fn Network.additions(
   }
 
   weights = @weights()
-  found = search.quietest_spill(@coverage, unserved, targets, already_heard, weights, max_steps)
-  transmitters = cover.build(@coverage, unserved, targets.union(found.spill))
+  var budget = Budget.new(max_steps)
+  spill = search.quietest_spill(@coverage, unserved, targets, already_heard, weights, edit budget)
+  transmitters = cover.build(@coverage, unserved, targets.union(spill))
   outside = cover.reach(@coverage, transmitters).difference(targets)
   newly_woken = outside.difference(already_heard)
 
   // No part of the spill would do, so they wake all of it.
-  proof cover.wakes_within(@coverage, transmitters, targets, found.spill, outside)
+  proof cover.wakes_within(@coverage, transmitters, targets, spill, outside)
   proof cover.reach_is_enough(@coverage, unserved, transmitters, targets.union(outside))
-  proof regions.are_equal(outside, found.spill)
+  proof regions.are_equal(outside, spill)
 
   spec free = targets.union(already_heard)
   prove every rival: List<Transmitter> {
-    if not found.was_cut_short
+    if not budget.was_cut_short
         and cover.all_exist(@coverage, rival)
         and cover.covers(@coverage, rival, unserved) {
       not @wakes_fewer(free, rival, transmitters)
@@ -83,7 +84,7 @@ fn Network.additions(
   }
 
   prove every rival: List<Transmitter> {
-    if not found.was_cut_short
+    if not budget.was_cut_short
         and cover.all_exist(@coverage, rival)
         and cover.covers(@coverage, rival, unserved)
         and @wakes_only(free, rival, newly_woken) {
@@ -92,7 +93,7 @@ fn Network.additions(
   } by {
     woken = cover.reach(@coverage, rival).difference(targets)
     cover.reach_is_enough(@coverage, unserved, rival, targets.union(woken))
-    prove found.spill.union(already_heard).has_all(woken)
+    prove spill.union(already_heard).has_all(woken)
     @counts_the_woken(targets, rival, woken)
     @counts_the_woken(targets, transmitters, outside)
   }
@@ -107,8 +108,7 @@ fn Network.additions(
     prove if outside.has_all(woken) { woken.has_all(outside) }
   }
 
-  // A limit of 0 always counts as reached, even if there was nothing to search.
-  Additions { transmitters, newly_woken, was_cut_short: found.was_cut_short or max_steps == 0 }
+  Additions { transmitters, newly_woken, was_cut_short: budget.was_cut_short }
 }
 
 // The claims are written in terms of these definitions.

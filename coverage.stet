@@ -9,6 +9,7 @@ part update, additions, spares
 // rule a guard out by a type or a plain `require`. test/never_panics.sh checks that.
 must not panic
 
+import ./budget { Budget, default_max_steps }
 import ./cover { hears, is_needed, is_reachable }
 import ./regions { max_regions }
 import ./search
@@ -20,9 +21,6 @@ pub type Transmitter = cover.Transmitter
 
 // The limit, of about 281 trillion, keeps the total weight of 128 regions within an Int.
 pub type Population = Int where 0 <= it < 1 << 48
-
-// A warning that never goes out is worse than one that wakes a few people too many.
-const default_max_steps = 100_000
 
 pub type Network {
   // The regions that each transmitter reaches, which is none while it's out of service.

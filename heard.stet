@@ -9,80 +9,62 @@ pub fn quietest_spill(
   targets: Regions,
   heard: Regions,
   weights: Weights,
-  max_steps: Size?,
-) -> Found {
-  claim is_least(coverage, unserved, targets, result.spill)
-  claim if not result.was_cut_short {
+  edit budget: Budget,
+) -> Regions {
+  claim is_least(coverage, unserved, targets, result)
+  claim if not budget.was_cut_short {
     every rival: Regions {
       if is_enough(coverage, unserved, targets.union(heard).union(rival)) {
-        weight_of(weights, result.spill.difference(heard)) <= weight_of(weights, rival)
+        weight_of(weights, result.difference(heard)) <= weight_of(weights, rival)
       }
     }
   }
 
-  claim if not result.was_cut_short {
+  claim if not budget.was_cut_short {
     every rival: Regions {
       if is_enough(coverage, unserved, targets.union(rival))
-          and result.spill.union(heard).has_all(rival) {
-        weight_of(weights, result.spill) <= weight_of(weights, rival)
+          and result.union(heard).has_all(rival) {
+        weight_of(weights, result) <= weight_of(weights, rival)
       }
     }
   }
 
-  claim if max_steps is none { not result.was_cut_short }
-  claim if max_steps is some(limit) { Search.prune.calls.size <= limit }
-  claim if result.was_cut_short {
-    max_steps is some(limit) and Search.prune.calls.size == limit
-  }
-
+  claim budget.is_left_of(old budget, Search.prune.calls.size)
   claim every Search.offer(searcher, offered) returned _ {
     if searcher.turn_area is some(area) {
-      weight_of(weights, result.spill.difference(heard).intersection(area))
-        <= weight_of(weights, offered)
+      weight_of(weights, result.difference(heard).intersection(area)) <= weight_of(weights, offered)
     }
   }
 
   // The regions that have heard are free to the first search, so they can't link its areas. The
   // second spares what it can of them, with the steps that are left.
-  newly = lightest_spill(coverage, unserved, targets.union(heard), weights, max_steps)
-  allowed = targets.union(heard).union(newly.spill)
-  again = lightest_spill_within(
-    coverage,
-    unserved,
-    targets.union(newly.spill),
-    allowed,
-    weights,
-    newly.steps_left,
-  )
+  newly = lightest_spill(coverage, unserved, targets.union(heard), weights, edit budget)
+  allowed = targets.union(heard).union(newly)
+  again =
+    lightest_spill_within(coverage, unserved, targets.union(newly), allowed, weights, edit budget)
 
-  spill = newly.spill.union(again.spill)
-  proof is_least_of_both(coverage, unserved, targets, heard, newly.spill, again.spill)
+  spill = newly.union(again)
+  proof is_least_of_both(coverage, unserved, targets, heard, newly, again)
   prove every rival: Regions {
-    if not again.was_cut_short
+    if not budget.was_cut_short
         and is_enough(coverage, unserved, targets.union(rival))
         and spill.union(heard).has_all(rival) {
       weight_of(weights, spill) <= weight_of(weights, rival)
     }
   } by {
-    wakes_them_all(coverage, unserved, targets, heard, newly.spill, rival)
-    rest = rival.difference(newly.spill)
-    prove weight_of(weights, again.spill) <= weight_of(weights, rest)
-    splits(weights, rival, newly.spill)
-    joins(weights, newly.spill, again.spill)
+    wakes_them_all(coverage, unserved, targets, heard, newly, rival)
+    rest = rival.difference(newly)
+    prove weight_of(weights, again) <= weight_of(weights, rest)
+    splits(weights, rival, newly)
+    joins(weights, newly, again)
   }
 
   // The second search's areas have none of the newly woken regions.
   prove every area: Regions {
-    if not area.has_any(targets.union(newly.spill)) {
-      weight_of(weights, newly.spill.intersection(area)) == 0
-    }
+    if not area.has_any(targets.union(newly)) { weight_of(weights, newly.intersection(area)) == 0 }
   }
 
-  Found {
-    spill,
-    was_cut_short: newly.was_cut_short or again.was_cut_short,
-    steps_left: again.steps_left,
-  }
+  spill
 }
 
 // Works as `lightest_spill` does, but only with the transmitters that stay within `allowed`.
@@ -92,34 +74,29 @@ fn lightest_spill_within(
   free: Regions,
   allowed: Regions,
   weights: Weights,
-  max_steps: Size?,
-) -> Found {
+  edit budget: Budget,
+) -> Regions {
   proved require is_enough(coverage, targets, allowed) and allowed.has_all(free)
-  claim allowed.has_all(result.spill) and is_least(coverage, targets, free, result.spill)
-  claim if not result.was_cut_short {
+  claim allowed.has_all(result) and is_least(coverage, targets, free, result)
+  claim if not budget.was_cut_short {
     every rival: Regions {
       if allowed.has_all(rival) and is_enough(coverage, targets, free.union(rival)) {
-        weight_of(weights, result.spill) <= weight_of(weights, rival)
+        weight_of(weights, result) <= weight_of(weights, rival)
       }
     }
   }
 
-  claim if max_steps is some(limit) { Search.prune.calls.size <= limit }
-  claim are_left(result.steps_left, max_steps, Search.prune.calls.size)
-  claim (result.steps_left is none) == (max_steps is none)
-  claim if result.was_cut_short { result.steps_left == 0 }
+  claim budget.is_left_of(old budget, Search.prune.calls.size)
   claim if succeeds {
     every Search.offer(searcher, _) returned _ {
       if searcher.turn_area is some(area) { not area.has_any(free) }
     }
   }
 
-  if free.has_all(allowed) {
-    return Found { spill: Regions {}, was_cut_short: false, steps_left: max_steps }
-  }
+  if free.has_all(allowed) { return Regions {} }
 
   usable = coverage.filter(reached => allowed.has_all(reached))
-  found = lightest_spill(usable, targets, free, weights, max_steps)
+  found = lightest_spill(usable, targets, free, weights, edit budget)
   prove every part: Regions {
     if allowed.has_all(part) {
       is_enough(usable, targets, free.union(part)) == is_enough(coverage, targets, free.union(part))
@@ -128,7 +105,7 @@ fn lightest_spill_within(
     cover.only_usable_matter(coverage, usable, targets, allowed, free.union(part))
   }
 
-  proof keeps_within(usable, targets, free, allowed, found.spill)
+  proof keeps_within(usable, targets, free, allowed, found)
   found
 }
 

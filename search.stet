@@ -7,6 +7,7 @@
 // falls into as its regions are spared.
 part needs, bound, areas, turns, heard
 
+import ./budget { Budget, first_turn_steps }
 import ./cover { is_enough, is_reachable, is_reachable_within }
 import ./regions { Region, Regions, counts_fewer, has_fewer, max_regions }
 import ./weights {
@@ -26,42 +27,33 @@ type Search {
   weights: Weights,
   best: Regions,
   best_weight: TotalWeight,
-  steps_left: Size?,
-  was_cut_short: Bool = false,
 }
   claim @best_weight == weight_of(@weights, @best)
   claim is_just_enough(@best, @goal)
-  claim if @was_cut_short { @steps_left == 0 }
 
-// Every target that can be reached has a transmitter that stays within `spill` and the free
-// regions. No part of `spill` would do. Unless the search was cut short, nor would any better set.
-pub data Found { spill: Regions, was_cut_short: Bool, steps_left: Size? }
-
-// It costs nothing to reach the regions in `free`, which should include the targets.
+// Returns the lightest set of regions that the targets can be reached within, or the lightest that
+// was found if the budget ran out. It costs nothing to reach the regions in `free`, which should
+// include the targets.
 fn lightest_spill(
   coverage: [Regions],
   targets: Regions,
   free: Regions,
   weights: Weights,
-  max_steps: Size?,
-) -> Found {
-  claim is_least(coverage, targets, free, result.spill)
-  claim if not result.was_cut_short {
+  edit budget: Budget,
+) -> Regions {
+  claim is_least(coverage, targets, free, result)
+  claim if not budget.was_cut_short {
     every rival: Regions {
       if is_enough(coverage, targets, free.union(rival)) {
-        weight_of(weights, result.spill) <= weight_of(weights, rival)
+        weight_of(weights, result) <= weight_of(weights, rival)
       }
     }
   }
 
-  claim if max_steps is some(limit) { Search.prune.calls.size <= limit }
-  claim are_left(result.steps_left, max_steps, Search.prune.calls.size)
-  claim (result.steps_left is none) == (max_steps is none)
-  claim if result.was_cut_short { result.steps_left == 0 }
-
+  claim budget.is_left_of(old budget, Search.prune.calls.size)
   claim every Search.offer(searcher, offered) returned _ {
     if searcher.turn_area is some(area) {
-      weight_of(weights, result.spill.intersection(area)) <= weight_of(weights, offered)
+      weight_of(weights, result.intersection(area)) <= weight_of(weights, offered)
     }
   }
 
@@ -71,17 +63,9 @@ fn lightest_spill(
     }
   }
 
-  // The limit doesn't change the order of the steps, so a higher one is never worse.
   var progress = Progress.new(needs_of(coverage, targets, free), weights)
   proof leave_out(progress.areas, progress.needs, free)
-  var steps_left = progress.take_turns(max_steps, share: first_turn_steps)
-  spec earlier = progress
-  steps_left = progress.take_turns(steps_left, share: none)
-  proof progress.carries_on(earlier, earlier)
-  prove every Search.offer(searcher, offered) returned _ {
-    if searcher.turn_area is some(area) { progress.has_kept(area, offered) }
-  }
-
+  progress.take_turns(edit budget)
   prove every rival: Regions {
     if progress.unfinished.is_empty() and meets_all(rival, progress.needs) {
       weight_of(weights, progress.best) <= weight_of(weights, rival)
@@ -90,7 +74,7 @@ fn lightest_spill(
     is_lightest(progress.needs, weights, progress.unfinished, progress.best, rival)
   }
 
-  Found { spill: progress.best, was_cut_short: not progress.unfinished.is_empty(), steps_left }
+  progress.best
 }
 
 // Whether the targets can be reached within `spill` and the free regions, and no part of `spill`
@@ -109,15 +93,13 @@ fn Search.new(
   turn_area: Regions?,
   start: Regions,
   weights: Weights,
-  steps_left: Size?,
 ) -> Search {
   proved require meets_all(start, goal)
   claim result.goal == old goal and result.turn_area == turn_area and result.weights == weights
-  claim result.steps_left == steps_left and not result.was_cut_short
   claim start.has_all(result.best)
 
   best = trimmed(start, goal, weights)
-  Search { goal, turn_area, weights, best, best_weight: weigh(weights, best), steps_left }
+  Search { goal, turn_area, weights, best, best_weight: weigh(weights, best) }
 }
 
 // Looks for a way to meet the needs that weighs less, along with `woken`, than the best so far.
@@ -128,6 +110,7 @@ fn Search.explore(
   edit self,
   take needs: List<Need>,
   woken: Regions,
+  edit budget: Budget,
   levels_left: Levels,
   may_split: Bool = false,
 ) {
@@ -137,13 +120,7 @@ fn Search.explore(
 
   claim @goal == old @goal and @turn_area == old @turn_area and @weights == old @weights
   claim @best_weight <= old @best_weight
-  claim if old @was_cut_short { @was_cut_short }
-  claim (@steps_left is none) == (old @steps_left is none)
-  claim if old @steps_left is some(before) { Search.prune.calls.size <= before }
-  claim if old @steps_left is some(before) {
-    @steps_left is some(left) and Search.prune.calls.size == before - left
-  }
-
+  claim budget.is_left_of(old budget, Search.prune.calls.size) and budget.is_same_turn(old budget)
   claim every Search.offer(searcher, offered) returned _ {
     if searcher.turn_area is not none {
       searcher.turn_area == @turn_area and @best_weight <= weight_of(@weights, offered)
@@ -151,13 +128,13 @@ fn Search.explore(
   }
 
   // Nothing lighter was passed over.
-  claim if not @was_cut_short {
+  claim if not budget.was_turn_stopped {
     every spill: Regions {
       if meets_all(spill, old needs) { @is_no_heavier(woken, spill) }
     }
   }
 
-  if not @take_step() { return }
+  if not budget.take_step() { return }
   if not @prune(edit needs, woken) { return }
 
   // The levels never run out, but an importer's `must not panic` can't tell without this test.
@@ -165,12 +142,12 @@ fn Search.explore(
   if levels_left == 0 { return }
 
   if may_split and split(needs) is some(Split { area, area_needs, other_needs }) {
-    settled = @settle(area_needs, levels_left - 1)
+    settled = @settle(area_needs, edit budget, levels_left - 1)
     proof leads_on(@goal, needs, woken, other_needs, settled)
-    @explore(other_needs, woken.union(settled), levels_left - 1, may_split: true)
+    @explore(other_needs, woken.union(settled), edit budget, levels_left - 1, may_split: true)
     proof joins(@weights, woken, settled)
     prove every spill: Regions {
-      if not @was_cut_short and meets_all(spill, needs) { @is_no_heavier(woken, spill) }
+      if not budget.was_turn_stopped and meets_all(spill, needs) { @is_no_heavier(woken, spill) }
     } by {
       divides(@weights, spill, area)
       prove @is_no_heavier(woken.union(settled), spill.difference(area))
@@ -183,10 +160,10 @@ fn Search.explore(
   if_woken = after_waking(needs, next)
   proof narrows(needs, if_woken, next)
   proof leads_on(@goal, needs, woken, if_woken, next)
-  @explore(if_woken, woken.union(next), levels_left - 1)
+  @explore(if_woken, woken.union(next), edit budget, levels_left - 1)
   proof joins(@weights, woken, next)
   prove every spill: Regions {
-    if not @was_cut_short and meets_all(spill, needs) and spill.has_all(next) {
+    if not budget.was_turn_stopped and meets_all(spill, needs) and spill.has_all(next) {
       @is_no_heavier(woken, spill)
     }
   } by {
@@ -199,31 +176,29 @@ fn Search.explore(
 
   // Sparing a region decides it too, so both branches end.
   proof narrows(needs, if_spared, next)
-  @explore(if_spared, woken, levels_left - 1, may_split: true)
+  @explore(if_spared, woken, edit budget, levels_left - 1, may_split: true)
 }
 
-// Returns the lightest regions that meet an area's needs, by a search of its own that uses up this
-// one's steps.
-fn Search.settle(edit self, area_needs: List<Need>, levels_left: Levels) -> Regions {
-  proved require are_open(area_needs)
-    and undecided_count(area_needs) <= levels_left
-    and not @was_cut_short
+// Returns the lightest regions that meet an area's needs, by a search of its own.
+fn Search.settle(
+  edit self,
+  area_needs: List<Need>,
+  edit budget: Budget,
+  levels_left: Levels,
+) -> Regions {
+  proved require are_open(area_needs) and undecided_count(area_needs) <= levels_left
+
   decreases 2 * levels_left + 1
 
   claim @goal == old @goal and @turn_area == old @turn_area and @weights == old @weights
   claim @best_weight == old @best_weight
-  claim (@steps_left is none) == (old @steps_left is none)
-  claim if old @steps_left is some(before) { Search.prune.calls.size <= before }
-  claim if old @steps_left is some(before) {
-    @steps_left is some(left) and Search.prune.calls.size == before - left
-  }
-
+  claim budget.is_left_of(old budget, Search.prune.calls.size) and budget.is_same_turn(old budget)
   claim if succeeds {
     every Search.offer(searcher, _) returned _ { searcher.turn_area is none }
   }
 
   claim meets_all(result, area_needs)
-  claim if not @was_cut_short {
+  claim if not budget.was_turn_stopped {
     every spill: Regions {
       if meets_all(spill, area_needs) { weight_of(@weights, result) <= weight_of(@weights, spill) }
     }
@@ -231,10 +206,9 @@ fn Search.settle(edit self, area_needs: List<Need>, levels_left: Levels) -> Regi
 
   everything = Regions.all()
   prove every need in area_needs { everything.has_all(need.ways[0]) }
-  var search = Search.new(area_needs, turn_area: none, start: everything, @weights, @steps_left)
-  search.explore(area_needs, Regions {}, levels_left)
+  var search = Search.new(area_needs, turn_area: none, start: everything, @weights)
+  search.explore(area_needs, Regions {}, edit budget, levels_left)
   prove weight_of(@weights, Regions {}) == 0
-  (@steps_left, @was_cut_short) = (search.steps_left, search.was_cut_short)
   search.best
 }
 
@@ -244,7 +218,6 @@ fn Search.prune(edit self, edit needs: List<Need>, woken: Regions) -> Bool {
   proved require are_open(needs) and leads_to(@goal, needs, woken)
   claim @goal == old @goal and @turn_area == old @turn_area and @weights == old @weights
   claim @best_weight <= old @best_weight
-  claim @steps_left == old @steps_left and @was_cut_short == old @was_cut_short
   claim every Search.offer(searcher, offered) returned _ {
     if searcher.turn_area is not none {
       searcher.turn_area == @turn_area and @best_weight <= weight_of(@weights, offered)
@@ -302,13 +275,6 @@ proof fn leads_on(goal: [Need], needs: [Need], woken: Regions, later: [Need], mo
 // Whether the best so far is at least as good as waking `spill` on top of `woken`.
 spec fn Search.is_no_heavier(self, woken: Regions, spill: Regions) -> Bool {
   @best_weight <= weight_of(@weights, woken) + weight_of(@weights, spill)
-}
-
-// Returns false if the caller's limit has been reached.
-fn Search.take_step(edit self) -> Bool {
-  left = @steps_left else return true
-  if left == 0 { @was_cut_short = true } else { @steps_left = left - 1 }
-  not @was_cut_short
 }
 
 // Keeps the regions that the goal needs of a better answer, so that the best so far is exactly what

@@ -2,10 +2,6 @@
 // needs.
 part of search
 
-// An area has a target and an outside region, so there are at most 64, and the default limit has
-// room for a first turn for each.
-const first_turn_steps = 1_000
-
 type Progress {
   needs: List<Need>,
   areas: List<Regions>,
@@ -32,84 +28,66 @@ fn Progress.new(take needs: List<Need>, weights: Weights) -> Progress {
   Progress { needs, areas, weights, best, unfinished }
 }
 
-// Gives each unfinished area a turn of up to `share` steps, or with none, of all that are left.
-// Returns the steps that are left after that.
-fn Progress.take_turns(edit self, max_steps: Size?, share: Size?) -> Size? {
-  claim @follows(old self) and (result is none) == (max_steps is none)
-  claim if max_steps is some(limit) { Search.prune.calls.size <= limit }
-  claim are_left(result, max_steps, Search.prune.calls.size)
+// The limit doesn't change the order of the steps, so a higher one is never worse.
+fn Progress.take_turns(edit self, edit budget: Budget) {
+  claim @follows(old self)
+  claim budget.is_left_of(old budget, Search.prune.calls.size)
   claim every Search.offer(searcher, offered) returned _ {
     if searcher.turn_area is some(searched) { @has_kept(searched, offered) }
   }
 
-  claim share is not none or result == 0 or @are_finished(@areas)
+  claim budget.was_cut_short or @are_finished(@areas)
 
+  // Each area first gets a short turn. A turn starts its search again, so there's no point in
+  // stopping one that has no other area waiting.
   areas = copy @areas
-  var steps_left = max_steps
-  for at, area in areas {
-    invariant are_left(steps_left, max_steps, Search.prune.calls.size)
+  for area in areas {
+    invariant @follows(old self) and budget.is_left_of(old budget, Search.prune.calls.size)
 
-    // No turn undoes another's work.
-    invariant @follows(old self) and (steps_left is none) == (max_steps is none)
-
-    // With no share, an area is only left unfinished once the steps have run out.
-    invariant share is not none or steps_left == 0 or @are_finished(areas[..at])
-
-    if not @unfinished.has_any(area) { continue }
-
-    // Each turn starts its search again, so the last unfinished area isn't held back.
-    allowed = if @unfinished == area { steps_left } else { lower_limit(steps_left, share) }
     spec earlier = self
-    unused = @take_turn(area, allowed)
+    @take_turn(area, edit budget, if @unfinished == area { none } else { first_turn_steps })
     proof @carries_on(old self, earlier)
-    steps_left = after_turn(steps_left, allowed, unused)
   }
 
-  steps_left
-}
+  // Each unfinished one then gets all the steps that are left.
+  for at, area in areas {
+    invariant @follows(old self) and budget.is_left_of(old budget, Search.prune.calls.size)
+    invariant budget.was_cut_short or @are_finished(areas[..at])
 
-fn lower_limit(limit: Size?, other: Size?) -> Size? {
-  if limit is some(most) and other is some(other_most) {
-    min(most, other_most)
-  } else {
-    limit else other
+    spec earlier = self
+    @take_turn(area, edit budget, turn_steps: none)
+    proof @carries_on(old self, earlier)
   }
 }
 
-// The claims show that the clamp does nothing, but an importer's `must not panic` can't use them.
-fn after_turn(steps_left: Size?, allowed: Size?, unused: Size?) -> Size? {
-  before = try steps_left
-  (before - (try allowed) + (try unused)).clamp(0, before)
-}
-
-// Looks for a lighter answer in one area, knowing nothing of the others. Returns the unused steps.
-fn Progress.take_turn(edit self, area: Regions, max_steps: Size?) -> Size? {
-  proved require @areas.has(area) and @unfinished.has_all(area)
-  claim @follows(old self) and (result is none) == (max_steps is none)
-  claim if max_steps is some(limit) { Search.prune.calls.size <= limit }
-  claim are_left(result, max_steps, Search.prune.calls.size)
+// Looks for a lighter answer in an area, unless it's finished, knowing nothing of the others.
+fn Progress.take_turn(edit self, area: Regions, edit budget: Budget, turn_steps: Size?) {
+  proved require @areas.has(area)
+  claim @follows(old self)
+  claim budget.is_left_of(old budget, Search.prune.calls.size)
   claim every Search.offer(searcher, offered) returned _ {
     if searcher.turn_area is some(searched) { @has_kept(searched, offered) }
   }
 
-  claim result == 0 or not @unfinished.has_any(area)
+  claim turn_steps is not none or budget.was_cut_short or not @unfinished.has_any(area)
 
+  if not @unfinished.has_any(area) { return }
+  budget.start_turn(turn_steps)
   area_needs = needs_in(@needs, area)
   proof only_its_area_matters(@needs, area, area_needs, @best)
-  found = search_area(area_needs, area, @best.intersection(area), @weights, max_steps)
-  best = @best.difference(area).union(found.spill)
-  proof stays_just_enough(@needs, area, area_needs, @best, found.spill)
-  proof changes_one_area(@areas, @weights, area, @best, found.spill, best)
+  found = search_area(area_needs, area, @best.intersection(area), @weights, edit budget)
+  best = @best.difference(area).union(found)
+  proof stays_just_enough(@needs, area, area_needs, @best, found)
+  proof changes_one_area(@areas, @weights, area, @best, found, best)
   proof stays_lightest(@needs, @weights, @unfinished, area, @best, best)
-  prove if not found.was_cut_short {
+  prove if not budget.was_turn_stopped {
     is_lightest_beyond(best, @unfinished.difference(area), @needs, @weights)
   } by {
     finishes(@needs, @weights, @unfinished, area, area_needs, best)
   }
 
-  unfinished = if found.was_cut_short { @unfinished } else { @unfinished.difference(area) }
+  unfinished = if budget.was_turn_stopped { @unfinished } else { @unfinished.difference(area) }
   (@best, @unfinished) = (best, unfinished)
-  found.steps_left
 }
 
 // Looks for a way to meet an area's needs that's lighter than `start`.
@@ -118,42 +96,35 @@ fn search_area(
   area: Regions,
   start: Regions,
   weights: Weights,
-  max_steps: Size?,
-) -> Found {
+  edit budget: Budget,
+) -> Regions {
   proved require are_open(area_needs) and meets_all(start, area_needs)
-  claim is_just_enough(result.spill, area_needs)
-  claim weight_of(weights, result.spill) <= weight_of(weights, start)
-  claim if not result.was_cut_short {
+  claim is_just_enough(result, area_needs)
+  claim weight_of(weights, result) <= weight_of(weights, start)
+  claim if not budget.was_turn_stopped {
     every spill: Regions {
-      if meets_all(spill, area_needs) {
-        weight_of(weights, result.spill) <= weight_of(weights, spill)
-      }
+      if meets_all(spill, area_needs) { weight_of(weights, result) <= weight_of(weights, spill) }
     }
   }
 
-  claim if max_steps is some(limit) { Search.prune.calls.size <= limit }
-  claim are_left(result.steps_left, max_steps, Search.prune.calls.size)
-  claim (result.steps_left is none) == (max_steps is none)
-  claim if result.was_cut_short { result.steps_left == 0 }
+  claim budget.is_left_of(old budget, Search.prune.calls.size) and budget.is_same_turn(old budget)
   claim if succeeds {
     every Search.offer(searcher, offered) returned _ {
       if searcher.turn_area is some(searched) {
-        searched == area and weight_of(weights, result.spill) <= weight_of(weights, offered)
+        searched == area and weight_of(weights, result) <= weight_of(weights, offered)
       }
     }
   }
 
-  if lone_answer(area_needs, weights) is some(spill) {
-    return Found { spill, was_cut_short: false, steps_left: max_steps }
-  }
+  if lone_answer(area_needs, weights) is some(spill) { return spill }
 
-  var search = Search.new(area_needs, area, start, weights, max_steps)
+  var search = Search.new(area_needs, area, start, weights)
   proof more_weighs_more(weights, start, search.best)
-  search.explore(area_needs, Regions {}, levels_left: max_regions)
+  search.explore(area_needs, Regions {}, edit budget, levels_left: max_regions)
 
   // The search starts with nothing woken, which weighs nothing.
   prove weight_of(weights, Regions {}) == 0
-  Found { spill: search.best, was_cut_short: search.was_cut_short, steps_left: search.steps_left }
+  search.best
 }
 
 // A single need is best met by its lightest way, which takes no steps to find.
@@ -172,15 +143,6 @@ fn lone_answer(area_needs: [Need], weights: Weights) -> Regions? {
 }
 
 // The claims are written in terms of these definitions.
-
-// Whether that's what remains of the limit once these steps are taken.
-pub spec fn are_left(steps_left: Size?, max_steps: Size?, taken: Int) -> Bool {
-  if max_steps is some(limit) {
-    steps_left is some(left) and left == limit - taken
-  } else {
-    steps_left is none
-  }
-}
 
 // Whether no answer weighs less than `best` in the areas that are finished.
 spec fn is_lightest_beyond(

@@ -270,6 +270,13 @@ spec fn is_just_enough(spill: Regions, needs: [Need]) -> Bool {
   }
 }
 
+// Whether nothing that meets the needs weighs less.
+spec fn is_lightest_answer(answer: Regions, needs: [Need], weights: Weights) -> Bool {
+  every spill: Regions {
+    if meets_all(spill, needs) { weight_of(weights, answer) <= weight_of(weights, spill) }
+  }
+}
+
 spec fn depends_on(need: Need, region: Region) -> Bool {
   every way in need.ways { way.has(region) }
 }

@@ -87,6 +87,42 @@ pub spec fn is_least(coverage: [Regions], targets: Regions, free: Regions, spill
   }
 }
 
+// Returns the lightest regions that meet an area's needs. If the turn is stopped first, it returns
+// the lightest that it found, starting from `start`.
+fn search_area(
+  area_needs: [Need],
+  turn_area: Regions?,
+  start: Regions,
+  weights: Weights,
+  edit budget: Budget,
+  levels_left: Levels = max_regions,
+) -> Regions {
+  proved require are_open(area_needs) and undecided_count(area_needs) <= levels_left
+  proved require meets_all(start, area_needs)
+  decreases 2 * levels_left + 1
+
+  claim is_just_enough(result, area_needs)
+  claim weight_of(weights, result) <= weight_of(weights, start)
+  claim budget.was_turn_stopped or is_lightest_answer(result, area_needs, weights)
+  claim budget.is_left_of(old budget, Search.prune.calls.size) and budget.is_same_turn(old budget)
+  claim if succeeds {
+    every Search.offer(searcher, offered) returned _ {
+      if searcher.turn_area is not none {
+        searcher.turn_area == turn_area
+          and weight_of(weights, result) <= weight_of(weights, offered)
+      }
+    }
+  }
+
+  var search = Search.new(area_needs, turn_area, start, weights)
+  proof more_weighs_more(weights, start, search.best)
+  search.explore(area_needs, Regions {}, edit budget, levels_left)
+
+  // The search starts with nothing woken, which weighs nothing.
+  prove weight_of(weights, Regions {}) == 0
+  search.best
+}
+
 // The first answer is what the goal needs of `start`.
 fn Search.new(
   take goal: List<Need>,
@@ -142,7 +178,16 @@ fn Search.explore(
   if levels_left == 0 { return }
 
   if may_split and split(needs) is some(Split { area, area_needs, other_needs }) {
-    settled = @settle(area_needs, edit budget, levels_left - 1)
+    everything = Regions.all()
+    prove every need in area_needs { everything.has_all(need.ways[0]) }
+    settled = search_area(
+      area_needs,
+      turn_area: none,
+      start: everything,
+      @weights,
+      edit budget,
+      levels_left - 1,
+    )
     proof leads_on(@goal, needs, woken, other_needs, settled)
     @explore(other_needs, woken.union(settled), edit budget, levels_left - 1, may_split: true)
     proof joins(@weights, woken, settled)
@@ -177,39 +222,6 @@ fn Search.explore(
   // Sparing a region decides it too, so both branches end.
   proof narrows(needs, if_spared, next)
   @explore(if_spared, woken, edit budget, levels_left - 1, may_split: true)
-}
-
-// Returns the lightest regions that meet an area's needs, by a search of its own.
-fn Search.settle(
-  edit self,
-  area_needs: List<Need>,
-  edit budget: Budget,
-  levels_left: Levels,
-) -> Regions {
-  proved require are_open(area_needs) and undecided_count(area_needs) <= levels_left
-
-  decreases 2 * levels_left + 1
-
-  claim @goal == old @goal and @turn_area == old @turn_area and @weights == old @weights
-  claim @best_weight == old @best_weight
-  claim budget.is_left_of(old budget, Search.prune.calls.size) and budget.is_same_turn(old budget)
-  claim if succeeds {
-    every Search.offer(searcher, _) returned _ { searcher.turn_area is none }
-  }
-
-  claim meets_all(result, area_needs)
-  claim if not budget.was_turn_stopped {
-    every spill: Regions {
-      if meets_all(spill, area_needs) { weight_of(@weights, result) <= weight_of(@weights, spill) }
-    }
-  }
-
-  everything = Regions.all()
-  prove every need in area_needs { everything.has_all(need.ways[0]) }
-  var search = Search.new(area_needs, turn_area: none, start: everything, @weights)
-  search.explore(area_needs, Regions {}, edit budget, levels_left)
-  prove weight_of(@weights, Regions {}) == 0
-  search.best
 }
 
 // Offers the answer that comes with the lower bound, and drops the ways that can't beat the best so

@@ -75,7 +75,8 @@ fn Progress.take_turn(edit self, area: Regions, edit budget: Budget, turn_steps:
   budget.start_turn(turn_steps)
   area_needs = needs_in(@needs, area)
   proof only_its_area_matters(@needs, area, area_needs, @best)
-  found = search_area(area_needs, area, @best.intersection(area), @weights, edit budget)
+  found = lone_answer(area_needs, @weights)
+    else search_area(area_needs, area, start: @best.intersection(area), @weights, edit budget)
   best = @best.difference(area).union(found)
   proof stays_just_enough(@needs, area, area_needs, @best, found)
   proof changes_one_area(@areas, @weights, area, @best, found, best)
@@ -90,49 +91,10 @@ fn Progress.take_turn(edit self, area: Regions, edit budget: Budget, turn_steps:
   (@best, @unfinished) = (best, unfinished)
 }
 
-// Looks for a way to meet an area's needs that's lighter than `start`.
-fn search_area(
-  area_needs: [Need],
-  area: Regions,
-  start: Regions,
-  weights: Weights,
-  edit budget: Budget,
-) -> Regions {
-  proved require are_open(area_needs) and meets_all(start, area_needs)
-  claim is_just_enough(result, area_needs)
-  claim weight_of(weights, result) <= weight_of(weights, start)
-  claim if not budget.was_turn_stopped {
-    every spill: Regions {
-      if meets_all(spill, area_needs) { weight_of(weights, result) <= weight_of(weights, spill) }
-    }
-  }
-
-  claim budget.is_left_of(old budget, Search.prune.calls.size) and budget.is_same_turn(old budget)
-  claim if succeeds {
-    every Search.offer(searcher, offered) returned _ {
-      if searcher.turn_area is some(searched) {
-        searched == area and weight_of(weights, result) <= weight_of(weights, offered)
-      }
-    }
-  }
-
-  if lone_answer(area_needs, weights) is some(spill) { return spill }
-
-  var search = Search.new(area_needs, area, start, weights)
-  proof more_weighs_more(weights, start, search.best)
-  search.explore(area_needs, Regions {}, edit budget, levels_left: max_regions)
-
-  // The search starts with nothing woken, which weighs nothing.
-  prove weight_of(weights, Regions {}) == 0
-  search.best
-}
-
 // A single need is best met by its lightest way, which takes no steps to find.
 fn lone_answer(area_needs: [Need], weights: Weights) -> Regions? {
   claim if result is some(lightest) {
-    is_just_enough(lightest, area_needs) and every spill: Regions {
-      if meets_all(spill, area_needs) { weight_of(weights, lightest) <= weight_of(weights, spill) }
-    }
+    is_just_enough(lightest, area_needs) and is_lightest_answer(lightest, area_needs, weights)
   }
 
   [need] = area_needs else return none
@@ -241,11 +203,8 @@ proof fn finishes(
   best: Regions,
 ) {
   require is_lightest_beyond(best, unfinished, needs, weights) and unfinished.has_all(area)
-  require are_needs_in(area_needs, area, needs) and every spill: Regions {
-    if meets_all(spill, area_needs) {
-      weight_of(weights, best.intersection(area)) <= weight_of(weights, spill)
-    }
-  }
+  require are_needs_in(area_needs, area, needs)
+  require is_lightest_answer(best.intersection(area), area_needs, weights)
 
   spec rest = unfinished.difference(area)
   claim is_lightest_beyond(best, rest, needs, weights)

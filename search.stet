@@ -90,7 +90,7 @@ pub spec fn is_least(coverage: [Regions], targets: Regions, free: Regions, spill
 // Returns the lightest regions that meet an area's needs. If the turn is stopped first, it returns
 // the lightest that it found, starting from `start`.
 fn search_area(
-  area_needs: [Need],
+  take area_needs: List<Need>,
   turn_area: Regions?,
   start: Regions,
   weights: Weights,
@@ -101,9 +101,9 @@ fn search_area(
   proved require meets_all(start, area_needs)
   decreases 2 * levels_left + 1
 
-  claim is_just_enough(result, area_needs)
+  claim is_just_enough(result, old area_needs)
   claim weight_of(weights, result) <= weight_of(weights, start)
-  claim budget.was_turn_stopped or is_lightest_answer(result, area_needs, weights)
+  claim budget.was_turn_stopped or is_lightest_answer(result, old area_needs, weights)
   claim budget.is_left_of(old budget, Search.prune.calls.size) and budget.is_same_turn(old budget)
   claim if succeeds {
     every Search.offer(searcher, offered) returned _ {

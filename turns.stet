@@ -74,17 +74,18 @@ fn Progress.take_turn(edit self, area: Regions, edit budget: Budget, turn_steps:
   if not @unfinished.has_any(area) { return }
   budget.start_turn(turn_steps)
   area_needs = needs_in(@needs, area)
+  spec searched_needs = area_needs  // The search takes the list, and the proofs still need it.
   proof only_its_area_matters(@needs, area, area_needs, @best)
   found = lone_answer(area_needs, @weights)
     else search_area(area_needs, area, start: @best.intersection(area), @weights, edit budget)
   best = @best.difference(area).union(found)
-  proof stays_just_enough(@needs, area, area_needs, @best, found)
+  proof stays_just_enough(@needs, area, searched_needs, @best, found)
   proof changes_one_area(@areas, @weights, area, @best, found, best)
   proof stays_lightest(@needs, @weights, @unfinished, area, @best, best)
   prove if not budget.was_turn_stopped {
     is_lightest_beyond(best, @unfinished.difference(area), @needs, @weights)
   } by {
-    finishes(@needs, @weights, @unfinished, area, area_needs, best)
+    finishes(@needs, @weights, @unfinished, area, searched_needs, best)
   }
 
   unfinished = if budget.was_turn_stopped { @unfinished } else { @unfinished.difference(area) }

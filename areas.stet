@@ -96,8 +96,8 @@ fn split(needs: [Need]) -> Split? {
   prove every need in needs { is_apart(need.regions(), area) }
   area_needs = needs_in(needs, area)
   other_needs = needs_in(needs, beyond)
-  proof keeps_to(needs, area_needs, area, beyond)
-  proof keeps_to(needs, other_needs, beyond, area)
+  proof side_stands_alone(needs, area_needs, area, beyond)
+  proof side_stands_alone(needs, other_needs, beyond, area)
   prove every spill: Regions { spill.intersection(beyond) == spill.difference(area) }
   Split { area, area_needs, other_needs }
 }
@@ -172,7 +172,7 @@ spec fn are_needs_in(area_needs: [Need], area: Regions, needs: [Need]) -> Bool {
 }
 
 // One side of a split is smaller than the whole, and only cares about its own area.
-proof fn keeps_to(needs: [Need], side: [Need], area: Regions, beyond: Regions) {
+proof fn side_stands_alone(needs: [Need], side: [Need], area: Regions, beyond: Regions) {
   require are_open(needs) and not area.has_any(beyond)
   require are_needs_in(side, area, needs)
   require any need in needs { beyond.has_all(need.regions()) }
@@ -222,10 +222,10 @@ proof fn stays_just_enough(
   found: Regions,
 ) {
   require are_needs_in(area_needs, area, needs)
-  require is_just_enough(before, needs) and is_just_enough(found, area_needs)
+  require just_meets_all(before, needs) and just_meets_all(found, area_needs)
 
   spec after = before.difference(area).union(found)
-  claim area.has_all(found) and is_just_enough(after, needs)
+  claim area.has_all(found) and just_meets_all(after, needs)
 
   only_its_area_matters(needs, area, area_needs, found)
   prove found.intersection(area).has_all(found)
@@ -238,7 +238,7 @@ proof fn stays_just_enough(
   }
 }
 
-proof fn leave_out(areas: [Regions], needs: [Need], free: Regions) {
+proof fn areas_avoid_free_regions(areas: [Regions], needs: [Need], free: Regions) {
   require are_undecided(areas, needs) and is_decided(needs, free)
   claim every area in areas { not area.has_any(free) }
 }

@@ -324,6 +324,21 @@ pub spec fn is_enough(coverage: [Regions], targets: Regions, allowed: Regions) -
   }
 }
 
+// Whether the targets can be reached within `spill` and the free regions, and no part of `spill`
+// would do.
+pub spec fn is_just_enough(
+  coverage: [Regions],
+  targets: Regions,
+  free: Regions,
+  spill: Regions,
+) -> Bool {
+  is_enough(coverage, targets, free.union(spill)) and every part: Regions {
+    if spill.has_all(part) and is_enough(coverage, targets, free.union(part)) {
+      part.has_all(spill)
+    }
+  }
+}
+
 pub proof fn reach_is_enough(
   coverage: [Regions],
   targets: Regions,

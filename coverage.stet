@@ -13,7 +13,7 @@ import ./budget { Budget, default_max_steps }
 import ./cover { hears, is_needed, is_reachable }
 import ./regions { max_regions }
 import ./search
-import ./weights { Weights, weigh, weight_of }
+import ./weights { Weights, person_weight, weigh, weight_of }
 
 pub type Region = regions.Region
 pub type Regions = regions.Regions
@@ -431,14 +431,13 @@ fn Network.people_in(self, set: Regions) -> Int {
   people
 }
 
-// One person outweighs any number of regions, so the count of regions only breaks ties.
 fn Network.weights(self) -> Weights {
   claim every set: Regions {
-    weight_of(result, set) == @total_population(set) * (max_regions + 1) + set.count()
+    weight_of(result, set) == @total_population(set) * person_weight + set.count()
   }
 
   var weights: Weights = [0; max_regions]
-  for region, people in @populations { weights[region] = people * (max_regions + 1) + 1 }
+  for region, people in @populations { weights[region] = people * person_weight + 1 }
   weights
 }
 

@@ -11,7 +11,7 @@ pub fn quietest_spill(
   weights: Weights,
   edit budget: Budget,
 ) -> Regions {
-  claim is_least(coverage, unserved, targets, result)
+  claim is_just_enough(coverage, unserved, targets, result)
   claim if not budget.was_cut_short {
     every rival: Regions {
       if is_enough(coverage, unserved, targets.union(heard).union(rival)) {
@@ -44,7 +44,7 @@ pub fn quietest_spill(
     lightest_spill_within(coverage, unserved, targets.union(newly), allowed, weights, edit budget)
 
   spill = newly.union(again)
-  proof is_least_of_both(coverage, unserved, targets, heard, newly, again)
+  proof is_just_enough_together(coverage, unserved, targets, heard, newly, again)
   prove every rival: Regions {
     if not budget.was_cut_short
         and is_enough(coverage, unserved, targets.union(rival))
@@ -55,8 +55,8 @@ pub fn quietest_spill(
     wakes_them_all(coverage, unserved, targets, heard, newly, rival)
     rest = rival.difference(newly)
     prove weight_of(weights, again) <= weight_of(weights, rest)
-    splits(weights, rival, newly)
-    joins(weights, newly, again)
+    weighs_part_and_rest(weights, rival, newly)
+    union_weighs_no_more(weights, newly, again)
   }
 
   // The second search's areas have none of the newly woken regions.
@@ -70,17 +70,17 @@ pub fn quietest_spill(
 // Works as `lightest_spill` does, but only with the transmitters that stay within `allowed`.
 fn lightest_spill_within(
   coverage: [Regions],
-  targets: Regions,
+  unserved: Regions,
   free: Regions,
   allowed: Regions,
   weights: Weights,
   edit budget: Budget,
 ) -> Regions {
-  proved require is_enough(coverage, targets, allowed) and allowed.has_all(free)
-  claim allowed.has_all(result) and is_least(coverage, targets, free, result)
+  proved require is_enough(coverage, unserved, allowed) and allowed.has_all(free)
+  claim allowed.has_all(result) and is_just_enough(coverage, unserved, free, result)
   claim if not budget.was_cut_short {
     every rival: Regions {
-      if allowed.has_all(rival) and is_enough(coverage, targets, free.union(rival)) {
+      if allowed.has_all(rival) and is_enough(coverage, unserved, free.union(rival)) {
         weight_of(weights, result) <= weight_of(weights, rival)
       }
     }
@@ -96,34 +96,35 @@ fn lightest_spill_within(
   if free.has_all(allowed) { return Regions {} }
 
   usable = coverage.filter(reached => allowed.has_all(reached))
-  found = lightest_spill(usable, targets, free, weights, edit budget)
+  found = lightest_spill(usable, unserved, free, weights, edit budget)
   prove every part: Regions {
     if allowed.has_all(part) {
-      is_enough(usable, targets, free.union(part)) == is_enough(coverage, targets, free.union(part))
+      is_enough(usable, unserved, free.union(part))
+        == is_enough(coverage, unserved, free.union(part))
     }
   } by {
-    cover.only_usable_matter(coverage, usable, targets, allowed, free.union(part))
+    cover.only_usable_matter(coverage, usable, unserved, allowed, free.union(part))
   }
 
-  proof keeps_within(usable, targets, free, allowed, found)
+  proof keeps_within(usable, unserved, free, allowed, found)
   found
 }
 
 // A spill with nothing to spare has no region that's free, or that no transmitter reaches.
 proof fn keeps_within(
   coverage: [Regions],
-  targets: Regions,
+  unserved: Regions,
   free: Regions,
   allowed: Regions,
   spill: Regions,
 ) {
-  require is_least(coverage, targets, free, spill)
+  require is_just_enough(coverage, unserved, free, spill)
   require every reached in coverage { allowed.has_all(reached) }
 
   spec part = spill.intersection(allowed).difference(free)
   claim allowed.has_all(spill) and not free.has_any(spill)
 
-  cover.stays_enough(coverage, targets, free.union(spill), free.union(part))
+  cover.stays_enough(coverage, unserved, free.union(spill), free.union(part))
 
   // That part would do, so it's all of the spill.
   prove spill.has_all(part) and part.has_all(spill)
@@ -139,7 +140,7 @@ proof fn wakes_them_all(
   newly: Regions,
   woken: Regions,
 ) {
-  require is_least(coverage, unserved, targets.union(heard), newly)
+  require is_just_enough(coverage, unserved, targets.union(heard), newly)
   require is_enough(coverage, unserved, targets.union(woken)) and newly.union(heard).has_all(woken)
 
   spec rest = targets.union(newly).union(woken.difference(newly))
@@ -151,7 +152,7 @@ proof fn wakes_them_all(
   cover.stays_enough(coverage, unserved, targets.union(woken), rest)
 }
 
-proof fn is_least_of_both(
+proof fn is_just_enough_together(
   coverage: [Regions],
   unserved: Regions,
   targets: Regions,
@@ -159,12 +160,12 @@ proof fn is_least_of_both(
   newly: Regions,
   again: Regions,
 ) {
-  require is_least(coverage, unserved, targets.union(heard), newly)
-  require is_least(coverage, unserved, targets.union(newly), again)
+  require is_just_enough(coverage, unserved, targets.union(heard), newly)
+  require is_just_enough(coverage, unserved, targets.union(newly), again)
   require targets.union(heard).union(newly).has_all(again)
 
   spec spill = newly.union(again)
-  claim is_least(coverage, unserved, targets, spill)
+  claim is_just_enough(coverage, unserved, targets, spill)
   claim spill.difference(heard) == newly and newly.union(heard) == spill.union(heard)
 
   keeps_within(coverage, unserved, targets.union(heard), Regions.all(), newly)

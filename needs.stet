@@ -6,14 +6,14 @@ part of search
 type Need { ways: List<Regions> }
 
 // Leaves out the targets that can't be reached, and those that can be reached within `free`.
-fn needs_of(coverage: [Regions], targets: Regions, free: Regions) -> List<Need> {
+fn needs_of(coverage: [Regions], unserved: Regions, free: Regions) -> List<Need> {
   claim are_open(result) and is_decided(result, free)
   claim every spill: Regions {
-    meets_all(spill, result) == is_enough(coverage, targets, free.union(spill))
+    meets_all(spill, result) == is_enough(coverage, unserved, free.union(spill))
   }
 
   var needs = List<Need>()
-  listed = targets.list()
+  listed = unserved.list()
   for at, target in listed {
     invariant is_decided(needs, free)
     invariant every spill: Regions {
@@ -60,7 +60,7 @@ fn without_supersets(take ways: List<Regions>) -> List<Regions> {
 // Spares each region that the needs can do without, starting with the heaviest.
 fn trimmed(spill: Regions, needs: [Need], weights: Weights) -> Regions {
   proved require meets_all(spill, needs)
-  claim spill.has_all(result) and is_just_enough(result, needs)
+  claim spill.has_all(result) and just_meets_all(result, needs)
 
   var kept = spill
   heaviest_first = spill.list().sorted_by(region => -weights[region])
@@ -263,7 +263,7 @@ spec fn meets_all(spill: Regions, needs: [Need]) -> Bool {
 }
 
 // Whether the regions meet the needs, and no smaller part of them does.
-spec fn is_just_enough(spill: Regions, needs: [Need]) -> Bool {
+spec fn just_meets_all(spill: Regions, needs: [Need]) -> Bool {
   opaque
   meets_all(spill, needs) and every part: Regions {
     if spill.has_all(part) and meets_all(part, needs) { part.has_all(spill) }

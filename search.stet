@@ -8,11 +8,11 @@
 part needs, bound, areas, turns, heard
 
 import ./budget { Budget, first_turn_steps }
-import ./cover { is_enough, is_reachable, is_reachable_within }
+import ./cover { is_enough, is_just_enough, is_reachable, is_reachable_within }
 import ./regions { Region, Regions, counts_fewer, has_fewer, max_regions }
 import ./weights {
-  TotalWeight, Weights, divides, joins, least_weight, max_total_weight, more_weighs_more, pays_toll,
-  splits, weigh, weight_of,
+  TotalWeight, Weights, weighs_inside_and_beyond, union_weighs_no_more, least_weight,
+  max_total_weight, more_weighs_more, pays_toll, weighs_part_and_rest, weigh, weight_of,
 }
 
 // Counting the levels down shows the compiler that the recursion fits on the stack.
@@ -29,22 +29,22 @@ type Search {
   best_weight: TotalWeight,
 }
   claim @best_weight == weight_of(@weights, @best)
-  claim is_just_enough(@best, @goal)
+  claim just_meets_all(@best, @goal)
 
-// Returns the lightest set of regions that the targets can be reached within, or the lightest that
-// was found if the budget ran out. It costs nothing to reach the regions in `free`, which should
-// include the targets.
+// Returns the lightest set of regions that the `unserved` targets can be reached within, or the
+// lightest that was found if the budget ran out. It costs nothing to reach the regions in `free`,
+// which should include all of the warning's targets.
 fn lightest_spill(
   coverage: [Regions],
-  targets: Regions,
+  unserved: Regions,
   free: Regions,
   weights: Weights,
   edit budget: Budget,
 ) -> Regions {
-  claim is_least(coverage, targets, free, result)
+  claim is_just_enough(coverage, unserved, free, result)
   claim if not budget.was_cut_short {
     every rival: Regions {
-      if is_enough(coverage, targets, free.union(rival)) {
+      if is_enough(coverage, unserved, free.union(rival)) {
         weight_of(weights, result) <= weight_of(weights, rival)
       }
     }
@@ -63,28 +63,18 @@ fn lightest_spill(
     }
   }
 
-  var progress = Progress.new(needs_of(coverage, targets, free), weights)
-  proof leave_out(progress.areas, progress.needs, free)
+  var progress = Progress.new(needs_of(coverage, unserved, free), weights)
+  proof areas_avoid_free_regions(progress.areas, progress.needs, free)
   progress.take_turns(edit budget)
   prove every rival: Regions {
     if progress.unfinished.is_empty() and meets_all(rival, progress.needs) {
       weight_of(weights, progress.best) <= weight_of(weights, rival)
     }
   } by {
-    is_lightest(progress.needs, weights, progress.unfinished, progress.best, rival)
+    is_lightest_when_finished(progress.needs, weights, progress.unfinished, progress.best, rival)
   }
 
   progress.best
-}
-
-// Whether the targets can be reached within `spill` and the free regions, and no part of `spill`
-// would do.
-pub spec fn is_least(coverage: [Regions], targets: Regions, free: Regions, spill: Regions) -> Bool {
-  is_enough(coverage, targets, free.union(spill)) and every part: Regions {
-    if spill.has_all(part) and is_enough(coverage, targets, free.union(part)) {
-      part.has_all(spill)
-    }
-  }
 }
 
 // Returns the lightest regions that meet an area's needs. If the turn is stopped first, it returns
@@ -101,7 +91,7 @@ fn search_area(
   proved require meets_all(start, area_needs)
   decreases 2 * levels_left + 1
 
-  claim is_just_enough(result, old area_needs)
+  claim just_meets_all(result, old area_needs)
   claim weight_of(weights, result) <= weight_of(weights, start)
   claim budget.was_turn_stopped or is_lightest_answer(result, old area_needs, weights)
   claim budget.is_left_of(old budget, Search.prune.calls.size) and budget.is_same_turn(old budget)
@@ -166,7 +156,7 @@ fn Search.explore(
   // Nothing lighter was passed over.
   claim if not budget.was_turn_stopped {
     every spill: Regions {
-      if meets_all(spill, old needs) { @is_no_heavier(woken, spill) }
+      if meets_all(spill, old needs) { @is_as_good_as(woken, spill) }
     }
   }
 
@@ -190,12 +180,12 @@ fn Search.explore(
     )
     proof leads_on(@goal, needs, woken, other_needs, settled)
     @explore(other_needs, woken.union(settled), edit budget, levels_left - 1, may_split: true)
-    proof joins(@weights, woken, settled)
+    proof union_weighs_no_more(@weights, woken, settled)
     prove every spill: Regions {
-      if not budget.was_turn_stopped and meets_all(spill, needs) { @is_no_heavier(woken, spill) }
+      if not budget.was_turn_stopped and meets_all(spill, needs) { @is_as_good_as(woken, spill) }
     } by {
-      divides(@weights, spill, area)
-      prove @is_no_heavier(woken.union(settled), spill.difference(area))
+      weighs_inside_and_beyond(@weights, spill, area)
+      prove @is_as_good_as(woken.union(settled), spill.difference(area))
     }
 
     return
@@ -206,13 +196,13 @@ fn Search.explore(
   proof narrows(needs, if_woken, next)
   proof leads_on(@goal, needs, woken, if_woken, next)
   @explore(if_woken, woken.union(next), edit budget, levels_left - 1)
-  proof joins(@weights, woken, next)
+  proof union_weighs_no_more(@weights, woken, next)
   prove every spill: Regions {
     if not budget.was_turn_stopped and meets_all(spill, needs) and spill.has_all(next) {
-      @is_no_heavier(woken, spill)
+      @is_as_good_as(woken, spill)
     }
   } by {
-    splits(@weights, spill, next)
+    weighs_part_and_rest(@weights, spill, next)
   }
 
   if is_forced { return }
@@ -245,7 +235,7 @@ fn Search.prune(edit self, edit needs: List<Need>, woken: Regions) -> Bool {
 
   claim every spill: Regions {
     if meets_all(spill, old needs) {
-      @is_no_heavier(woken, spill) or (result and meets_all(spill, needs))
+      @is_as_good_as(woken, spill) or (result and meets_all(spill, needs))
     }
   }
 
@@ -285,7 +275,7 @@ proof fn leads_on(goal: [Need], needs: [Need], woken: Regions, later: [Need], mo
 }
 
 // Whether the best so far is at least as good as waking `spill` on top of `woken`.
-spec fn Search.is_no_heavier(self, woken: Regions, spill: Regions) -> Bool {
+spec fn Search.is_as_good_as(self, woken: Regions, spill: Regions) -> Bool {
   @best_weight <= weight_of(@weights, woken) + weight_of(@weights, spill)
 }
 

@@ -4,7 +4,7 @@ part of coverage
 // Returns the transmitters that stay on and those that are added, in rising order. Of the spare
 // ones, the first to go reaches the most people outside the targets, then the most outside regions,
 // and then has the higher number.
-fn Network.without_spares(
+fn Network.left_on_air(
   self,
   targets: Regions,
   listed: [Transmitter],
@@ -33,7 +33,7 @@ fn Network.without_spares(
   prove if every id in added { not listed.has(id) } {
     @keeps_the_quietest(targets, listed, ordered)
   } by {
-    @outlast_the_quieter(targets, listed, first, added, kept, ordered)
+    @loudest_first_keeps_the_quietest(targets, listed, first, added, kept, ordered)
   }
 
   ordered
@@ -52,7 +52,7 @@ fn Network.loudest_first(self, targets: Regions, ids: [Transmitter]) -> List<Tra
   ranked.reverse()
   prove every id in ids {
     weight_of(weights, @coverage[id].difference(targets))
-      == @people_woken(targets, [id]) * (max_regions + 1) + @regions_woken(targets, [id])
+      == @people_woken(targets, [id]) * person_weight + @regions_woken(targets, [id])
   } by {
     @counts_the_woken(targets, [id], @coverage[id].difference(targets))
   }
@@ -98,7 +98,7 @@ spec fn Network.is_loudest_first(self, targets: Regions, ids: [Transmitter]) -> 
   }
 }
 
-proof fn Network.outlast_the_quieter(
+proof fn Network.loudest_first_keeps_the_quietest(
   self,
   targets: Regions,
   listed: [Transmitter],
@@ -118,12 +118,12 @@ proof fn Network.outlast_the_quieter(
       is_needed(@coverage, ordered + @quieter(targets, listed, id), targets, id)
     }
   } by {
-    @outlasts_the_quieter(targets, listed, ranked, added, kept, ordered, id)
+    @is_needed_beside_the_quieter(targets, listed, ranked, added, kept, ordered, id)
   }
 }
 
 // When a listed transmitter had its turn, all the quieter ones were still on.
-proof fn Network.outlasts_the_quieter(
+proof fn Network.is_needed_beside_the_quieter(
   self,
   targets: Regions,
   listed: [Transmitter],

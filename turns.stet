@@ -12,7 +12,7 @@ type Progress {
 }
   claim are_open(@needs) and are_disjoint(@areas)
   claim every area in @areas { is_area(area, @needs) and is_apart(area, @unfinished) }
-  claim is_just_enough(@best, @needs)
+  claim just_meets_all(@best, @needs)
   claim is_lightest_beyond(@best, @unfinished, @needs, @weights)
 
 fn Progress.new(take needs: List<Need>, weights: Weights) -> Progress {
@@ -95,7 +95,7 @@ fn Progress.take_turn(edit self, area: Regions, edit budget: Budget, turn_steps:
 // A single need is best met by its lightest way, which takes no steps to find.
 fn lone_answer(area_needs: [Need], weights: Weights) -> Regions? {
   claim if result is some(lightest) {
-    is_just_enough(lightest, area_needs) and is_lightest_answer(lightest, area_needs, weights)
+    just_meets_all(lightest, area_needs) and is_lightest_answer(lightest, area_needs, weights)
   }
 
   [need] = area_needs else return none
@@ -129,10 +129,10 @@ spec fn Progress.follows(self, earlier: Progress) -> Bool {
     and identical(@areas, earlier.areas)
     and identical(@weights, earlier.weights)
     and earlier.unfinished.has_all(@unfinished)
-    and @is_no_heavier(earlier)
+    and @has_lost_no_ground(earlier)
 }
 
-spec fn Progress.is_no_heavier(self, earlier: Progress) -> Bool {
+spec fn Progress.has_lost_no_ground(self, earlier: Progress) -> Bool {
   opaque
   every area in @areas { @weight_in(area) <= earlier.weight_in(area) }
 }
@@ -227,7 +227,7 @@ proof fn moves_out(weights: Weights, set: Regions, unfinished: Regions, area: Re
     == weight_of(weights, set.difference(unfinished)) + weight_of(weights, set.intersection(area))
 }
 
-proof fn is_lightest(
+proof fn is_lightest_when_finished(
   needs: [Need],
   weights: Weights,
   unfinished: Regions,

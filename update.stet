@@ -174,7 +174,7 @@ pub fn Network.update(
 
   // Nothing after this takes a step.
   prove if max_steps is some(limit) { search.Search.prune.calls.size <= limit }
-  transmitters = @without_spares(targets, airing, added.transmitters)
+  transmitters = @left_on_air(targets, airing, added.transmitters)
   proof @keeps_additions(targets, airing, unserved, added.transmitters, transmitters)
   proof @wakes_as_added(targets, airing, already_heard, unserved, added, transmitters)
   prove if airing.is_empty() and heard_earlier.is_empty() {

@@ -1,8 +1,11 @@
 // What it costs to wake a region, or a set of them.
 import ./regions { Region, Regions, max_regions }
 
+// A region itself weighs 1. So one person outweighs all the regions, whose count only breaks ties.
+pub const person_weight = max_regions + 1
+
 // This is enough for the largest population, and keeps the total of 128 regions within an Int.
-const max_weight = (max_regions + 1) << 48
+const max_weight = person_weight << 48
 pub const max_total_weight = max_regions * max_weight
 
 pub type Weight = Int where 0 <= it <= max_weight
@@ -87,17 +90,17 @@ proof fn takes_out(weights: Weights, set: Regions, region: Region) {
   )
 }
 
-pub proof fn splits(weights: Weights, set: Regions, part: Regions) {
+pub proof fn weighs_part_and_rest(weights: Weights, set: Regions, part: Regions) {
   require set.has_all(part)
   claim weight_of(weights, set)
     == weight_of(weights, part) + weight_of(weights, set.difference(part))
 }
 
-pub proof fn divides(weights: Weights, set: Regions, area: Regions) {
+pub proof fn weighs_inside_and_beyond(weights: Weights, set: Regions, area: Regions) {
   claim weight_of(weights, set)
     == weight_of(weights, set.intersection(area)) + weight_of(weights, set.difference(area))
 }
 
-pub proof fn joins(weights: Weights, set: Regions, other: Regions) {
+pub proof fn union_weighs_no_more(weights: Weights, set: Regions, other: Regions) {
   claim weight_of(weights, set.union(other)) <= weight_of(weights, set) + weight_of(weights, other)
 }

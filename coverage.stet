@@ -1,9 +1,11 @@
 // Picks the transmitters for a warning: they reach every target region, and wake as few people
 // outside it as possible.
+//
+// This file has the network itself. `choose`, `compare` and `update` each have their own.
 
 pub module
 
-part update, additions, spares
+part choose, compare, update, additions, spares
 
 // This covers the other modules too. An importer's own such line can't use most of our claims, so
 // rule a guard out by a type or a plain `require`. test/never_panics.sh checks that.
@@ -40,44 +42,6 @@ pub type Network {
     reached == if @out_of_service.has(id) { Regions {} } else { @full_coverage[id] }
   }
   claim every id in @out_of_service { 0 <= id < @coverage.size }
-
-pub data Plan {
-  // The transmitters to switch on, in rising order.
-  transmitters: List<Transmitter>,
-  // The regions that will hear the alert, though they aren't targets.
-  outside: Regions,
-  // The people in those regions. It's only a lower bound unless `uncounted` is empty.
-  outside_people: Int,
-  // The outside regions whose population was never set. Each of them counts as nobody.
-  uncounted: Regions,
-  // The targets that no working transmitter reaches. They have to be warned some other way.
-  unreachable: Regions,
-  // Those of them that a transmitter would reach if it weren't out of service.
-  cut_off: Regions,
-  // Whether the search stopped at `max_steps`, so that another choice might wake fewer people.
-  was_cut_short: Bool,
-}
-
-// How a proposed list does against the plan. People count first, and then regions. A list can only
-// wake fewer if the plan was cut short.
-pub type Verdict = misses_targets | wakes_more | wakes_as_many | wakes_fewer
-
-pub data Comparison {
-  // What `choose` picks. The other fields are about the proposed list.
-  plan: Plan,
-  verdict: Verdict,
-  // The targets that could be reached, but that the list leaves out.
-  missed: Regions,
-  outside: Regions,
-  outside_people: Int,
-  // The list's outside regions whose population was never set, whatever the verdict.
-  uncounted: Regions,
-  // The list's transmitters that are out of service, in rising order. They wake nobody.
-  out_of_service: List<Transmitter>,
-  // The changes that turn the list into the plan, each in rising order.
-  to_add: List<Transmitter>,
-  to_drop: List<Transmitter>,
-}
 
 pub data UnknownTransmitter { number: Int }
 
@@ -179,245 +143,12 @@ pub fn Network.set_population(edit self, region: Region, people: Population) {
   @counted = @counted.union(Regions.only(region))
 }
 
-// Picks transmitters that reach every target that can be reached, and wake as few people outside
-// the targets as possible. Among such choices, it's one with the fewest outside regions.
-//
-// That can take exponential time, so the search stops after `max_steps`, which is 100,000 if it's
-// left out. Pass `none` for no limit. A plan that's cut short may wake more people than it has to,
-// but the other claims below still hold.
-pub fn Network.choose(self, targets: Regions, max_steps: Size? = default_max_steps) -> Plan {
-  claim terminates
-  claim cover.all_exist(@coverage, result.transmitters) and cover.is_rising(result.transmitters)
-
-  // Every target that can be reached hears the alert, and exactly the others are reported.
-  claim cover.covers(@coverage, result.transmitters, targets)
-  claim every region: Region {
-    result.unreachable.has(region) == (targets.has(region) and not is_reachable(@coverage, region))
-  }
-
-  // No target is left both unwarned and unreported.
-  claim every region: Region {
-    if targets.has(region) {
-      hears(@coverage, result.transmitters, region) or result.unreachable.has(region)
-    }
-  }
-
-  // No transmitter that's out of service is relied on, and the targets that this costs are named.
-  claim every id in result.transmitters { not @out_of_service.has(id) }
-  claim every region: Region { result.cut_off.has(region) == @is_cut_off(targets, region) }
-
-  // No transmitter can be removed without uncovering a target.
-  claim every id in result.transmitters { is_needed(@coverage, result.transmitters, targets, id) }
-
-  // The outside regions are exactly those that hear the alert and aren't targets.
-  claim every region: Region {
-    result.outside.has(region)
-      == (hears(@coverage, result.transmitters, region) and not targets.has(region))
-  }
-
-  claim result.outside_people == @total_population(result.outside)
-
-  // Exactly those of them that were never given a population are reported as uncounted.
-  claim every region: Region {
-    result.uncounted.has(region)
-      == (@wakes(targets, result.transmitters, region) and not @counted.has(region))
-  }
-
-  // No other list that reaches those targets wakes fewer people, or as many in fewer regions.
-  claim if not result.was_cut_short {
-    every rival: List<Transmitter> {
-      if cover.all_exist(@coverage, rival) and cover.covers(@coverage, rival, targets) {
-        not @wakes_fewer(targets, rival, result.transmitters)
-      }
-    }
-  }
-
-  claim if max_steps is none { not result.was_cut_short }
-
-  // A step is one call of `prune`. The search keeps to the limit, and is only cut short there.
-  claim if max_steps is some(limit) { search.Search.prune.calls.size <= limit }
-  claim if result.was_cut_short {
-    max_steps is some(limit) and search.Search.prune.calls.size == limit
-  }
-
-  // Even then, the plan is as good in each area as any answer for it that the search came across.
-  claim every search.Search.offer(searcher, offered) returned _ {
-    if searcher.turn_area is some(area) { @is_no_worse(result.outside.intersection(area), offered) }
-  }
-
-  // Whatever the limit, no region is woken for nothing. Any list that reaches those targets and
-  // wakes no other regions has to wake all of these.
-  claim every rival: List<Transmitter> {
-    if cover.all_exist(@coverage, rival)
-        and cover.covers(@coverage, rival, targets)
-        and @wakes_only(targets, rival, result.outside) {
-      every region: Region { @wakes(targets, rival, region) == result.outside.has(region) }
-    }
-  }
-
-  // Of two working transmitters with the same coverage, the earlier is used.
-  claim every id in result.transmitters { cover.is_first_of_its_kind(@coverage, id) }
-
-  added = @additions(targets, unserved: targets, already_heard: Regions {}, max_steps)
-
-  // Nothing after this takes a step.
-  prove if max_steps is some(limit) { search.Search.prune.calls.size <= limit }
-  proof regions.are_equal(
-    cover.reach(@coverage, added.transmitters).difference(targets),
-    added.newly_woken,
-  )
-
-  @plan_of(targets, added.transmitters, added.was_cut_short)
-}
-
-// Sets a caller's list beside the plan that `choose` makes. The list's order and repeats don't
-// matter, and `max_steps` is as for `choose`.
-pub fn Network.compare(
-  self,
-  targets: Regions,
-  proposed: [Transmitter],
-  max_steps: Size? = default_max_steps,
-) -> Comparison fails UnknownTransmitter {
-  claim terminates
-  claim fails == any id in proposed { id < 0 or id >= @coverage.size }
-  claim if fails unknown {
-    proposed.has(unknown.number) and not (0 <= unknown.number < @coverage.size)
-  }
-
-  // A list that leaves out a target is never passed as merely better or worse.
-  claim if succeeds {
-    (result.verdict is :misses_targets) == not cover.covers(@coverage, proposed, targets)
-  }
-
-  claim if succeeds {
-    every region: Region {
-      result.missed.has(region)
-        == (targets.has(region)
-          and is_reachable(@coverage, region)
-          and not hears(@coverage, proposed, region))
-    }
-  }
-
-  claim if succeeds {
-    every region: Region {
-      result.outside.has(region) == (hears(@coverage, proposed, region) and not targets.has(region))
-    }
-  }
-
-  claim if succeeds { result.outside_people == @total_population(result.outside) }
-  claim if succeeds {
-    every region: Region {
-      result.uncounted.has(region)
-        == (@wakes(targets, proposed, region) and not @counted.has(region))
-    }
-  }
-
-  claim if succeeds { result.plan == @choose(targets, max_steps) }
-  claim if max_steps is some(limit) { search.Search.prune.calls.size <= limit }
-
-  // A list that reaches the targets is judged by whom it really wakes.
-  claim if succeeds and cover.covers(@coverage, proposed, targets) {
-    (result.verdict is :wakes_more) == @wakes_fewer(targets, result.plan.transmitters, proposed)
-      and (result.verdict is :wakes_fewer)
-        == @wakes_fewer(targets, proposed, result.plan.transmitters)
-  }
-
-  // A list only beats a plan that was cut short.
-  claim if succeeds and result.verdict is :wakes_fewer { result.plan.was_cut_short }
-
-  // The changes turn the list into the plan, and none of them is needless.
-  claim if succeeds {
-    cover.is_rising(result.to_add) and cover.is_rising(result.to_drop)
-  }
-
-  claim if succeeds {
-    every id: Transmitter {
-      result.to_add.has(id) == (result.plan.transmitters.has(id) and not proposed.has(id))
-        and result.to_drop.has(id) == (proposed.has(id) and not result.plan.transmitters.has(id))
-    }
-  }
-
-  // A transmitter that's out of service is pointed out, and is always one to drop.
-  claim if succeeds {
-    cover.is_rising(result.out_of_service) and every id: Transmitter {
-      result.out_of_service.has(id) == (proposed.has(id) and @out_of_service.has(id))
-    }
-  }
-
-  claim if succeeds {
-    every id: Transmitter { result.to_drop.has(id) or not result.out_of_service.has(id) }
-  }
-
-  @check_known(proposed)
-  plan = @choose(targets, max_steps)
-  heard = cover.reach(@coverage, proposed)
-  missed = targets.difference(plan.unreachable).difference(heard)
-  outside = heard.difference(targets)
-  outside_people = @people_in(outside)
-  proof @counts_the_woken(targets, proposed, outside)
-  proof @counts_the_woken(targets, plan.transmitters, plan.outside)
-  Comparison {
-    verdict: judge(
-      missed,
-      (outside_people, outside.count()),
-      (plan.outside_people, plan.outside.count()),
-    ),
-    missed,
-    outside,
-    outside_people,
-    uncounted: outside.difference(@counted),
-    out_of_service: cover.in_order(proposed.filter(id => @out_of_service.has(id))),
-    to_add: cover.left_out(plan.transmitters, proposed),
-    to_drop: cover.left_out(proposed, plan.transmitters),
-    plan,
-  }
-}
-
-// Reports on transmitters that cover every target that can be reached.
-fn Network.plan_of(
-  self,
-  targets: Regions,
-  take transmitters: List<Transmitter>,
-  was_cut_short: Bool,
-) -> Plan {
-  proved require cover.all_exist(@coverage, transmitters)
-  proved require cover.covers(@coverage, transmitters, targets)
-  claim result.transmitters == old transmitters and result.was_cut_short == was_cut_short
-  claim @is_accurate(targets, result)
-  claim result.outside == cover.reach(@coverage, result.transmitters).difference(targets)
-
-  heard = cover.reach(@coverage, transmitters)
-  outside = heard.difference(targets)
-  unreachable = targets.difference(heard)
-  lost = cover.reach(@full_coverage, @out_of_service.keys())
-  prove every region: Region {
-    is_reachable(@full_coverage, region) == (is_reachable(@coverage, region) or lost.has(region))
-  }
-
-  Plan {
-    transmitters,
-    outside,
-    outside_people: @people_in(outside),
-    uncounted: outside.difference(@counted),
-    unreachable,
-    cut_off: unreachable.intersection(lost),
-    was_cut_short,
-  }
-}
-
 fn Network.check_known(self, ids: [Transmitter]) fails UnknownTransmitter {
   claim succeeds == cover.all_exist(@coverage, ids)
 
   if ids.first_where(id => id < 0 or id >= @coverage.size) is some(number) {
     fail UnknownTransmitter { number }
   }
-}
-
-// Each cost is a number of people and a number of regions.
-fn judge(missed: Regions, proposed_cost: (Int, Int), planned_cost: (Int, Int)) -> Verdict {
-  if not missed.is_empty() { return :misses_targets }
-  if proposed_cost == planned_cost { return :wakes_as_many }
-  if proposed_cost > planned_cost { :wakes_more } else { :wakes_fewer }
 }
 
 fn Network.people_in(self, set: Regions) -> Int {

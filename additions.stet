@@ -11,11 +11,10 @@ fn Network.additions(
   already_heard: Regions,
   max_steps: Size?,
 ) -> Additions {
-  claim cover.all_exist(@coverage, result.transmitters) and cover.is_rising(result.transmitters)
-  claim cover.covers(@coverage, result.transmitters, unserved)
+  claim all_exist(@coverage, result.transmitters) and is_rising(result.transmitters)
+  claim covers(@coverage, result.transmitters, unserved)
   claim every id in result.transmitters {
-    is_needed(@coverage, result.transmitters, unserved, id)
-      and cover.is_first_of_its_kind(@coverage, id)
+    is_needed(@coverage, result.transmitters, unserved, id) and is_first_of_its_kind(@coverage, id)
   }
 
   claim every region: Region {
@@ -25,23 +24,23 @@ fn Network.additions(
 
   claim every rival: List<Transmitter> {
     if not result.was_cut_short
-        and cover.all_exist(@coverage, rival)
-        and cover.covers(@coverage, rival, unserved) {
+        and all_exist(@coverage, rival)
+        and covers(@coverage, rival, unserved) {
       not @wakes_fewer(targets.union(already_heard), rival, result.transmitters)
     }
   }
 
   claim every rival: List<Transmitter> {
     if not result.was_cut_short
-        and cover.all_exist(@coverage, rival)
-        and cover.covers(@coverage, rival, unserved)
+        and all_exist(@coverage, rival)
+        and covers(@coverage, rival, unserved)
         and @wakes_only(targets.union(already_heard), rival, result.newly_woken) {
       not @wakes_fewer(targets, rival, result.transmitters)
     }
   }
 
   claim every rival: List<Transmitter> {
-    if cover.all_exist(@coverage, rival) and cover.covers(@coverage, rival, unserved) {
+    if all_exist(@coverage, rival) and covers(@coverage, rival, unserved) {
       not @wakes_just_part(targets, rival, result.transmitters)
     }
   }
@@ -72,8 +71,8 @@ fn Network.additions(
   spec free = targets.union(already_heard)
   prove every rival: List<Transmitter> {
     if not budget.was_cut_short
-        and cover.all_exist(@coverage, rival)
-        and cover.covers(@coverage, rival, unserved) {
+        and all_exist(@coverage, rival)
+        and covers(@coverage, rival, unserved) {
       not @wakes_fewer(free, rival, transmitters)
     }
   } by {
@@ -85,8 +84,8 @@ fn Network.additions(
 
   prove every rival: List<Transmitter> {
     if not budget.was_cut_short
-        and cover.all_exist(@coverage, rival)
-        and cover.covers(@coverage, rival, unserved)
+        and all_exist(@coverage, rival)
+        and covers(@coverage, rival, unserved)
         and @wakes_only(free, rival, newly_woken) {
       not @wakes_fewer(targets, rival, transmitters)
     }
@@ -99,7 +98,7 @@ fn Network.additions(
   }
 
   prove every rival: List<Transmitter> {
-    if cover.all_exist(@coverage, rival) and cover.covers(@coverage, rival, unserved) {
+    if all_exist(@coverage, rival) and covers(@coverage, rival, unserved) {
       not @wakes_just_part(targets, rival, transmitters)
     }
   } by {
@@ -109,27 +108,4 @@ fn Network.additions(
   }
 
   Additions { transmitters, newly_woken, was_cut_short: budget.was_cut_short }
-}
-
-// The claims are written in terms of these definitions.
-
-// Whether one list reaches only some of another's outside regions, and no more.
-pub spec fn Network.wakes_just_part(
-  self,
-  targets: Regions,
-  ids: [Transmitter],
-  others: [Transmitter],
-) -> Bool {
-  every region: Region {
-    @wakes(targets, others, region) or not @wakes(targets, ids, region)
-  }
-    and any region: Region {
-      @wakes(targets, others, region) and not @wakes(targets, ids, region)
-    }
-}
-
-// Whether a set has fewer people than another, or as many in no more regions.
-pub spec fn Network.is_no_worse(self, set: Regions, other: Regions) -> Bool {
-  @total_population(set) < @total_population(other)
-    or (@total_population(set) == @total_population(other) and set.count() <= other.count())
 }

@@ -26,10 +26,10 @@ pub data Plan {
 // but the other claims below still hold.
 pub fn Network.choose(self, targets: Regions, max_steps: Size? = default_max_steps) -> Plan {
   claim terminates
-  claim cover.all_exist(@coverage, result.transmitters) and cover.is_rising(result.transmitters)
+  claim all_exist(@coverage, result.transmitters) and is_rising(result.transmitters)
 
   // Every target that can be reached hears the alert, and exactly the others are reported.
-  claim cover.covers(@coverage, result.transmitters, targets)
+  claim covers(@coverage, result.transmitters, targets)
   claim every region: Region {
     result.unreachable.has(region) == (targets.has(region) and not is_reachable(@coverage, region))
   }
@@ -65,7 +65,7 @@ pub fn Network.choose(self, targets: Regions, max_steps: Size? = default_max_ste
   // No other list that reaches those targets wakes fewer people, or as many in fewer regions.
   claim if not result.was_cut_short {
     every rival: List<Transmitter> {
-      if cover.all_exist(@coverage, rival) and cover.covers(@coverage, rival, targets) {
+      if all_exist(@coverage, rival) and covers(@coverage, rival, targets) {
         not @wakes_fewer(targets, rival, result.transmitters)
       }
     }
@@ -87,15 +87,15 @@ pub fn Network.choose(self, targets: Regions, max_steps: Size? = default_max_ste
   // Whatever the limit, no region is woken for nothing. Any list that reaches those targets and
   // wakes no other regions has to wake all of these.
   claim every rival: List<Transmitter> {
-    if cover.all_exist(@coverage, rival)
-        and cover.covers(@coverage, rival, targets)
+    if all_exist(@coverage, rival)
+        and covers(@coverage, rival, targets)
         and @wakes_only(targets, rival, result.outside) {
       every region: Region { @wakes(targets, rival, region) == result.outside.has(region) }
     }
   }
 
   // Of two working transmitters with the same coverage, the earlier is used.
-  claim every id in result.transmitters { cover.is_first_of_its_kind(@coverage, id) }
+  claim every id in result.transmitters { is_first_of_its_kind(@coverage, id) }
 
   added = @additions(targets, unserved: targets, already_heard: Regions {}, max_steps)
 
@@ -116,8 +116,8 @@ fn Network.plan_of(
   take transmitters: List<Transmitter>,
   was_cut_short: Bool,
 ) -> Plan {
-  proved require cover.all_exist(@coverage, transmitters)
-  proved require cover.covers(@coverage, transmitters, targets)
+  proved require all_exist(@coverage, transmitters)
+  proved require covers(@coverage, transmitters, targets)
   claim result.transmitters == old transmitters and result.was_cut_short == was_cut_short
   claim @is_accurate(targets, result)
   claim result.outside == cover.reach(@coverage, result.transmitters).difference(targets)

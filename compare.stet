@@ -38,7 +38,7 @@ pub fn Network.compare(
 
   // A list that leaves out a target is never passed as merely better or worse.
   claim if succeeds {
-    (result.verdict is :misses_targets) == not cover.covers(@coverage, proposed, targets)
+    (result.verdict is :misses_targets) == not covers(@coverage, proposed, targets)
   }
 
   claim if succeeds {
@@ -68,7 +68,7 @@ pub fn Network.compare(
   claim if max_steps is some(limit) { search.Search.prune.calls.size <= limit }
 
   // A list that reaches the targets is judged by whom it really wakes.
-  claim if succeeds and cover.covers(@coverage, proposed, targets) {
+  claim if succeeds and covers(@coverage, proposed, targets) {
     (result.verdict is :wakes_more) == @wakes_fewer(targets, result.plan.transmitters, proposed)
       and (result.verdict is :wakes_fewer)
         == @wakes_fewer(targets, proposed, result.plan.transmitters)
@@ -78,9 +78,7 @@ pub fn Network.compare(
   claim if succeeds and result.verdict is :wakes_fewer { result.plan.was_cut_short }
 
   // The changes turn the list into the plan, and none of them is needless.
-  claim if succeeds {
-    cover.is_rising(result.to_add) and cover.is_rising(result.to_drop)
-  }
+  claim if succeeds { is_rising(result.to_add) and is_rising(result.to_drop) }
 
   claim if succeeds {
     every id: Transmitter {
@@ -91,7 +89,7 @@ pub fn Network.compare(
 
   // A transmitter that's out of service is pointed out, and is always one to drop.
   claim if succeeds {
-    cover.is_rising(result.out_of_service) and every id: Transmitter {
+    is_rising(result.out_of_service) and every id: Transmitter {
       result.out_of_service.has(id) == (proposed.has(id) and @out_of_service.has(id))
     }
   }

@@ -2,6 +2,9 @@
 //
 // In each function, `coverage` has the regions that each transmitter reaches.
 import ./regions { Region, Regions, has_fewer }
+import ./terms/lists {
+  all_exist, covers, hears, is_first_of_its_kind, is_needed, is_reachable, is_rising, reaches,
+}
 
 // A transmitter is known by its number, which counts from 0 in the order that they were added.
 pub type Transmitter = Int
@@ -196,15 +199,7 @@ pub fn left_out(ids: [Transmitter], kept: [Transmitter]) -> List<Transmitter> {
   in_order(ids.filter(id => not kept.has(id)))
 }
 
-// The claims are written in terms of these definitions.
-
-pub spec fn all_exist(coverage: [Regions], ids: [Transmitter]) -> Bool {
-  every id in ids { 0 <= id < coverage.size }
-}
-
-pub spec fn is_rising(ids: [Transmitter]) -> Bool {
-  every at in 1..ids.size { ids[at - 1] < ids[at] }
-}
+// The claims are written in terms of these definitions, and those of terms/lists.stet.
 
 proof fn rises_throughout(ids: [Transmitter]) {
   require is_rising(ids)
@@ -224,38 +219,6 @@ pub proof fn has_one_order(ids: [Transmitter], others: [Transmitter]) {
 
   // Two sorted lists with the same members are the same list.
   same_members_sorted(ids, others, (id, other) => id < other)
-}
-
-pub spec fn reaches(coverage: [Regions], id: Transmitter, region: Region) -> Bool {
-  0 <= id < coverage.size and coverage[id].has(region)
-}
-
-pub spec fn hears(coverage: [Regions], ids: [Transmitter], region: Region) -> Bool {
-  any id in ids { reaches(coverage, id, region) }
-}
-
-pub spec fn is_reachable(coverage: [Regions], region: Region) -> Bool {
-  any reached in coverage { reached.has(region) }
-}
-
-pub spec fn covers(coverage: [Regions], ids: [Transmitter], targets: Regions) -> Bool {
-  every region: Region {
-    if targets.has(region) and is_reachable(coverage, region) { hears(coverage, ids, region) }
-  }
-}
-
-// Whether some target hears this transmitter, and none of the others.
-pub spec fn is_needed(
-  coverage: [Regions],
-  ids: [Transmitter],
-  targets: Regions,
-  id: Transmitter,
-) -> Bool {
-  any region: Region {
-    targets.has(region)
-      and reaches(coverage, id, region)
-      and every other in ids { other == id or not reaches(coverage, other, region) }
-  }
 }
 
 pub spec fn were_needed_in_turn(
@@ -389,9 +352,4 @@ pub proof fn wakes_within(
   }
 
   claim spill.has_all(outside)
-}
-
-// Whether no earlier transmitter has the same coverage.
-pub spec fn is_first_of_its_kind(coverage: [Regions], id: Transmitter) -> Bool {
-  0 <= id < coverage.size and every earlier in 0..id { coverage[earlier] != coverage[id] }
 }

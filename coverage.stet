@@ -1,20 +1,24 @@
 // Picks the transmitters for a warning: they reach every target region, and wake as few people
 // outside it as possible.
 //
-// This file has the network itself. `choose`, `compare` and `update` each have their own.
+// This file has the network itself. `choose`, `compare` and `update` each have their own, and
+// terms/ defines the words that their claims use.
 
 pub module
 
-part choose, compare, update, additions, spares
+part choose, compare, update, additions, spares, terms/network
 
 // This covers the other modules too. An importer's own such line can't use most of our claims, so
 // rule a guard out by a type or a plain `require`. test/never_panics.sh checks that.
 must not panic
 
 import ./budget { Budget, default_max_steps }
-import ./cover { hears, is_needed, is_reachable }
+import ./cover
 import ./regions { max_regions }
 import ./search
+import ./terms/lists {
+  all_exist, covers, hears, is_first_of_its_kind, is_needed, is_reachable, is_rising, reaches,
+}
 import ./weights { Weights, person_weight, weigh, weight_of }
 
 pub type Region = regions.Region
@@ -144,7 +148,7 @@ pub fn Network.set_population(edit self, region: Region, people: Population) {
 }
 
 fn Network.check_known(self, ids: [Transmitter]) fails UnknownTransmitter {
-  claim succeeds == cover.all_exist(@coverage, ids)
+  claim succeeds == all_exist(@coverage, ids)
 
   if ids.first_where(id => id < 0 or id >= @coverage.size) is some(number) {
     fail UnknownTransmitter { number }
@@ -170,59 +174,6 @@ fn Network.weights(self) -> Weights {
   var weights: Weights = [0; max_regions]
   for region, people in @populations { weights[region] = people * person_weight + 1 }
   weights
-}
-
-pub spec fn Network.total_population(self, set: Regions) -> Int {
-  range_list(0, max_regions).sum(region => if set.has(region) { @populations[region] } else { 0 })
-}
-
-// Whether all that a plan says of the regions is true of its transmitters.
-pub spec fn Network.is_accurate(self, targets: Regions, plan: Plan) -> Bool {
-  plan.outside_people == @total_population(plan.outside) and every region: Region {
-    plan.outside.has(region) == @wakes(targets, plan.transmitters, region)
-      and plan.uncounted.has(region) == (plan.outside.has(region) and not @counted.has(region))
-      and plan.unreachable.has(region)
-        == (targets.has(region) and not is_reachable(@coverage, region))
-      and plan.cut_off.has(region) == @is_cut_off(targets, region)
-  }
-}
-
-// Whether it's a target that only transmitters that are out of service would reach.
-pub spec fn Network.is_cut_off(self, targets: Regions, region: Region) -> Bool {
-  targets.has(region)
-    and not is_reachable(@coverage, region)
-    and is_reachable(@full_coverage, region)
-}
-
-// Whether one list wakes fewer people outside the targets than another, or as many in fewer
-// regions.
-pub spec fn Network.wakes_fewer(
-  self,
-  targets: Regions,
-  ids: [Transmitter],
-  others: [Transmitter],
-) -> Bool {
-  people = @people_woken(targets, ids)
-  other_people = @people_woken(targets, others)
-  people < other_people
-    or (people == other_people and @regions_woken(targets, ids) < @regions_woken(targets, others))
-}
-
-pub spec fn Network.people_woken(self, targets: Regions, ids: [Transmitter]) -> Int {
-  range_list(0, max_regions)
-    .sum(region => if @wakes(targets, ids, region) { @populations[region] } else { 0 })
-}
-
-pub spec fn Network.regions_woken(self, targets: Regions, ids: [Transmitter]) -> Int {
-  range_list(0, max_regions).count(region => @wakes(targets, ids, region))
-}
-
-pub spec fn Network.wakes_only(self, targets: Regions, ids: [Transmitter], set: Regions) -> Bool {
-  every region: Region { set.has(region) or not @wakes(targets, ids, region) }
-}
-
-pub spec fn Network.wakes(self, targets: Regions, ids: [Transmitter], region: Region) -> Bool {
-  hears(@coverage, ids, region) and not targets.has(region)
 }
 
 proof fn Network.counts_the_woken(self, targets: Regions, ids: [Transmitter], outside: Regions) {

@@ -1,7 +1,7 @@
 // Claims about the package as a caller uses it. The package's users can't import this file.
-import ./cover { hears }
 import ./coverage { Comparison, Network, Plan, Region, Regions, Transmitter, Update }
 import ./search
+import ./terms/lists { hears }
 
 // `choose` can't tell whether `max_steps` was left out, so these three make such a call. The limit
 // is written out here, so that a change to the package's own default breaks their claims.

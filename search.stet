@@ -8,8 +8,9 @@
 part needs, bound, areas, turns, heard
 
 import ./budget { Budget, first_turn_steps }
-import ./cover { is_enough, is_just_enough, is_reachable, is_reachable_within }
+import ./cover { is_enough, is_just_enough, is_reachable_within }
 import ./regions { Region, Regions, counts_fewer, has_fewer, max_regions }
+import ./terms/lists { is_reachable }
 import ./weights {
   TotalWeight, Weights, weighs_inside_and_beyond, union_weighs_no_more, least_weight,
   max_total_weight, more_weighs_more, pays_toll, weighs_part_and_rest, weigh, weight_of,

@@ -10,8 +10,8 @@ fn Network.left_on_air(
   listed: [Transmitter],
   added: [Transmitter],
 ) -> List<Transmitter> {
-  proved require cover.all_exist(@coverage, listed) and cover.all_exist(@coverage, added)
-  claim cover.all_exist(@coverage, result) and cover.is_rising(result)
+  proved require all_exist(@coverage, listed) and all_exist(@coverage, added)
+  claim all_exist(@coverage, result) and is_rising(result)
   claim every id in result { listed.has(id) or added.has(id) }
   claim every id in result { is_needed(@coverage, result, targets, id) }
   claim every region: Region {
@@ -40,7 +40,7 @@ fn Network.left_on_air(
 }
 
 fn Network.loudest_first(self, targets: Regions, ids: [Transmitter]) -> List<Transmitter> {
-  proved require cover.all_exist(@coverage, ids)
+  proved require all_exist(@coverage, ids)
   claim every id: Transmitter { result.has(id) == ids.has(id) }
   claim @is_loudest_first(targets, result)
 
@@ -61,35 +61,6 @@ fn Network.loudest_first(self, targets: Regions, ids: [Transmitter]) -> List<Tra
 }
 
 // The claims are written in terms of these definitions.
-
-// Whether one transmitter reaches more people outside the targets than another, or else more
-// outside regions, or else has the higher number.
-pub spec fn Network.is_louder(self, targets: Regions, id: Transmitter, other: Transmitter) -> Bool {
-  @wakes_fewer(targets, [other], [id]) or (not @wakes_fewer(targets, [id], [other]) and id > other)
-}
-
-pub spec fn Network.quieter(
-  self,
-  targets: Regions,
-  ids: [Transmitter],
-  id: Transmitter,
-) -> [Transmitter] {
-  ids.filter(other => @is_louder(targets, id, other))
-}
-
-pub spec fn Network.keeps_the_quietest(
-  self,
-  targets: Regions,
-  airing: [Transmitter],
-  kept: [Transmitter],
-) -> Bool {
-  opaque
-  every id in kept {
-    if airing.has(id) {
-      is_needed(@coverage, kept + @quieter(targets, airing, id), targets, id)
-    }
-  }
-}
 
 spec fn Network.is_loudest_first(self, targets: Regions, ids: [Transmitter]) -> Bool {
   opaque

@@ -37,9 +37,9 @@ pub fn Network.update(
 
   // As in any plan, the targets are covered, with none to spare and none that's out of service.
   claim if succeeds {
-    cover.all_exist(@coverage, result.plan.transmitters)
-      and cover.is_rising(result.plan.transmitters)
-      and cover.covers(@coverage, result.plan.transmitters, targets)
+    all_exist(@coverage, result.plan.transmitters)
+      and is_rising(result.plan.transmitters)
+      and covers(@coverage, result.plan.transmitters, targets)
       and @is_accurate(targets, result.plan)
   }
 
@@ -59,9 +59,7 @@ pub fn Network.update(
   }
 
   // The switches turn the list into the plan.
-  claim if succeeds {
-    cover.is_rising(result.switch_on) and cover.is_rising(result.switch_off)
-  }
+  claim if succeeds { is_rising(result.switch_on) and is_rising(result.switch_off) }
 
   claim if succeeds {
     every id: Transmitter {
@@ -75,7 +73,7 @@ pub fn Network.update(
   claim if succeeds {
     every id in result.switch_on {
       @is_waited_for(targets, airing, result.plan.transmitters, id)
-        and cover.is_first_of_its_kind(@coverage, id)
+        and is_first_of_its_kind(@coverage, id)
     }
   }
 
@@ -112,7 +110,7 @@ pub fn Network.update(
   // No other list that reaches the targets newly wakes fewer people, or as many in fewer regions.
   claim if succeeds and not result.plan.was_cut_short {
     every rival: List<Transmitter> {
-      if cover.all_exist(@coverage, rival) and cover.covers(@coverage, rival, targets) {
+      if all_exist(@coverage, rival) and covers(@coverage, rival, targets) {
         not @wakes_fewer(
           targets.union(@already_heard(airing, heard_earlier)),
           rival,
@@ -126,7 +124,7 @@ pub fn Network.update(
   // of any list that covers the waiting targets and newly wakes no other regions.
   claim if succeeds and not result.plan.was_cut_short {
     every rival: List<Transmitter> {
-      if cover.all_exist(@coverage, rival)
+      if all_exist(@coverage, rival)
           and @covers_waiting(targets, airing, rival)
           and @wakes_only(
             targets.union(@already_heard(airing, heard_earlier)),
@@ -142,7 +140,7 @@ pub fn Network.update(
   // covers the waiting targets and reaches no other outside regions has to reach all of these.
   claim if succeeds {
     every rival: List<Transmitter> {
-      if cover.all_exist(@coverage, rival) and @covers_waiting(targets, airing, rival) {
+      if all_exist(@coverage, rival) and @covers_waiting(targets, airing, rival) {
         not @wakes_just_part(targets, rival, result.switch_on)
       }
     }
@@ -200,58 +198,12 @@ pub fn Network.update(
 
 // A transmitter that has since gone out of service was heard all the same.
 fn Network.already_heard(self, airing: [Transmitter], heard_earlier: Regions) -> Regions {
-  proved require cover.all_exist(@coverage, airing)
+  proved require all_exist(@coverage, airing)
   claim every region: Region {
     result.has(region) == @has_heard(airing, heard_earlier, region)
   }
 
   heard_earlier.union(cover.reach(@full_coverage, airing))
-}
-
-// The claims are written in terms of these definitions.
-
-pub spec fn Network.has_heard(
-  self,
-  airing: [Transmitter],
-  heard_earlier: Regions,
-  region: Region,
-) -> Bool {
-  heard_earlier.has(region) or hears(@full_coverage, airing, region)
-}
-
-pub spec fn Network.is_waiting(
-  self,
-  targets: Regions,
-  airing: [Transmitter],
-  region: Region,
-) -> Bool {
-  targets.has(region) and is_reachable(@coverage, region) and not hears(@coverage, airing, region)
-}
-
-pub spec fn Network.covers_waiting(
-  self,
-  targets: Regions,
-  airing: [Transmitter],
-  ids: [Transmitter],
-) -> Bool {
-  every region: Region {
-    if @is_waiting(targets, airing, region) { hears(@coverage, ids, region) }
-  }
-}
-
-// Whether some waiting target hears this transmitter, and none of the others.
-pub spec fn Network.is_waited_for(
-  self,
-  targets: Regions,
-  airing: [Transmitter],
-  ids: [Transmitter],
-  id: Transmitter,
-) -> Bool {
-  any region: Region {
-    @is_waiting(targets, airing, region)
-      and cover.reaches(@coverage, id, region)
-      and every other in ids { other == id or not cover.reaches(@coverage, other, region) }
-  }
 }
 
 // No listed transmitter reaches a waiting target, so one that's added is never spare.
@@ -269,12 +221,12 @@ proof fn Network.keeps_additions(
 
   require every id in added { is_needed(@coverage, added, unserved, id) }
   require every id in kept { airing.has(id) or added.has(id) }
-  require cover.covers(@coverage, kept, targets)
+  require covers(@coverage, kept, targets)
   claim every id: Transmitter { added.has(id) == (kept.has(id) and not airing.has(id)) }
   claim every id in added { @is_waited_for(targets, airing, kept, id) }
   claim every id in added { kept.has(id) }
   claim every rival: List<Transmitter> {
-    if @covers_waiting(targets, airing, rival) { cover.covers(@coverage, rival, unserved) }
+    if @covers_waiting(targets, airing, rival) { covers(@coverage, rival, unserved) }
   }
 }
 
@@ -305,7 +257,7 @@ proof fn Network.wakes_as_added(
   claim @people_woken(free, kept) == @people_woken(free, added.transmitters)
   claim @regions_woken(free, kept) == @regions_woken(free, added.transmitters)
   claim every rival: List<Transmitter> {
-    if cover.covers(@coverage, rival, targets) { cover.covers(@coverage, rival, unserved) }
+    if covers(@coverage, rival, targets) { covers(@coverage, rival, unserved) }
   }
 
   @counts_the_woken(free, kept, added.newly_woken)

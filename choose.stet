@@ -26,12 +26,16 @@ pub data Plan {
 // but the other claims below still hold.
 pub fn Network.choose(self, targets: Regions, max_steps: Size? = default_max_steps) -> Plan {
   claim terminates
-  claim all_exist(@coverage, result.transmitters) and is_rising(result.transmitters)
 
-  // Every target that can be reached hears the alert, and exactly the others are reported.
-  claim covers(@coverage, result.transmitters, targets)
-  claim every region: Region {
-    result.unreachable.has(region) == (targets.has(region) and not is_reachable(@coverage, region))
+  // Every target that can be reached hears the alert, and all that the plan reports is exact.
+  claim all_exist(@coverage, result.transmitters)
+    and is_rising(result.transmitters)
+    and covers(@coverage, result.transmitters, targets)
+    and @is_accurate(targets, result)
+
+  // No transmitter can be removed without uncovering a target, and none is out of service.
+  claim every id in result.transmitters {
+    is_needed(@coverage, result.transmitters, targets, id) and not @out_of_service.has(id)
   }
 
   // No target is left both unwarned and unreported.
@@ -39,27 +43,6 @@ pub fn Network.choose(self, targets: Regions, max_steps: Size? = default_max_ste
     if targets.has(region) {
       hears(@coverage, result.transmitters, region) or result.unreachable.has(region)
     }
-  }
-
-  // No transmitter that's out of service is relied on, and the targets that this costs are named.
-  claim every id in result.transmitters { not @out_of_service.has(id) }
-  claim every region: Region { result.cut_off.has(region) == @is_cut_off(targets, region) }
-
-  // No transmitter can be removed without uncovering a target.
-  claim every id in result.transmitters { is_needed(@coverage, result.transmitters, targets, id) }
-
-  // The outside regions are exactly those that hear the alert and aren't targets.
-  claim every region: Region {
-    result.outside.has(region)
-      == (hears(@coverage, result.transmitters, region) and not targets.has(region))
-  }
-
-  claim result.outside_people == @total_population(result.outside)
-
-  // Exactly those of them that were never given a population are reported as uncounted.
-  claim every region: Region {
-    result.uncounted.has(region)
-      == (@wakes(targets, result.transmitters, region) and not @counted.has(region))
   }
 
   // No other list that reaches those targets wakes fewer people, or as many in fewer regions.
@@ -71,9 +54,8 @@ pub fn Network.choose(self, targets: Regions, max_steps: Size? = default_max_ste
     }
   }
 
-  claim if max_steps is none { not result.was_cut_short }
-
-  // A step is one call of `prune`. The search keeps to the limit, and is only cut short there.
+  // A step is one call of `prune`. The search keeps to the limit, and is only cut short there, so
+  // never if there's none.
   claim if max_steps is some(limit) { search.Search.prune.calls.size <= limit }
   claim if result.was_cut_short {
     max_steps is some(limit) and search.Search.prune.calls.size == limit
@@ -87,10 +69,8 @@ pub fn Network.choose(self, targets: Regions, max_steps: Size? = default_max_ste
   // Whatever the limit, no region is woken for nothing. Any list that reaches those targets and
   // wakes no other regions has to wake all of these.
   claim every rival: List<Transmitter> {
-    if all_exist(@coverage, rival)
-        and covers(@coverage, rival, targets)
-        and @wakes_only(targets, rival, result.outside) {
-      every region: Region { @wakes(targets, rival, region) == result.outside.has(region) }
+    if all_exist(@coverage, rival) and covers(@coverage, rival, targets) {
+      not @wakes_just_part(targets, rival, result.transmitters)
     }
   }
 

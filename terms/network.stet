@@ -63,7 +63,8 @@ pub spec fn Network.is_no_worse(self, set: Regions, other: Regions) -> Bool {
 
 // What a plan reports.
 
-// Whether all that a plan says of the regions is true of its transmitters.
+// Whether all that a plan says of the regions is true of its transmitters: which are woken outside,
+// their people, which of them have no figure, and which targets are unreachable or cut off.
 pub spec fn Network.is_accurate(self, targets: Regions, plan: Plan) -> Bool {
   plan.outside_people == @total_population(plan.outside) and every region: Region {
     plan.outside.has(region) == @wakes(targets, plan.transmitters, region)

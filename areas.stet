@@ -96,6 +96,12 @@ fn split(needs: [Need]) -> Split? {
   prove every need in needs { is_apart(need.regions(), area) }
   area_needs = needs_in(needs, area)
   other_needs = needs_in(needs, beyond)
+  prove every need in needs { area_needs.has(need) or not area.has_any(need.regions()) }
+  prove every need in needs { other_needs.has(need) or not beyond.has_any(need.regions()) }
+  prove every need in needs { area_needs.has(need) or other_needs.has(need) } by {
+    prove need.regions().has_all(need.ways[0])
+  }
+
   proof side_stands_alone(needs, area_needs, area, beyond)
   proof side_stands_alone(needs, other_needs, beyond, area)
   prove every spill: Regions { spill.intersection(beyond) == spill.difference(area) }

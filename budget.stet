@@ -52,16 +52,22 @@ pub fn Budget.take_step(edit self) -> Bool {
 
 // Whether this is what the earlier budget has left after that many steps.
 pub spec fn Budget.is_left_of(self, earlier: Budget, steps: Int) -> Bool {
-  (@was_cut_short or not earlier.was_cut_short)
-    and if earlier.steps_left is some(limit) {
-      @steps_left is some(left) and left == limit - steps
-    } else {
-      @steps_left is none
-    }
+  if earlier.steps_left is some(limit) {
+    @steps_left is some(left) and left == limit - steps
+  } else {
+    @steps_left is none
+  }
 }
 
-// Whether the turn still has a limit of its own if it had one, and is still stopped if it was.
+// Whether it's still cut short if it was. This can't be part of `is_left_of`, which is given a
+// count of calls, since only a proof that's about calls can use such a claim.
+pub spec fn Budget.follows(self, earlier: Budget) -> Bool {
+  @was_cut_short or not earlier.was_cut_short
+}
+
+// Whether the turn also still has a limit of its own if it had one, and is still stopped if it was.
 pub spec fn Budget.is_same_turn(self, earlier: Budget) -> Bool {
-  (@turn_steps_left is none) == (earlier.turn_steps_left is none)
+  @follows(earlier)
+    and (@turn_steps_left is none) == (earlier.turn_steps_left is none)
     and (@was_turn_stopped or not earlier.was_turn_stopped)
 }

@@ -29,7 +29,7 @@ pub fn quietest_spill(
     }
   }
 
-  claim budget.is_left_of(old budget, Search.prune.calls.size)
+  claim budget.is_left_of(old budget, Search.prune.calls.size) and budget.follows(old budget)
   claim every Search.offer(searcher, offered) returned _ {
     if searcher.turn_area is some(area) {
       weight_of(weights, result.difference(heard).intersection(area)) <= weight_of(weights, offered)
@@ -86,7 +86,7 @@ fn lightest_spill_within(
     }
   }
 
-  claim budget.is_left_of(old budget, Search.prune.calls.size)
+  claim budget.is_left_of(old budget, Search.prune.calls.size) and budget.follows(old budget)
   claim if succeeds {
     every Search.offer(searcher, _) returned _ {
       if searcher.turn_area is some(area) { not area.has_any(free) }

@@ -5,6 +5,10 @@
 // levels deep, however many transmitters there are. Areas that share no outside region are
 // searched alone, so that their steps add up and don't multiply. So are the smaller areas that one
 // falls into as its regions are spared.
+//
+// A step is one call of `prune`. `is_left_of` counts the steps once a function has returned, but
+// the public calls claim that the limit holds all along. So the recursion, and `lightest_spill`
+// above it, claim that too.
 part needs, bound, areas, turns, heard
 
 import ./budget { Budget, first_turn_steps }
@@ -51,7 +55,8 @@ fn lightest_spill(
     }
   }
 
-  claim budget.is_left_of(old budget, Search.prune.calls.size)
+  claim budget.is_left_of(old budget, Search.prune.calls.size) and budget.follows(old budget)
+  claim if old budget.steps_left is some(limit) { Search.prune.calls.size <= limit }
   claim every Search.offer(searcher, offered) returned _ {
     if searcher.turn_area is some(area) {
       weight_of(weights, result.intersection(area)) <= weight_of(weights, offered)
@@ -67,6 +72,19 @@ fn lightest_spill(
   var progress = Progress.new(needs_of(coverage, unserved, free), weights)
   proof areas_avoid_free_regions(progress.areas, progress.needs, free)
   progress.take_turns(edit budget)
+
+  // These steps keep an importer's proof short.
+  prove budget.was_cut_short or progress.unfinished.is_empty()
+  prove every Search.offer(searcher, offered) returned _ {
+    if searcher.turn_area is some(area) { progress.has_kept(area, offered) }
+  }
+
+  prove every Search.offer(searcher, _) returned _ {
+    if searcher.turn_area is some(area) { progress.areas.has(area) }
+  }
+
+  prove every area in progress.areas { not area.has_any(free) }
+
   prove every rival: Regions {
     if progress.unfinished.is_empty() and meets_all(rival, progress.needs) {
       weight_of(weights, progress.best) <= weight_of(weights, rival)
@@ -96,6 +114,7 @@ fn search_area(
   claim weight_of(weights, result) <= weight_of(weights, start)
   claim budget.was_turn_stopped or is_lightest_answer(result, old area_needs, weights)
   claim budget.is_left_of(old budget, Search.prune.calls.size) and budget.is_same_turn(old budget)
+  claim if old budget.steps_left is some(limit) { Search.prune.calls.size <= limit }
   claim if succeeds {
     every Search.offer(searcher, offered) returned _ {
       if searcher.turn_area is not none {
@@ -148,6 +167,7 @@ fn Search.explore(
   claim @goal == old @goal and @turn_area == old @turn_area and @weights == old @weights
   claim @best_weight <= old @best_weight
   claim budget.is_left_of(old budget, Search.prune.calls.size) and budget.is_same_turn(old budget)
+  claim if old budget.steps_left is some(limit) { Search.prune.calls.size <= limit }
   claim every Search.offer(searcher, offered) returned _ {
     if searcher.turn_area is not none {
       searcher.turn_area == @turn_area and @best_weight <= weight_of(@weights, offered)
@@ -171,6 +191,7 @@ fn Search.explore(
   if may_split and split(needs) is some(Split { area, area_needs, other_needs }) {
     everything = Regions.all()
     prove every need in area_needs { everything.has_all(need.ways[0]) }
+    spec searched_needs = area_needs  // The search takes the list, and the proofs still need it.
     settled = search_area(
       area_needs,
       turn_area: none,
@@ -179,6 +200,7 @@ fn Search.explore(
       edit budget,
       levels_left - 1,
     )
+    prove meets_all(settled, searched_needs)
     proof leads_on(@goal, needs, woken, other_needs, settled)
     @explore(other_needs, woken.union(settled), edit budget, levels_left - 1, may_split: true)
     proof union_weighs_no_more(@weights, woken, settled)

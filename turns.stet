@@ -31,7 +31,7 @@ fn Progress.new(take needs: List<Need>, weights: Weights) -> Progress {
 // The limit doesn't change the order of the steps, so a higher one is never worse.
 fn Progress.take_turns(edit self, edit budget: Budget) {
   claim @follows(old self)
-  claim budget.is_left_of(old budget, Search.prune.calls.size)
+  claim budget.is_left_of(old budget, Search.prune.calls.size) and budget.follows(old budget)
   claim every Search.offer(searcher, offered) returned _ {
     if searcher.turn_area is some(searched) { @has_kept(searched, offered) }
   }
@@ -42,7 +42,8 @@ fn Progress.take_turns(edit self, edit budget: Budget) {
   // stopping one that has no other area waiting.
   areas = copy @areas
   for area in areas {
-    invariant @follows(old self) and budget.is_left_of(old budget, Search.prune.calls.size)
+    invariant @follows(old self)
+    invariant budget.is_left_of(old budget, Search.prune.calls.size) and budget.follows(old budget)
 
     spec earlier = self
     @take_turn(area, edit budget, if @unfinished == area { none } else { first_turn_steps })
@@ -51,7 +52,8 @@ fn Progress.take_turns(edit self, edit budget: Budget) {
 
   // Each unfinished one then gets all the steps that are left.
   for at, area in areas {
-    invariant @follows(old self) and budget.is_left_of(old budget, Search.prune.calls.size)
+    invariant @follows(old self)
+    invariant budget.is_left_of(old budget, Search.prune.calls.size) and budget.follows(old budget)
     invariant budget.was_cut_short or @are_finished(areas[..at])
 
     spec earlier = self
@@ -64,7 +66,7 @@ fn Progress.take_turns(edit self, edit budget: Budget) {
 fn Progress.take_turn(edit self, area: Regions, edit budget: Budget, turn_steps: Size?) {
   proved require @areas.has(area)
   claim @follows(old self)
-  claim budget.is_left_of(old budget, Search.prune.calls.size)
+  claim budget.is_left_of(old budget, Search.prune.calls.size) and budget.follows(old budget)
   claim every Search.offer(searcher, offered) returned _ {
     if searcher.turn_area is some(searched) { @has_kept(searched, offered) }
   }

@@ -118,6 +118,8 @@ fn smaller_side(sets: [Regions]) -> Regions? {
       and any set in sets { not area.has_all(set) }
   }
 
+  // There's always a first set, but `sets[0]` would leave a guard, which an importer's `must not
+  // panic` refuses.
   first = area_around(try sets.first(), sets)
   others = union_of(sets).difference(first)
   if others.is_empty() { return none }
@@ -149,6 +151,7 @@ fn union_of(sets: [Regions]) -> Regions {
 // Whether the set lies wholly inside the area, or wholly outside it.
 spec fn is_apart(set: Regions, area: Regions) -> Bool { area.has_all(set) or not area.has_any(set) }
 
+// What `is_area` says of the needs, said of their regions.
 spec fn cuts_none(area: Regions, sets: [Regions]) -> Bool {
   every set in sets { is_apart(set, area) }
 }
@@ -164,6 +167,7 @@ spec fn are_disjoint(areas: [Regions]) -> Bool {
   }
 }
 
+// Whether some way would wake each region of each area.
 spec fn are_undecided(areas: [Regions], needs: [Need]) -> Bool {
   every area in areas {
     every region: Region { is_undecided(needs, region) or not area.has(region) }
@@ -220,6 +224,8 @@ proof fn stands_in(
   }
 }
 
+// An answer still has no region to spare after its part in one area is swapped for another that has
+// none.
 proof fn stays_just_enough(
   needs: [Need],
   area: Regions,
@@ -244,6 +250,8 @@ proof fn stays_just_enough(
   }
 }
 
+// No way has a free region, so no area does. That keeps an update's second search out of the
+// regions that its first one woke.
 proof fn areas_avoid_free_regions(areas: [Regions], needs: [Need], free: Regions) {
   require are_undecided(areas, needs) and is_decided(needs, free)
   claim every area in areas { not area.has_any(free) }

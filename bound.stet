@@ -133,6 +133,8 @@ fn Bound.charge(edit self, gates: Regions) {
       }
     }
 
+    // No gate has less unpaid than the toll. But an importer's `must not panic` can't use that, and
+    // would refuse the guard on a plain subtraction.
     if @unpaid[gate] > toll {
       @unpaid[gate] -= toll
     } else {

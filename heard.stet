@@ -87,6 +87,8 @@ fn lightest_spill_within(
   }
 
   claim budget.is_left_of(old budget, Search.prune.calls.size) and budget.follows(old budget)
+
+  // This can't fail. The top of search.stet says what `if succeeds` is for.
   claim if succeeds {
     every Search.offer(searcher, _) returned _ {
       if searcher.turn_area is some(area) { not area.has_any(free) }
@@ -152,6 +154,7 @@ proof fn wakes_them_all(
   cover.stays_enough(coverage, unserved, targets.union(woken), rest)
 }
 
+// If neither search's answer has a region to spare, nor do the two together.
 proof fn is_just_enough_together(
   coverage: [Regions],
   unserved: Regions,

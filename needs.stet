@@ -170,6 +170,8 @@ fn most_wanted(needs: [Need], weights: Weights) -> Region? {
     }
   }
 
+  // There's always a need, so this never returns none. But a panic here, even one that's proved not
+  // to happen, would be refused by an importer's `must not panic`.
   var most = try wanted.pop_first()
   while wanted.pop_first() is some(region) {
     decreases wanted.count()

@@ -9,6 +9,10 @@
 // A step is one call of `prune`. `is_left_of` counts the steps once a function has returned, but
 // the public calls claim that the limit holds all along. So the recursion, and `lightest_spill`
 // above it, claim that too.
+//
+// Nothing here can fail. A claim about calls is put in `if succeeds` so that it's only about the
+// end of its function. Otherwise it has to be proved at each call on the way, deep in the
+// recursion.
 part needs, bound, areas, turns, heard
 
 import ./budget { Budget, first_turn_steps }
@@ -288,6 +292,7 @@ spec fn leads_to(goal: [Need], needs: [Need], woken: Regions) -> Bool {
   }
 }
 
+// Meeting the needs that are left after waking `more` still meets the goal.
 proof fn leads_on(goal: [Need], needs: [Need], woken: Regions, later: [Need], more: Regions) {
   require leads_to(goal, needs, woken)
   require every spill: Regions {

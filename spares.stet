@@ -24,7 +24,7 @@ fn Network.left_on_air(
   claim if every id in added { not listed.has(id) } { @keeps_the_quietest(targets, listed, result) }
 
   ranked = @loudest_first(targets, listed)
-  spec first = ranked
+  spec by_loudness = ranked  // The queue takes the list, and the proofs still need it.
   queue = ranked + added
   kept = cover.without_spares(@coverage, queue, targets)
   ordered = cover.in_order(kept)
@@ -33,7 +33,7 @@ fn Network.left_on_air(
   prove if every id in added { not listed.has(id) } {
     @keeps_the_quietest(targets, listed, ordered)
   } by {
-    @loudest_first_keeps_the_quietest(targets, listed, first, added, kept, ordered)
+    @loudest_first_keeps_the_quietest(targets, listed, by_loudness, added, kept, ordered)
   }
 
   ordered
@@ -69,6 +69,8 @@ spec fn Network.is_loudest_first(self, targets: Regions, ids: [Transmitter]) -> 
   }
 }
 
+// Dropping spares loudest first keeps only the listed transmitters that no quieter ones could
+// replace.
 proof fn Network.loudest_first_keeps_the_quietest(
   self,
   targets: Regions,

@@ -2,6 +2,7 @@
 // needs.
 part of search
 
+// The best answer so far for all of the needs.
 type Progress {
   needs: List<Need>,
   areas: List<Regions>,
@@ -153,6 +154,8 @@ spec fn Progress.weight_in(self, area: Regions) -> Int {
   weight_of(@weights, @best.intersection(area))
 }
 
+// One more turn loses nothing that the earlier ones gained, so the best so far is still as good as
+// each answer that they were offered.
 proof fn Progress.carries_on(self, first: Progress, earlier: Progress) {
   require earlier.follows(first) and @follows(earlier)
   claim @follows(first)
@@ -161,6 +164,8 @@ proof fn Progress.carries_on(self, first: Progress, earlier: Progress) {
   }
 }
 
+// Taking an answer for one area that's no heavier leaves the others as they were, so none loses
+// ground.
 proof fn changes_one_area(
   areas: [Regions],
   weights: Weights,
@@ -181,6 +186,7 @@ proof fn changes_one_area(
   regions.are_equal(after.difference(area), before.difference(area))
 }
 
+// A change inside an unfinished area leaves the finished ones at their lightest.
 proof fn stays_lightest(
   needs: [Need],
   weights: Weights,
@@ -223,12 +229,14 @@ proof fn finishes(
   }
 }
 
+// When an area is finished, a set's weight in it joins the set's weight in the other finished ones.
 proof fn moves_out(weights: Weights, set: Regions, unfinished: Regions, area: Regions) {
   require unfinished.has_all(area)
   claim weight_of(weights, set.difference(unfinished.difference(area)))
     == weight_of(weights, set.difference(unfinished)) + weight_of(weights, set.intersection(area))
 }
 
+// Once every area is finished, no answer for all of the needs is lighter.
 proof fn is_lightest_when_finished(
   needs: [Need],
   weights: Weights,

@@ -61,13 +61,13 @@ pub spec fn Budget.is_left_of(self, earlier: Budget, steps: Int) -> Bool {
 
 // Whether it's still cut short if it was. This can't be part of `is_left_of`, which is given a
 // count of calls, since only a proof that's about calls can use such a claim.
-pub spec fn Budget.follows(self, earlier: Budget) -> Bool {
+pub spec fn Budget.stays_cut_short(self, earlier: Budget) -> Bool {
   @was_cut_short or not earlier.was_cut_short
 }
 
-// Whether the turn also still has a limit of its own if it had one, and is still stopped if it was.
+// Whether it's still cut short or stopped if it was, and the turn's own limit hasn't come or gone.
 pub spec fn Budget.is_same_turn(self, earlier: Budget) -> Bool {
-  @follows(earlier)
+  @stays_cut_short(earlier)
     and (@turn_steps_left is none) == (earlier.turn_steps_left is none)
     and (@was_turn_stopped or not earlier.was_turn_stopped)
 }

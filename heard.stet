@@ -29,7 +29,8 @@ pub fn quietest_spill(
     }
   }
 
-  claim budget.is_left_of(old budget, Search.prune.calls.size) and budget.follows(old budget)
+  claim budget.is_left_of(old budget, Search.prune.calls.size)
+    and budget.stays_cut_short(old budget)
   claim every Search.offer(searcher, offered) returned _ {
     if searcher.turn_area is some(area) {
       weight_of(weights, result.difference(heard).intersection(area)) <= weight_of(weights, offered)
@@ -86,7 +87,8 @@ fn lightest_spill_within(
     }
   }
 
-  claim budget.is_left_of(old budget, Search.prune.calls.size) and budget.follows(old budget)
+  claim budget.is_left_of(old budget, Search.prune.calls.size)
+    and budget.stays_cut_short(old budget)
 
   // This can't fail. The top of search.stet says what `if succeeds` is for.
   claim if succeeds {

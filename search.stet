@@ -20,8 +20,8 @@ import ./cover { is_enough, is_just_enough, is_reachable_within }
 import ./regions { Region, Regions, counts_fewer, has_fewer, max_regions }
 import ./terms/lists { is_reachable }
 import ./weights {
-  TotalWeight, Weights, weighs_inside_and_beyond, union_weighs_no_more, least_weight,
-  max_total_weight, more_weighs_more, pays_toll, weighs_part_and_rest, weigh, weight_of,
+  TotalWeight, Weights, least_weight, max_total_weight, more_weighs_more, pays_toll,
+  union_weighs_no_more, weigh, weighs_inside_and_beyond, weighs_part_and_rest, weight_of,
 }
 
 // Counting the levels down shows the compiler that the recursion fits on the stack.
@@ -59,7 +59,8 @@ fn lightest_spill(
     }
   }
 
-  claim budget.is_left_of(old budget, Search.prune.calls.size) and budget.follows(old budget)
+  claim budget.is_left_of(old budget, Search.prune.calls.size)
+    and budget.stays_cut_short(old budget)
   claim if old budget.steps_left is some(limit) { Search.prune.calls.size <= limit }
   claim every Search.offer(searcher, offered) returned _ {
     if searcher.turn_area is some(area) {

@@ -32,7 +32,8 @@ fn Progress.new(take needs: List<Need>, weights: Weights) -> Progress {
 // The limit doesn't change the order of the steps, so a higher one is never worse.
 fn Progress.take_turns(edit self, edit budget: Budget) {
   claim @follows(old self)
-  claim budget.is_left_of(old budget, Search.prune.calls.size) and budget.follows(old budget)
+  claim budget.is_left_of(old budget, Search.prune.calls.size)
+    and budget.stays_cut_short(old budget)
   claim every Search.offer(searcher, offered) returned _ {
     if searcher.turn_area is some(searched) { @has_kept(searched, offered) }
   }
@@ -44,7 +45,8 @@ fn Progress.take_turns(edit self, edit budget: Budget) {
   areas = copy @areas
   for area in areas {
     invariant @follows(old self)
-    invariant budget.is_left_of(old budget, Search.prune.calls.size) and budget.follows(old budget)
+    invariant budget.is_left_of(old budget, Search.prune.calls.size)
+      and budget.stays_cut_short(old budget)
 
     spec earlier = self
     @take_turn(area, edit budget, if @unfinished == area { none } else { first_turn_steps })
@@ -54,7 +56,8 @@ fn Progress.take_turns(edit self, edit budget: Budget) {
   // Each unfinished one then gets all the steps that are left.
   for at, area in areas {
     invariant @follows(old self)
-    invariant budget.is_left_of(old budget, Search.prune.calls.size) and budget.follows(old budget)
+    invariant budget.is_left_of(old budget, Search.prune.calls.size)
+      and budget.stays_cut_short(old budget)
     invariant budget.was_cut_short or @are_finished(areas[..at])
 
     spec earlier = self
@@ -67,7 +70,8 @@ fn Progress.take_turns(edit self, edit budget: Budget) {
 fn Progress.take_turn(edit self, area: Regions, edit budget: Budget, turn_steps: Size?) {
   proved require @areas.has(area)
   claim @follows(old self)
-  claim budget.is_left_of(old budget, Search.prune.calls.size) and budget.follows(old budget)
+  claim budget.is_left_of(old budget, Search.prune.calls.size)
+    and budget.stays_cut_short(old budget)
   claim every Search.offer(searcher, offered) returned _ {
     if searcher.turn_area is some(searched) { @has_kept(searched, offered) }
   }

@@ -1,25 +1,21 @@
 #!/bin/sh
-# Releases each of the README's examples as a separate program.
+# Follows the README from a new project to its output, and releases each of its examples.
 . test/support/importer.sh
 
-readme_example() {
-  awk -v wanted="$1" '
-    /^```/ { is_inside = /stet/ && ++seen == wanted; next }
+# Prints the README's block of code in language $1 that's number $2 of those.
+readme_block() {
+  awk -v fence="\`\`\`$1" -v wanted="$2" '
+    /^```/ { is_inside = $0 == fence && ++seen == wanted; next }
     is_inside
   ' "$package/README.md"
 }
 
-readme_example 1 | release "the README's first example" "switch on [0, 1]
-also woken: [4], 3100 people
-warn some other way: [2]
-wakes_more: 410000 people"
+for example in 1 2 3; do
+  readme_block stet $example | release "the README's example $example" "$(readme_block text $example)"
+done
 
-readme_example 2 | release "the README's second example" "first on [2], then off [1]
-newly woken: [8], 20 people
-first on [3], then off [0, 2]
-newly woken: [7], 300 people
-warn some other way: []"
-
-readme_example 3 | release "the README's third example" "went dark: [4]
-first on [1], then off []
-newly woken: []"
+cd "$scratch"
+eval "$(readme_block sh 1 | sed 's|PATH/TO/THIS/FOLDER|"$package"|')" > "$scratch/log"
+readme_block stet 1 > src/main.stet
+printed=$(eval "$(readme_block sh 2)")
+[ "$printed" = "$(readme_block text 1)" ] || fail "the README's commands printed: $printed"

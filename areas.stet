@@ -19,6 +19,8 @@ fn areas_of(needs: [Need]) -> List<Regions> {
   for at, set in reverse sets {
     invariant are_disjoint(areas) and are_undecided(areas, needs)
     invariant every area in areas { cuts_none(area, sets) }
+
+    // Each need that's been passed is in an area.
     invariant every done in sets[at..] {
       any area in areas { area.has_all(done) }
     }
@@ -42,7 +44,6 @@ fn area_around(start: Regions, sets: [Regions]) -> Regions {
   var area = start
   while sets.first_where(set => area.has_any(set) and not area.has_all(set)) is some(set) {
     decreases max_regions - area.count()
-    invariant area.has_all(start) and start.union(union_of(sets)).has_all(area)
     invariant every other: Regions {
       if cuts_none(other, sets) and not other.has_any(start) { not other.has_any(area) }
     }
@@ -93,14 +94,11 @@ fn split(needs: [Need]) -> Split? {
 
   area = try smaller_side(needs.map(need => need.regions()))
   beyond = Regions.all().difference(area)
-  prove every need in needs { is_apart(need.regions(), area) }
   area_needs = needs_in(needs, area)
   other_needs = needs_in(needs, beyond)
   prove every need in needs { area_needs.has(need) or not area.has_any(need.regions()) }
   prove every need in needs { other_needs.has(need) or not beyond.has_any(need.regions()) }
-  prove every need in needs { area_needs.has(need) or other_needs.has(need) } by {
-    prove need.regions().has_all(need.ways[0])
-  }
+  prove every need in needs { area_needs.has(need) or other_needs.has(need) }
 
   proof side_stands_alone(needs, area_needs, area, beyond)
   proof side_stands_alone(needs, other_needs, beyond, area)

@@ -75,20 +75,25 @@ fn lightest_spill(
   }
 
   var progress = Progress.new(needs_of(coverage, unserved, free), weights)
-  proof areas_avoid_free_regions(progress.areas, progress.needs, free)
   progress.take_turns(edit budget)
 
-  // These steps keep an importer's proof short.
+  // Only the limit leaves an area unfinished.
   prove budget.was_cut_short or progress.unfinished.is_empty()
+
+  // No answer that was offered for an area has been lost.
   prove every Search.offer(searcher, offered) returned _ {
     if searcher.turn_area is some(area) { progress.has_kept(area, offered) }
   }
 
+  // Only these areas had turns.
   prove every Search.offer(searcher, _) returned _ {
     if searcher.turn_area is some(area) { progress.areas.has(area) }
   }
 
-  prove every area in progress.areas { not area.has_any(free) }
+  // Without this step the proof needs a saved search, which an importer doesn't get.
+  prove every area in progress.areas { not area.has_any(free) } by {
+    areas_avoid_free_regions(progress.areas, progress.needs, free)
+  }
 
   prove every rival: Regions {
     if progress.unfinished.is_empty() and meets_all(rival, progress.needs) {

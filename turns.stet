@@ -44,7 +44,7 @@ fn Progress.take_turns(edit self, edit budget: Budget) {
   // stopping one that has no other area waiting.
   areas = copy @areas
   for area in areas {
-    invariant @follows(old self)
+    invariant @follows(old self)  // No turn undoes another's work.
     invariant budget.is_left_of(old budget, Search.prune.calls.size)
       and budget.stays_cut_short(old budget)
 
@@ -55,9 +55,11 @@ fn Progress.take_turns(edit self, edit budget: Budget) {
 
   // Each unfinished one then gets all the steps that are left.
   for at, area in areas {
-    invariant @follows(old self)
+    invariant @follows(old self)  // No turn undoes another's work.
     invariant budget.is_left_of(old budget, Search.prune.calls.size)
       and budget.stays_cut_short(old budget)
+
+    // An area is only left unfinished once the steps have run out.
     invariant budget.was_cut_short or @are_finished(areas[..at])
 
     spec earlier = self

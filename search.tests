@@ -42,3 +42,10 @@ test "with no steps, the heaviest of the allowed regions is spared" {
   spill = lightest_spill_within(coverage, targets, free: targets, allowed, weights, edit budget)
   expect spill.list() == [light] and budget.was_turn_stopped and budget.was_cut_short
 }
+
+// The order decides which area gets the steps when there aren't enough for all.
+test "smaller areas come first, and those of one size go by their last needs" {
+  ways: List<List<Region>> = [[10], [20, 21], [30, 31, 32], [11], [40], [10, 11]]
+  needs = ways.map(way => Need { ways: [Regions.of(way)] })
+  expect areas_of(needs).map(area => area.list()) == [[40], [20, 21], [10, 11], [30, 31, 32]]
+}
